@@ -1,0 +1,32 @@
+fn reprinted(text: Str) -> Text {
+  if parse(text) is some(number) { "{number}" } else { "refused" }
+}
+
+test "every way to write a number is read exactly" {
+  expect reprinted(each("7/2", "+14/4", "3.5", "3.50", "35e-1", ".35E+1")) == "7/2"
+  expect reprinted(each("-1/10", "-0.1", "-.1", "-1e-1")) == "-1/10"
+  expect reprinted(each("0", "-0", "-0.0", "0/9", "0.")) == "0"
+  expect reprinted("1e30") == "1{"0".repeat(30)}"
+  expect reprinted("5e-324") == "1/2{"0".repeat(323)}"
+  expect reprinted("9".repeat(6000)) == "9".repeat(6000)
+}
+
+test "anything else is refused" {
+  expect reprinted(each("", "-", ".", "x", "1/0", "1/-2", "1/", "1/2/3", "1.5/2")) == "refused"
+  expect reprinted(each("--1", "-+1", "1.-2", "1.2.3", "1e", "e1", "1e1000", "1,5")) == "refused"
+}
+
+type Bottom = Int where it > 0
+
+test "a printed fraction reads back the same" (top: Int, bottom: Bottom) {
+  number = Fraction { top: Integer.from_int(top), bottom: Integer.from_int(bottom) }
+  expect parse("{number}") == number.reduced()
+  expect number.reduced().compare(number) == 0
+}
+
+test "arithmetic" {
+  third = parse("1/3") else panic("it's a number")
+  expect "{whole(1).minus(third)}" == "2/3"
+  expect "{whole(-6).times(third)}" == "-2"
+  expect [third.compare(whole(0)), third.compare(third), third.compare(whole(1))] == [1, 0, -1]
+}
