@@ -1,0 +1,81 @@
+// The box and its motion. Each keeps whole numbers over one shared denominator, its `scale`, so
+// that the tests for a collision are sums and products of whole numbers.
+import big { Integer }
+import ./fraction { Fraction, Positive, common_factor, divide_exactly }
+
+pub data Vector { x: Integer, y: Integer }
+
+pub fn Vector.plus(self, other: Vector) -> Vector {
+  Vector { x: @x.add(other.x), y: @y.add(other.y) }
+}
+
+pub fn Vector.times(self, factor: Integer) -> Vector {
+  Vector { x: @x.mul(factor), y: @y.mul(factor) }
+}
+
+fn Vector.divided_by(self, factor: Positive) -> Vector {
+  Vector { x: divide_exactly(@x, factor), y: divide_exactly(@y, factor) }
+}
+
+// Returns the largest number that divides both coordinates and `other`.
+fn Vector.factor_shared_with(self, other: Positive) -> Positive {
+  common_factor(@y, common_factor(@x, other))
+}
+
+// A motion by `vector / scale`, or the point that it leads to from the origin.
+pub data Offset { vector: Vector, scale: Positive }
+
+pub fn Offset.new(x: Fraction, y: Fraction) -> Offset {
+  Offset {
+    vector: Vector { x: x.top.mul(y.bottom), y: y.top.mul(x.bottom) },
+    scale: x.bottom.mul(y.bottom),
+  }.reduced()
+}
+
+pub fn Offset.x(self) -> Fraction { Fraction { top: @vector.x, bottom: @scale } }
+
+pub fn Offset.y(self) -> Fraction { Fraction { top: @vector.y, bottom: @scale } }
+
+fn Offset.reduced(self) -> Offset {
+  factor = @vector.factor_shared_with(@scale)
+  Offset { vector: @vector.divided_by(factor), scale: divide_exactly(@scale, factor) }
+}
+
+pub Offset is Shown {
+  fn text(self) -> Text { "({@x()}, {@y()})" }
+}
+
+// The moving box. `corner` is the one with the least x and y.
+pub data Body { corner: Vector, size: Vector, scale: Positive }
+  where size.x.sign() > 0, size.y.sign() > 0
+
+pub fn Body.new(corner: Offset, size: Offset) -> Body {
+  require size.vector.x.sign() > 0, size.vector.y.sign() > 0
+
+  Body {
+    corner: corner.vector.times(size.scale),
+    size: size.vector.times(corner.scale),
+    scale: corner.scale.mul(size.scale),
+  }.reduced()
+}
+
+pub fn Body.position(self) -> Offset { Offset { vector: @corner, scale: @scale } }
+
+// Returns where the box is after the fraction `time` of `step`.
+pub fn Body.moved(self, step: Offset, time: Fraction) -> Body {
+  factor = step.scale.mul(time.bottom)
+  Body {
+    corner: @corner.times(factor).plus(step.vector.times(@scale.mul(time.top))),
+    size: @size.times(factor),
+    scale: @scale.mul(factor),
+  }.reduced()
+}
+
+fn Body.reduced(self) -> Body {
+  factor = @corner.factor_shared_with(@size.factor_shared_with(@scale))
+  Body {
+    corner: @corner.divided_by(factor),
+    size: @size.divided_by(factor),
+    scale: divide_exactly(@scale, factor),
+  }
+}

@@ -1,0 +1,24 @@
+// What the input files have in common: lines of words, with comments that start at a #.
+import ./fraction { Fraction }
+
+pub data BadLine { number: Int, message: Text }
+
+pub data Line { number: Int, words: List<Text> }
+
+// Returns the lines that have any words.
+pub fn split(text: Str) -> List<Line> {
+  var lines = List<Line>()
+  for index, line in text.trim_prefix("\u{feff}").lines() {
+    (content, _) = line.cut('#')
+    words: List<Text> = content.words().map(word => copy word)
+    if not words.is_empty() { lines.push(Line { number: index + 1, words }) }
+  }
+
+  lines
+}
+
+pub fn Line.problem(self, message: Str) -> BadLine { BadLine { number: @number, message } }
+
+pub fn Line.fraction(self, word: Str) -> Fraction {
+  fraction.parse(word) else fail @problem("'{word}' isn't a number such as 7, -7/2, 3.5 or 35e-1")
+}
