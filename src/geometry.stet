@@ -5,6 +5,12 @@ import ./fraction { Fraction, Positive, common_factor, divide_exactly }
 
 pub data Vector { x: Integer, y: Integer }
 
+pub fn vector(x: Int, y: Int) -> Vector {
+  Vector { x: Integer.from_int(x), y: Integer.from_int(y) }
+}
+
+pub fn Vector.dot(self, other: Vector) -> Integer { @x.mul(other.x).add(@y.mul(other.y)) }
+
 pub fn Vector.plus(self, other: Vector) -> Vector {
   Vector { x: @x.add(other.x), y: @y.add(other.y) }
 }
@@ -60,6 +66,14 @@ pub fn Body.new(corner: Offset, size: Offset) -> Body {
 }
 
 pub fn Body.position(self) -> Offset { Offset { vector: @corner, scale: @scale } }
+
+// Returns the corner that's least far along `direction`, times the scale.
+pub fn Body.rearmost_corner(self, direction: Vector) -> Vector {
+  Vector {
+    x: if direction.x.sign() < 0 { @corner.x.add(@size.x) } else { @corner.x },
+    y: if direction.y.sign() < 0 { @corner.y.add(@size.y) } else { @corner.y },
+  }
+}
 
 // Returns where the box is after the fraction `time` of `step`.
 pub fn Body.moved(self, step: Offset, time: Fraction) -> Body {

@@ -1,23 +1,44 @@
-// Reads a scene: a box, and the moves that it attempts.
+// Reads a scene: a level, a box, and the moves that it attempts.
 import ./geometry { Body, Offset }
-import ./lines { Line }
+import ./level { Point, Segment }
+import ./lines { BadLine, Line }
+import ./sweep
 
-pub data Scene { body: Body, moves: List<Offset> }
+pub data Scene { level: List<Segment>, body: Body, moves: List<Offset> }
 
 pub data NoBox {}
 
 pub fn parse(text: Str) -> Scene {
-  var body: Body? = none, moves = List<Offset>()
+  var segments = List<Segment>(), box: Body? = none, moves = List<Offset>()
   for line in lines.split(text) {
     match line.words[0] {
-      "box" if body is none => body = parse_box(line)
+      "wall" => segments.push(parse_segment(line))
+      "box" if box is none => box = parse_box(line)
       "box" => fail line.problem("there's already a box")
       "move" => moves.push(parse_move(line))
-      else => fail line.problem("expected box or move")
+      else => fail line.problem("expected wall, box or move")
     }
   }
 
-  Scene { body: body else fail NoBox {}, moves }
+  body = box else fail NoBox {}
+  if segments.first_where(segment => sweep.overlaps(segment, body)) is some(wall) {
+    fail BadLine { number: wall.line, message: "the box starts with this wall inside it" }
+  }
+
+  Scene { level: segments, body, moves }
+}
+
+fn parse_segment(line: Line) -> Segment {
+  [_, x1, y1, x2, y2] = line.words else fail line.problem("expected wall X1 Y1 X2 Y2")
+  from = Point { x: parse_coordinate(line, x1), y: parse_coordinate(line, y1) }
+  to = Point { x: parse_coordinate(line, x2), y: parse_coordinate(line, y2) }
+  if from == to { fail line.problem("a segment's two ends have to differ") }
+
+  Segment { from, to, line: line.number }
+}
+
+fn parse_coordinate(line: Line, word: Str) -> Int {
+  word.to_int() else fail line.problem("'{word}' isn't a whole number that fits in 64 bits")
 }
 
 fn parse_box(line: Line) -> Body {
