@@ -17,6 +17,8 @@ pub fn Fraction.compare(self, other: Fraction) -> Int {
   @top.mul(other.bottom).compare(other.top.mul(@bottom))
 }
 
+pub fn Fraction.abs(self) -> Fraction { Fraction { top: @top.abs(), bottom: @bottom } }
+
 pub fn Fraction.minus(self, other: Fraction) -> Fraction {
   Fraction {
     top: @top.mul(other.bottom).sub(other.top.mul(@bottom)),

@@ -28,6 +28,13 @@ fn Vector.factor_shared_with(self, other: Positive) -> Positive {
   common_factor(@y, common_factor(@x, other))
 }
 
+// Returns the shortest whole vector that points the same way.
+pub fn Vector.direction(self) -> Vector { @divided_by(common_factor(@x, @y)) }
+
+pub Vector is Shown {
+  fn text(self) -> Text { "({@x}, {@y})" }
+}
+
 // A motion by `vector / scale`, or the point that it leads to from the origin.
 pub data Offset { vector: Vector, scale: Positive }
 
@@ -38,9 +45,30 @@ pub fn Offset.new(x: Fraction, y: Fraction) -> Offset {
   }.reduced()
 }
 
+pub fn Offset.zero() -> Offset { Offset { vector: vector(0, 0), scale: Integer.from_int(1) } }
+
+pub fn Offset.is_zero(self) -> Bool { @vector.x.is_zero() and @vector.y.is_zero() }
+
 pub fn Offset.x(self) -> Fraction { Fraction { top: @vector.x, bottom: @scale } }
 
 pub fn Offset.y(self) -> Fraction { Fraction { top: @vector.y, bottom: @scale } }
+
+pub fn Offset.length_squared(self) -> Fraction {
+  Fraction { top: @vector.dot(@vector), bottom: @scale.mul(@scale) }
+}
+
+pub fn Offset.times(self, factor: Fraction) -> Offset {
+  Offset { vector: @vector.times(factor.top), scale: @scale.mul(factor.bottom) }
+}
+
+// Removes the part of this motion that's along `normal`.
+pub fn Offset.without(self, normal: Vector) -> Offset {
+  square = normal.dot(normal)
+  Offset {
+    vector: @vector.times(square).plus(normal.times(@vector.dot(normal).neg())),
+    scale: @scale.mul(square),
+  }.reduced()
+}
 
 fn Offset.reduced(self) -> Offset {
   factor = @vector.factor_shared_with(@scale)

@@ -28,6 +28,22 @@ test "a scene comes from a file or from standard input" with scenarios {
   })
 }
 
+test "every contact is printed" with scenarios {
+  input = "wall -9 0 2 0\nwall 2 0 9 0\nwall 8 0 8 9\nbox -1 1 2 2\nmove 9 -3\n"
+  stdout = """
+    start at (-1, 1)
+    move 1 by (9, -3)
+      t=1/3 at (2, 0) hits wall 2 facing (0, 1), with (6, 0) left
+      t=7/9 at (6, 0) hits wall 3 facing (-1, 0), with (0, 0) left
+      ends at (6, 0)
+
+    """
+
+  with_tool(() => {
+    expect run_command("", input: input) == CommandResult { stdout }
+  })
+}
+
 test "bad input is refused before anything is printed" with scenarios {
   with_tool(() => {
     expect run_command("x") == refusal("\"x\": no such file or folder")

@@ -1,15 +1,24 @@
 // Plays a scene's moves, and words what happens.
-import ./fraction
 import ./scene { Scene }
-import ./sweep
+import ./slide { Contact }
 
-// Passes the report to `print` a move at a time, so that a long one needn't be kept in memory.
+// Passes the report to `print` as it goes, so that a long one needn't be kept in memory.
 pub fn play<E>(scene: Scene, print: fn([u8]) fails E) {
   var body = scene.body
   print("start at {body.position()}\n")
   for index, step in scene.moves {
-    hit = sweep.first_hit(scene.level, body, step)
-    body = body.moved(step, hit?.time else fraction.whole(1))
-    print("move {index + 1} by {step}\n  ends at {body.position()}\n")
+    outcome = slide.move(scene.level, body, step)
+    body = outcome.end
+    print("move {index + 1} by {step}\n")
+    for contact in outcome.contacts { print("  {describe(contact)}\n") }
+    print("  ends at {body.position()}\n")
   }
+}
+
+fn describe(contact: Contact) -> Text {
+  surfaces =
+    contact.surfaces.map(surface => { "wall {surface.segment.line} facing {surface.normal()}" })
+
+  place = "t={contact.time} at {contact.body.position()}"
+  "{place} hits {surfaces.join(" and ")}, with {contact.remaining} left"
 }

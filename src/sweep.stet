@@ -5,7 +5,7 @@
 // position along the way is sampled, which is why speed makes no difference.
 import big { Integer }
 import ./fraction { Fraction }
-import ./geometry { Body, Offset }
+import ./geometry { Body, Offset, Vector }
 import ./level { Segment, Side }
 
 // After the fraction t of a step, the gap is a positive multiple of `size + rate * t`.
@@ -65,6 +65,8 @@ fn last_to_close(gaps: [Gap]) -> Fraction? {
 }
 
 pub data Surface { segment: Segment, side: Side }
+
+pub fn Surface.normal(self) -> Vector { @segment.normal(@side).direction() }
 
 // All that the box runs into at one moment, in the level's order.
 pub data Hit { time: Fraction, surfaces: List<Surface> }

@@ -1,0 +1,79 @@
+// Carries out one move: goes to the earliest contact, removes the motion into what was hit, and
+// carries on with what remains.
+import ./fraction { Fraction }
+import ./geometry { Body, Offset, Vector }
+import ./level { Segment }
+import ./sweep { Surface }
+
+pub data Contact {
+  time: Fraction,  // as a fraction of the whole move
+  body: Body,
+  surfaces: List<Surface>,  // one for each segment, in the level's order
+  remaining: Offset,
+}
+
+pub data Outcome { contacts: List<Contact>, end: Body }
+
+// The loop needs no limit, and one would stop a fast box partway round a curve. A slide is never
+// blocked at once, so each contact after the first is at a new point where two of the level's
+// surfaces cross. There are only so many of those, so each slide uses up at least a fixed distance.
+pub fn move(level: [Segment], start: Body, attempt: Offset) -> Outcome {
+  all = fraction.whole(1)
+  var contacts = List<Contact>(), body = start, step = attempt, time_left = all
+  while sweep.first_hit(level, body, step) is some(hit) {
+    unused = all.minus(hit.time)
+    time_left = time_left.times(unused).reduced()
+    body = body.moved(step, hit.time)
+    turn = deflect(level, body, step.times(unused), hit.surfaces)
+    step = turn.step
+    contacts.push(Contact {
+      time: all.minus(time_left),
+      body,
+      surfaces: turn.surfaces,
+      remaining: step,
+    })
+  }
+
+  Outcome { contacts, end: body.moved(step, all) }
+}
+
+data Deflection { step: Offset, surfaces: List<Surface> }
+
+// Finds the motion that's nearest to `wanted` and goes into nothing, which is along one of the
+// surfaces that were hit, or else no motion at all. This is why a seam can't snag the box: to slide
+// along the end of the next segment, it would have to go into the one that it's on.
+fn deflect(level: [Segment], body: Body, wanted: Offset, hit: [Surface]) -> Deflection {
+  var best = Offset.zero(), in_the_way = List<Surface>()
+  for normal in distinct_normals(hit) {
+    slide = wanted.without(normal)
+    if sweep.first_hit(level, body, slide) is some(next) and next.time.top.is_zero() {
+      in_the_way.append(next.surfaces)
+    } else if is_preferred(slide, best) {
+      best = slide
+    }
+  }
+
+  involved = if best.is_zero() { hit + in_the_way } else { copy hit }
+  Deflection { step: best, surfaces: surfaces_that_hold(involved, best) }
+}
+
+fn distinct_normals(surfaces: [Surface]) -> List<Vector> {
+  var normals = List<Vector>()
+  for surface in surfaces { normals.push_unique(surface.normal()) }
+  normals
+}
+
+// The longer slide loses less of the motion. In a tie the more level one wins, so a box that meets
+// a ledge corner to corner lands on it.
+fn is_preferred(slide: Offset, other: Offset) -> Bool {
+  by_length = slide.length_squared().compare(other.length_squared())
+  by_length > 0 or (by_length == 0 and slide.x().abs().compare(other.x().abs()) > 0)
+}
+
+// Picks one surface of each segment to report, from those that the slide doesn't go into.
+fn surfaces_that_hold(surfaces: [Surface], slide: Offset) -> List<Surface> {
+  var holding = surfaces.filter(surface => surface.normal().dot(slide.vector).sign() >= 0)
+  holding.sort_by(surface => surface.segment.line)
+  holding.dedup_by(surface => surface.segment.line)
+  holding
+}

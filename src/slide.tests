@@ -1,0 +1,82 @@
+import ./scene
+
+fn outcome_of(box: Str, step: Str, segments: Str) -> Outcome {
+  given = scene.parse("box {box}\nmove {step}\n{segments}")
+  move(given.level, given.body, given.moves[0])
+}
+
+// Lists each contact's time, position and normals, and then the final position.
+fn path(box: Str, step: Str, segments: Str) -> Text {
+  outcome = outcome_of(box, step, segments)
+  var text = ""
+  for contact in outcome.contacts {
+    normals = contact.surfaces.map(surface => surface.normal())
+    text.add("{contact.time} {contact.body.position()} {normals} ")
+  }
+
+  text + "{outcome.end.position()}"
+}
+
+test "the box keeps its motion along a floor or a slope" {
+  expect path("0 1 2 2", "6 -3", "wall -9 0 9 0") == "1/3 (2, 0) [(0, 1)] (6, 0)"
+  expect path("0 0 2 2", "8 0", "wall 4 0 24 10") == "1/4 (2, 0) [(-1, 2)] (34/5, 12/5)"
+}
+
+test "a later contact's time is a fraction of the whole move" {
+  expect path("0 1 2 2", "8 -4", "wall -9 0 9 0\nwall 8 0 8 9")
+    == "1/4 (2, 0) [(0, 1)] 3/4 (6, 0) [(-1, 0)] (6, 0)"
+}
+
+test "a seam doesn't stop a slide, even if the box lands corner first on it" {
+  floor = each("wall -9 0 2 0\nwall 2 0 9 0", "wall 9 0 2 0\nwall 2 0 -9 0")
+  expect path("-3 0 2 2", "8 -1", floor) == "0 (-3, 0) [(0, 1)] (5, 0)"
+  expect path("0 0 2 2", "1 -9", floor) == "0 (0, 0) [(0, 1), (0, 1)] (1, 0)"
+  expect path("-1 9 2 2", "2 -18", floor) == "1/2 (0, 0) [(0, 1), (0, 1)] (1, 0)"
+}
+
+test "nor does a seam in a slope, or the hidden side of a tile" {
+  slope = "wall 0 0 2 2\nwall 2 2 9 9"
+  expect path("0 2 2 2", "4 0", slope) == "0 (0, 2) [(-1, 1)] (2, 4)"
+  expect path("0 2 2 2", "4 -2", slope) == "0 (0, 2) [(-1, 1), (-1, 1)] (1, 3)"
+  expect path("0 0 2 2", "1 -9", "wall -9 0 2 0\nwall 2 0 2 -2\nwall 2 0 9 0")
+    == "0 (0, 0) [(0, 1), (0, 1), (0, 1)] (1, 0)"
+}
+
+test "corner to corner, the box takes the way that loses less, and lands in a tie" {
+  ledge = "wall 2 0 9 0\nwall 2 0 2 -9"
+  expect path("0 0 2 2", "1 -2", ledge) == "0 (0, 0) [(-1, 0), (-1, 0)] (0, -2)"
+  expect path("0 0 2 2", "2 -1", ledge) == "0 (0, 0) [(0, 1), (0, 1)] (2, 0)"
+  expect path("0 0 2 2", "1 -1", ledge) == "0 (0, 0) [(0, 1), (0, 1)] (1, 0)"
+}
+
+test "a wedge stops the box, and both of its sides are reported" {
+  wedge = "wall -9 0 9 0\nwall 0 3 6 0"
+  expect path("0 0 2 2", "1 -5", wedge) == "0 (0, 0) [(0, 1), (-1, -2)] (0, 0)"
+  expect path("-1 0 2 2", "4 0", wedge) == "1/4 (0, 0) [(0, 1), (-1, -2)] (0, 0)"
+}
+
+test "a box at rest in a valley stays there" {
+  expect path("-1 1 2 2", "0 -3", "wall -9 9 0 0\nwall 0 0 9 9")
+    == "0 (-1, 1) [(1, 1), (-1, 1)] (-1, 1)"
+}
+
+test "the box fits through a gap of its own width" {
+  expect path("0 0 2 2", "0 -5", "wall -9 0 0 0\nwall 2 0 9 0") == "(0, -5)"
+}
+
+test "a fast box goes round a room as often as it takes" {
+  room = """
+    wall 10 0 20 0
+    wall 20 0 30 10
+    wall 30 10 30 20
+    wall 30 20 20 30
+    wall 20 30 10 30
+    wall 10 30 0 20
+    wall 0 20 0 10
+    wall 0 10 10 0
+    """
+
+  // Each turn of 45 degrees divides the motion by the square root of 2.
+  outcome = outcome_of("12 0 2 2", "1e30 0", room)
+  expect 180 < outcome.contacts.size < 200
+}
