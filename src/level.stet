@@ -6,8 +6,11 @@ pub data Point { x: Int, y: Int }
 
 pub fn Point.vector(self) -> Vector { geometry.vector(@x, @y) }
 
+// A wall is solid all round. A platform is one-way, and its solid side is its front.
+pub type Kind = wall | platform
+
 // `line` is where the scene declares it.
-pub data Segment { from: Point, to: Point, line: Int } where from != to
+pub data Segment { kind: Kind, from: Point, to: Point, line: Int } where from != to
 
 // Where a box can be in relation to a segment. A box that doesn't overlap the segment is wholly on
 // at least one of these sides. `front` is to the left of someone who walks from `from` to `to`, if
@@ -33,4 +36,44 @@ pub fn Segment.reach(self, direction: Vector) -> Integer {
   at_from = direction.dot(@from.vector())
   at_to = direction.dot(@to.vector())
   if at_from.compare(at_to) > 0 { at_from } else { at_to }
+}
+
+// Returns true if the segment, which is one of the level's, stops a box that comes from that side.
+pub fn is_solid(level: [Segment], segment: Segment, side: Side) -> Bool {
+  if segment.kind is :wall or side is :front { return true }
+
+  // A tip that another platform carries on from is only a seam. If it were solid, it would snag a
+  // box that's partway through the other.
+  tip = segment.solid_tip(side) else return false
+  not level.any(other => other.carries_on(segment, tip, side))
+}
+
+// A tilted platform has an end that sticks out toward its solid side, such as the top of a ramp.
+// Returns that end if it holds a box on this side. A gentle slope's never pushes sideways, since a
+// walker who meets its low end is mostly underneath it.
+fn Segment.solid_tip(self, side: Side) -> Point? {
+  if @from.x == @to.x or @from.y == @to.y { return none }
+
+  is_steep = difference(@to.y, @from.y).abs().compare(difference(@to.x, @from.x).abs()) > 0
+  match side {
+    :above if @to.x > @from.x => if @to.y > @from.y { @to } else { @from }
+    :below if @to.x < @from.x => if @to.y < @from.y { @to } else { @from }
+    :left if is_steep and @to.y > @from.y => if @to.x < @from.x { @to } else { @from }
+    :right if is_steep and @to.y < @from.y => if @to.x > @from.x { @to } else { @from }
+    else => none
+  }
+}
+
+// Returns true if this platform is in line with `other`, faces the same way, and goes on past the
+// tip that `other` has on that side.
+fn Segment.carries_on(self, other: Segment, tip: Point, side: Side) -> Bool {
+  if @kind is not :platform or not min(@from.x, @to.x) <= tip.x <= max(@from.x, @to.x) {
+    return false
+  }
+
+  front = @normal(:front).direction()
+  outward = @normal(side)
+  front == other.normal(:front).direction()
+    and @reach(front) == other.reach(front)
+    and @reach(outward).compare(other.reach(outward)) > 0
 }

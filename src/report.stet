@@ -16,8 +16,9 @@ pub fn play<E>(scene: Scene, print: fn([u8]) fails E) {
 }
 
 fn describe(contact: Contact) -> Text {
-  surfaces =
-    contact.surfaces.map(surface => { "wall {surface.segment.line} facing {surface.normal()}" })
+  surfaces = contact.surfaces.map(surface => {
+    "{surface.segment.kind.name} {surface.segment.line} facing {surface.normal()}"
+  })
 
   place = "t={contact.time} at {contact.body.position()}"
   "{place} hits {surfaces.join(" and ")}, with {contact.remaining} left"

@@ -1,6 +1,6 @@
 // Reads a scene: a level, a box, and the moves that it attempts.
 import ./geometry { Body, Offset }
-import ./level { Point, Segment }
+import ./level { Kind, Point, Segment }
 import ./lines { BadLine, Line }
 import ./sweep
 
@@ -12,29 +12,31 @@ pub fn parse(text: Str) -> Scene {
   var segments = List<Segment>(), box: Body? = none, moves = List<Offset>()
   for line in lines.split(text) {
     match line.words[0] {
-      "wall" => segments.push(parse_segment(line))
+      "wall" => segments.push(parse_segment(line, :wall))
+      "platform" => segments.push(parse_segment(line, :platform))
       "box" if box is none => box = parse_box(line)
       "box" => fail line.problem("there's already a box")
       "move" => moves.push(parse_move(line))
-      else => fail line.problem("expected wall, box or move")
+      else => fail line.problem("expected wall, platform, box or move")
     }
   }
 
   body = box else fail NoBox {}
-  if segments.first_where(segment => sweep.overlaps(segment, body)) is some(wall) {
+  if segments.first_where(segment => segment.kind is :wall and sweep.overlaps(segment, body))
+      is some(wall) {
     fail BadLine { number: wall.line, message: "the box starts with this wall inside it" }
   }
 
   Scene { level: segments, body, moves }
 }
 
-fn parse_segment(line: Line) -> Segment {
-  [_, x1, y1, x2, y2] = line.words else fail line.problem("expected wall X1 Y1 X2 Y2")
+fn parse_segment(line: Line, kind: Kind) -> Segment {
+  [_, x1, y1, x2, y2] = line.words else fail line.problem("expected {kind.name} X1 Y1 X2 Y2")
   from = Point { x: parse_coordinate(line, x1), y: parse_coordinate(line, y1) }
   to = Point { x: parse_coordinate(line, x2), y: parse_coordinate(line, y2) }
   if from == to { fail line.problem("a segment's two ends have to differ") }
 
-  Segment { from, to, line: line.number }
+  Segment { kind, from, to, line: line.number }
 }
 
 fn parse_coordinate(line: Line, word: Str) -> Int {

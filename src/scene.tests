@@ -9,7 +9,7 @@ test "comments, blank lines, tabs, CR LF and a byte-order mark are skipped" {
 }
 
 test "a mistake is reported with its line" {
-  expect problem_in("\njump 1 2") == "2: expected wall, box or move"
+  expect problem_in("\njump 1 2") == "2: expected wall, platform, box or move"
   expect problem_in("box 0 0 1") == "1: expected box X Y WIDTH HEIGHT"
   expect problem_in("box 0 0 1 1\nbox 0 0 1 1") == "2: there's already a box"
   expect problem_in(each("box 0 0 0 1", "box 0 0 1 -1/2"))
@@ -21,6 +21,7 @@ test "a mistake is reported with its line" {
 
 test "a segment joins two different whole points" {
   expect problem_in("wall 0 0 1") == "1: expected wall X1 Y1 X2 Y2"
+  expect problem_in("platform 0 0 1") == "1: expected platform X1 Y1 X2 Y2"
   expect problem_in("wall 3 4 3 4") == "1: a segment's two ends have to differ"
   word = each("0.5", "9223372036854775808")
   expect problem_in("wall 0 0 1 {word}") == "1: '{word}' isn't a whole number that fits in 64 bits"

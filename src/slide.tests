@@ -80,3 +80,41 @@ test "a fast box goes round a room as often as it takes" {
   outcome = outcome_of("12 0 2 2", "1e30 0", room)
   expect 180 < outcome.contacts.size < 200
 }
+
+test "a platform holds a box from its solid side, at any speed" {
+  expect path("0 1 2 2", "3 -1e9", "platform -9 0 9 0")
+    == "1/1000000000 (3/1000000000, 0) [(0, 1)] (3, 0)"
+  expect path("0 -3 2 2", "0 4", "platform 9 0 -9 0") == "1/4 (0, -2) [(0, -1)] (0, -2)"
+  expect path("0 0 2 2", "4 0", "platform 3 -9 3 9") == "1/4 (1, 0) [(-1, 0)] (1, 0)"
+}
+
+test "a platform lets a box through from behind, from its end, or from partway through" {
+  expect path("0 -3 2 2", "0 9", "platform -9 0 9 0") == "(0, 6)"
+  expect path("0 -1 2 2", "9 0", "platform 3 0 9 0") == "(9, -1)"
+  expect path("0 -1e-9 2 2", "0 -1", "platform -9 0 9 0") == "(0, -1000000001/1000000000)"
+  expect path("0 1 2 2", "4 -4", "platform 4 0 9 0") == "(4, -3)"
+}
+
+test "a platform's corner never pushes the box down its side" {
+  expect path("0 0 2 2", "1 -5", "platform 2 0 9 0") == "0 (0, 0) [(0, 1)] (1, 0)"
+}
+
+test "the top of a one-way ramp holds the box" {
+  expect path("2 6 4 2", "0 -4", "platform 0 0 4 4\nplatform 4 4 8 0")
+    == "1/2 (2, 4) [(0, 1), (0, 1)] (2, 4)"
+}
+
+test "a tip pushes sideways only if its platform is steep" {
+  expect path("0 0 2 4", "3 0", each("platform 4 2 14 3", "platform 4 2 14 12")) == "(3, 0)"
+  expect path("0 0 2 4", "3 0", "platform 5 0 4 3") == "2/3 (2, 0) [(-1, 0)] (2, 0)"
+}
+
+test "a seam in a one-way ramp doesn't catch a box that's dropping through it" {
+  ramp = each("platform 0 0 4 4\nplatform 4 4 9 9", "platform 2 2 9 9\nplatform 0 0 4 4")
+  expect path("3 5 3 3", "0 -9", ramp) == "(3, -4)"
+}
+
+test "a tip stays solid if what goes on from it isn't the same ramp" {
+  next = each("platform 9 9 4 4", "platform 5 5 9 9", "platform 4 4 9 8", "platform 3 2 9 8")
+  expect path("3 9/2 3 3", "0 -1", "platform 0 0 4 4\n{next}") == "1/2 (3, 4) [(0, 1)] (3, 4)"
+}

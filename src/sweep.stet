@@ -6,7 +6,7 @@
 import big { Integer }
 import ./fraction { Fraction }
 import ./geometry { Body, Offset, Vector }
-import ./level { Segment, Side }
+import ./level { Segment, Side, is_solid }
 
 // After the fraction t of a step, the gap is a positive multiple of `size + rate * t`.
 data Gap { side: Side, size: Integer, rate: Integer }
@@ -37,7 +37,8 @@ pub fn overlaps(segment: Segment, body: Body) -> Bool {
 // `sides` has the one that the box comes from, or several if it meets an end with its corner.
 data Impact { time: Fraction, sides: List<Side> }
 
-// Returns the moment after which the box would overlap the segment, if that's within the step.
+// Returns the moment after which the box would overlap the segment, if that's within the step. A
+// box that's already partway through a platform has no such moment.
 fn impact(segment: Segment, body: Body, step: Offset) -> Impact? {
   gaps = Side.all.map(side => gap_on(side, segment, body, step))
   if gaps.any(gap => gap.size.sign() >= 0 and gap.rate.sign() >= 0) { return none }
@@ -75,7 +76,10 @@ pub fn first_hit(level: [Segment], body: Body, step: Offset) -> Hit? {
   var first: Hit? = none
   for segment in level {
     found = impact(segment, body, step) else continue
-    surfaces = found.sides.map(side => Surface { segment, side })
+    solid_sides = found.sides.filter(side => is_solid(level, segment, side))
+    if solid_sides.is_empty() { continue }
+
+    surfaces = solid_sides.map(side => Surface { segment, side })
     if edit first is some(hit) and found.time.compare(hit.time) >= 0 {
       if found.time.compare(hit.time) == 0 { hit.surfaces.append(surfaces) }
     } else {
