@@ -39,9 +39,9 @@ pub fn move(level: [Segment], start: Body, attempt: Offset) -> Outcome {
 
 data Deflection { step: Offset, surfaces: List<Surface> }
 
-// Finds the motion that's nearest to `wanted` and goes into nothing, which is along one of the
-// surfaces that were hit, or else no motion at all. This is why a seam can't snag the box: to slide
-// along the end of the next segment, it would have to go into the one that it's on.
+// Tries a slide along each surface that was hit, and keeps the best that goes into nothing. If
+// there's none, the box stops. Taking the surfaces one after another would let the hidden side of a
+// tile snag the box, and would never get out of a wedge.
 fn deflect(level: [Segment], body: Body, wanted: Offset, hit: [Surface]) -> Deflection {
   var best = Offset.zero(), in_the_way = List<Surface>()
   for normal in distinct_normals(hit) {

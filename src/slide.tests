@@ -39,14 +39,14 @@ test "nor does a seam in a slope, or the hidden side of a tile" {
   expect path("0 2 2 2", "4 0", slope) == "0 (0, 2) [(-1, 1)] (2, 4)"
   expect path("0 2 2 2", "4 -2", slope) == "0 (0, 2) [(-1, 1), (-1, 1)] (1, 3)"
   expect path("0 0 2 2", "1 -9", "wall -9 0 2 0\nwall 2 0 2 -2\nwall 2 0 9 0")
-    == "0 (0, 0) [(0, 1), (0, 1), (0, 1)] (1, 0)"
+    == "0 (0, 0) [(0, 1), (0, 1)] (1, 0)"
 }
 
 test "corner to corner, the box takes the way that loses less, and lands in a tie" {
   ledge = "wall 2 0 9 0\nwall 2 0 2 -9"
-  expect path("0 0 2 2", "1 -2", ledge) == "0 (0, 0) [(-1, 0), (-1, 0)] (0, -2)"
-  expect path("0 0 2 2", "2 -1", ledge) == "0 (0, 0) [(0, 1), (0, 1)] (2, 0)"
-  expect path("0 0 2 2", "1 -1", ledge) == "0 (0, 0) [(0, 1), (0, 1)] (1, 0)"
+  expect path("0 0 2 2", "1 -2", ledge) == "0 (0, 0) [(-1, 0)] (0, -2)"
+  expect path("0 0 2 2", "2 -1", ledge) == "0 (0, 0) [(0, 1)] (2, 0)"
+  expect path("0 0 2 2", "1 -1", ledge) == "0 (0, 0) [(0, 1)] (1, 0)"
 }
 
 test "a wedge stops the box, and both of its sides are reported" {
@@ -117,4 +117,10 @@ test "a seam in a one-way ramp doesn't catch a box that's dropping through it" {
 test "a tip stays solid if what goes on from it isn't the same ramp" {
   next = each("platform 9 9 4 4", "platform 5 5 9 9", "platform 4 4 9 8", "platform 3 2 9 8")
   expect path("3 9/2 3 3", "0 -1", "platform 0 0 4 4\n{next}") == "1/2 (3, 4) [(0, 1)] (3, 4)"
+}
+
+test "a seam doesn't offer a way out that the whole wall lacks" {
+  wall = each("wall 0 -4 2 0", "wall 0 -4 1 -2\nwall 1 -2 2 0")
+  expect path("0 -2 1 1", "3 2", "platform 4 -1 1 -1\n{wall}")
+    == "0 (0, -2) [(0, -1), (-2, 1)] (0, -2)"
 }

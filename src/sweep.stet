@@ -34,7 +34,7 @@ pub fn overlaps(segment: Segment, body: Body) -> Bool {
   Side.all.all(side => clearance(side, segment, body).sign() < 0)
 }
 
-// `sides` has the one that the box comes from, or several if it meets an end with its corner.
+// `sides` has the one that the box comes from, or two if an end pokes at the box's corner.
 data Impact { time: Fraction, sides: List<Side> }
 
 // Returns the moment after which the box would overlap the segment, if that's within the step. A
@@ -49,7 +49,11 @@ fn impact(segment: Segment, body: Body, step: Offset) -> Impact? {
   // If another gap has opened by then, the box goes past the segment's end.
   if gaps.any(gap => gap.rate.sign() >= 0 and gap.sign_at(time) >= 0) { return none }
 
-  Impact { time, sides: gaps.filter(gap => gap.sign_at(time) == 0).map(gap => gap.side) }
+  // A box that touches the segment's face hits only that, even at the very end. So the ends that
+  // meet at a seam are never surfaces.
+  touching = gaps.filter(gap => gap.sign_at(time) == 0).map(gap => gap.side)
+  faces = touching.filter(side => side is :front | :back)
+  Impact { time, sides: if faces.is_empty() { touching } else { faces } }
 }
 
 // Returns when the last of the gaps that are open and shrinking closes, or none if there are none.

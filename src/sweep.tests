@@ -9,19 +9,20 @@ fn hit(box: Str, move: Str, segments: Str) -> Text {
 }
 
 test "an impact is an exact fraction of the step" {
-  expect hit("0 0 2 2", "9 0", "wall 5 -9 5 9") == "1/3: 3 front, 3 left"
-  expect hit("0 0 2 2", "9 0", "wall 5 9 5 -9") == "1/3: 3 back, 3 left"
+  expect hit("0 0 2 2", "9 0", "wall 5 -9 5 9") == "1/3: 3 front"
+  expect hit("0 0 2 2", "9 0", "wall 5 9 5 -9") == "1/3: 3 back"
   expect hit("0 0 2 2", "7 0", "wall 3 -1 9 2") == "3/7: 3 front"
-  expect hit("1/3 0 1/2 2", "0.5 0", "wall 1 -9 1 9") == "1/3: 3 front, 3 left"
+  expect hit("1/3 0 1/2 2", "0.5 0", "wall 1 -9 1 9") == "1/3: 3 front"
 }
 
 test "no speed gets through a wall" {
-  expect hit("0 0 1 1", "1e40 0", "wall 2 0 2 1") == "1/1{"0".repeat(40)}: 3 front, 3 left"
+  expect hit("0 0 1 1", "1e40 0", "wall 2 0 2 1") == "1/1{"0".repeat(40)}: 3 front"
 }
 
 test "a segment's end can meet the box's edge" {
   expect hit("0 4 4 2", "0 -4", "wall 0 0 2 2") == "1/2: 3 above"
   expect hit("0 0 2 2", "4 0", "wall 3 1 9 1") == "1/4: 3 left"
+  expect hit("0 0 2 2", "4 4", "wall 3 3 9 9") == "1/4: 3 below, 3 left"
 }
 
 test "a box that only brushes a segment, or leaves it, hits nothing" {
@@ -31,8 +32,8 @@ test "a box that only brushes a segment, or leaves it, hits nothing" {
 }
 
 test "a hit can be at either end of the step" {
-  expect hit("0 0 2 2", "1 -1", "wall -9 0 9 0") == "0: 3 front, 3 above"
-  expect hit("0 1 2 2", "1 -1", "wall -9 0 9 0") == "1: 3 front, 3 above"
+  expect hit("0 0 2 2", "1 -1", "wall -9 0 9 0") == "0: 3 front"
+  expect hit("0 1 2 2", "1 -1", "wall -9 0 9 0") == "1: 3 front"
 }
 
 test "the earliest hit wins, and a tie lists every segment" {
