@@ -1,0 +1,126 @@
+// Random worlds, which are small and crowded so that corners often meet exactly.
+import random
+import ./model { Pair, Rectangle, Stick, number, pair }
+import ./scene
+import ./slide { Contact }
+
+data World { sticks: List<Stick>, box: Rectangle, moves: List<Pair> }
+
+// A straight run of `count` equal pieces.
+data Run { x: Int, y: Int, dx: Int, dy: Int, count: Int, is_one_way: Bool }
+
+fn Run.stick(self, first: Int, last: Int) -> Stick {
+  Stick {
+    a: pair(@x + @dx * first, @y + @dy * first),
+    b: pair(@x + @dx * last, @y + @dy * last),
+    is_one_way: @is_one_way,
+  }
+}
+
+fn Run.whole(self) -> Stick { @stick(0, @count) }
+
+fn Run.pieces(self) -> List<Stick> { List.filled_by(@count, piece => @stick(piece, piece + 1)) }
+
+fn within_range(edit rng: random.Rng, limit: Int) -> Int { rng.below(2 * limit + 1) - limit }
+
+fn random_runs(edit rng: random.Rng) -> List<Run> {
+  var runs = List<Run>()
+  for _ in 0..=rng.below(7) {
+    run = Run {
+      x: within_range(edit rng, 4),
+      y: within_range(edit rng, 4),
+      dx: within_range(edit rng, 2),
+      dy: within_range(edit rng, 2),
+      count: 1 + rng.below(4),
+      is_one_way: rng.below(2) == 0,
+    }
+
+    if run.dx != 0 or run.dy != 0 { runs.push(run) }
+  }
+
+  runs
+}
+
+// Most are whole, since those make the most ties.
+fn random_pair(edit rng: random.Rng, low: Int, high: Int) -> Pair {
+  bottom = [1, 1, 1, 2, 3][rng.below(5)]
+  x = low + rng.below(high - low + 1)
+  y = low + rng.below(high - low + 1)
+  Pair { x: number(x, bottom), y: number(y, bottom) }
+}
+
+fn random_world(edit rng: random.Rng, sticks: [Stick]) -> World {
+  box = Rectangle { low: random_pair(edit rng, -4, 4), size: random_pair(edit rng, 1, 3) }
+  var moves = List<Pair>()
+  for speed in [4, 4, 2, 2, 4, 6, 1000] { moves.push(random_pair(edit rng, -speed, speed)) }
+  World { sticks, box, moves }
+}
+
+fn World.text(self) -> Text {
+  var text = "box {@box.low.x} {@box.low.y} {@box.size.x} {@box.size.y}\n"
+  for stick in @sticks {
+    kind = if stick.is_one_way { "platform" } else { "wall" }
+    text.add("{kind} {stick.a.x} {stick.a.y} {stick.b.x} {stick.b.y}\n")
+  }
+
+  for step in @moves { text.add("move {step.x} {step.y}\n") }
+  text
+}
+
+const refused = "starts in a wall"
+
+fn World.by_program(self) -> List<Text> {
+  given = scene.parse(@text()) catch _ { return [refused] }
+  var events = List<Text>(), body = given.body
+  for step in given.moves {
+    outcome = slide.move(given.level, body, step)
+    body = outcome.end
+    for contact in outcome.contacts {
+      expect not contact.surfaces.is_empty()
+      events.push("{contact.time} {contact.body.position()} {contact.remaining}")
+    }
+
+    events.push("{body.position()}")
+  }
+
+  events
+}
+
+fn World.by_model(self) -> List<Text> {
+  if @sticks.any(stick => not stick.is_one_way and model.cuts(stick, @box)) { return [refused] }
+
+  var events = List<Text>(), box = @box
+  for step in @moves {
+    events.append(model.move(@sticks, edit box, step))
+    events.push("{box.low}")
+  }
+
+  events
+}
+
+fn World.expect_events(self, expected: [Text]) {
+  events = @by_program()
+  if events != expected { panic("{@text()}gave {events}\nbut should give {expected}") }
+}
+
+test "every contact and position matches the model's" {
+  set_time_limit(120s)
+  var rng = random.new(each(0..4))
+  for _ in 0..150 {
+    runs = random_runs(edit rng)
+    world = random_world(edit rng, runs.flat_map(run => run.pieces()))
+    world.expect_events(world.by_model())
+  }
+}
+
+test "cutting segments into pieces, in any order, changes nothing" {
+  set_time_limit(120s)
+  var rng = random.new(each(4..8))
+  for _ in 0..1000 {
+    runs = random_runs(edit rng)
+    world = random_world(edit rng, runs.map(run => run.whole()))
+    var pieces = runs.flat_map(run => run.pieces())
+    rng.shuffle(edit pieces)
+    World { ..world, sticks: pieces }.expect_events(world.by_program())
+  }
+}
