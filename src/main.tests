@@ -54,6 +54,55 @@ test "bad input is refused before anything is printed" with scenarios {
   })
 }
 
+fn check_log(log: Str, flags: Str = "") -> CommandResult {
+  write_file("log", log)
+  run_command("drift --log log {flags}")
+}
+
+test "a log that agrees exits with 0" with scenarios {
+  with_tool(() => {
+    agreed = CommandResult { stdout: "{drift_report}the log agrees with every move\n" }
+    expect check_log("1/3 0.5\n1 -0.5\n") == agreed
+    expect check_log("0.333 0.5\n1 -0.5\n", "--tolerance 1e-3") == agreed
+  })
+}
+
+test "only the first disagreement is flagged, and the run goes on" with scenarios {
+  stdout = """
+    start at (0, 0)
+    move 1 by (1/3, 1/2)
+      ends at (1/3, 1/2)
+      LOG DISAGREES: its line 2 has (1/3, 0.25), which is off by about (0, -0.25)
+    move 2 by (2/3, -1)
+      ends at (1, -1/2)
+    the log first disagrees at move 1
+
+    """
+
+  with_tool(() => {
+    expect check_log("# x y\n1/3 0.25\n9 9\n9 9\n") == CommandResult { exit_code: 1, stdout }
+  })
+}
+
+test "a log that's too short or too long disagrees" with scenarios {
+  with_tool(() => {
+    short = "  LOG DISAGREES: it has no position for this move\nthe log first disagrees at move 2\n"
+    expect check_log("1/3 0.5\n") == CommandResult { exit_code: 1, stdout: drift_report + short }
+    long = "the log first disagrees at its line 3, which is after the last move\n"
+    expect check_log("1/3 0.5\n1 -0.5\n1 -0.5\n")
+      == CommandResult { exit_code: 1, stdout: drift_report + long }
+  })
+}
+
+test "a bad log or tolerance is refused" with scenarios {
+  with_tool(() => {
+    expect check_log("1/3 0.5\n1\n") == refusal("log: line 2: expected X Y")
+    expect check_log("", "--tolerance wide") == refusal("--tolerance isn't a number")
+    expect check_log("", "--tolerance=-1") == refusal("--tolerance is below 0")
+    expect run_command("drift --tolerance 1").exit_code == 2
+  })
+}
+
 test "a reader that goes away ends the tool with 141" with scenarios {
   with_tool(() => {
     process = start_command("drift")

@@ -1,10 +1,13 @@
 // Plays a scene's moves, and words what happens.
+import ./game_log { GameLog }
 import ./scene { Scene }
 import ./slide { Contact }
 
+pub type Verdict = no_log | agrees | disagrees_at(move: Int) | goes_on(line: Int)
+
 // Passes the report to `print` as it goes, so that a long one needn't be kept in memory.
-pub fn play<E>(scene: Scene, print: fn([u8]) fails E) {
-  var body = scene.body
+pub fn play<E>(scene: Scene, log: GameLog?, print: fn([u8]) fails E) -> Verdict {
+  var body = scene.body, verdict: Verdict = if log is none { :no_log } else { :agrees }
   print("start at {body.position()}\n")
   for index, step in scene.moves {
     outcome = slide.move(scene.level, body, step)
@@ -12,6 +15,26 @@ pub fn play<E>(scene: Scene, print: fn([u8]) fails E) {
     print("move {index + 1} by {step}\n")
     for contact in outcome.contacts { print("  {describe(contact)}\n") }
     print("  ends at {body.position()}\n")
+    if verdict is :agrees and log?.disagreement(index, body.position()) is some(difference) {
+      print("  LOG DISAGREES: {difference}\n")
+      verdict = :disagrees_at(index + 1)
+    }
+  }
+
+  if verdict is :agrees and log?.extra_line(scene.moves.size) is some(line) {
+    verdict = :goes_on(line)
+  }
+
+  print(summary(verdict))
+  verdict
+}
+
+fn summary(verdict: Verdict) -> Text {
+  match verdict {
+    :no_log => ""
+    :agrees => "the log agrees with every move\n"
+    :disagrees_at(move) => "the log first disagrees at move {move}\n"
+    :goes_on(line) => "the log first disagrees at its line {line}, which is after the last move\n"
   }
 }
 

@@ -1,0 +1,57 @@
+// A game's own record of where the box was after each move, and how it compares with ours.
+import ./fraction { Fraction }
+import ./geometry { Offset }
+import ./lines { Line }
+
+// `position` is none if the game printed NaN or an infinity. That's the game's mistake and not the
+// file's, so it mustn't stop the moves before it from being checked.
+data Entry { line: Int, as_written: Text, position: Offset? }
+
+pub type GameLog { entries: List<Entry>, tolerance: Fraction }
+
+pub fn parse(text: Str, tolerance: Fraction) -> GameLog {
+  GameLog { entries: lines.split(text).map(line => parse_entry(line)), tolerance }
+}
+
+fn parse_entry(line: Line) -> Entry {
+  [x_word, y_word] = line.words else fail line.problem("expected X Y")
+  position: Offset? = match (parse_coordinate(line, x_word), parse_coordinate(line, y_word)) {
+    (some(x), some(y)) => Offset(x, y)
+    else => none
+  }
+
+  Entry { line: line.number, as_written: "({x_word}, {y_word})", position }
+}
+
+fn parse_coordinate(line: Line, word: Str) -> Fraction? {
+  lower = word.lower_ascii()
+  unsigned = lower.strip_prefix("-") else lower.trim_prefix("+")
+  if unsigned is "nan" | "inf" | "infinity" { none } else { line.fraction(word) }
+}
+
+// Says how the log differs from the true `position` after the move at `index`, if it does.
+pub fn GameLog.disagreement(self, index: Size, position: Offset) -> Text? {
+  entry = @entries.get(index) else return "it has no position for this move"
+  found = "its line {entry.line} has {entry.as_written}"
+  logged = entry.position else return found
+  x_error = logged.x().minus(position.x())
+  y_error = logged.y().minus(position.y())
+  if x_error.abs().compare(@tolerance) <= 0 and y_error.abs().compare(@tolerance) <= 0 {
+    return none
+  }
+
+  "{found}, which is off by about ({approximately(x_error)}, {approximately(y_error)})"
+}
+
+// Returns the line of the first position that has no move, if there is one.
+pub fn GameLog.extra_line(self, move_count: Size) -> Int? { @entries.get(move_count)?.line }
+
+// An exact error can be thousands of digits long. One that no float can hold is given in full.
+fn approximately(error: Fraction) -> Text {
+  if error.top.divide_to_float(error.bottom) is some(float)
+      and (float != 0.0 or error.top.is_zero()) {
+    "{float}"
+  } else {
+    "{error}"
+  }
+}

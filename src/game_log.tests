@@ -1,0 +1,33 @@
+import ./lines { BadLine }
+
+fn number(text: Str) -> Fraction { fraction.parse(text) else panic("it's a number") }
+
+// Compares a log of one line with the position (1/3, -2).
+fn verdict(line: Str, tolerance: Str = "0") -> Text {
+  parse(line, number(tolerance)).disagreement(0, Offset(number("1/3"), number("-2"))) else "agrees"
+}
+
+test "with no tolerance, only the exact position agrees" {
+  expect verdict(each("1/3 -2", "2/6 -2.0 # landed")) == "agrees"
+  expect verdict("1/3 -1.5") == "its line 1 has (1/3, -1.5), which is off by about (0, 0.5)"
+  expect verdict("0.333333333333333333333333 -2") != "agrees"
+}
+
+test "the tolerance applies to each axis, both ways, and includes its limit" {
+  expect verdict(each("5/6 -1.5", "-1/6 -2.5"), "0.5") == "agrees"
+  expect verdict(each("0.8334 -2", "-0.1667 -2", "1/3 -1.4999", "1/3 -2.5001"), "0.5") != "agrees"
+}
+
+test "a position that isn't finite disagrees" {
+  word = each("nan", "-nan", "NaN", "inf", "+Inf", "-Infinity")
+  expect verdict("1/3 {word}", "1e999") == "its line 1 has (1/3, {word})"
+}
+
+test "an error that no float can hold is given in full" {
+  expect approximately(number("1e400")) == "1{"0".repeat(400)}"
+  expect approximately(number("1e-400")) == "1/1{"0".repeat(400)}"
+}
+
+test "a line that isn't a position is refused" {
+  expect verdict(each("\n1", "\n1 2 3", "\nnan x")) fails BadLine { number: 2, .. }
+}
