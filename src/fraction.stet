@@ -53,6 +53,16 @@ pub Fraction is Shown {
   }
 }
 
+// Returns the nearest decimal with that many places. A half goes to the even digit.
+pub fn Fraction.to_fixed(self, places: Size) -> Text {
+  rounded =
+    @top.mul(ten_to(places)).div_rounded(@bottom, :half_even) else panic("a denominator is never 0")
+  sign = if rounded.sign() < 0 { "-" } else { "" }
+  digits = rounded.abs().decimal().pad_start(places + 1, '0')
+  point = digits.size - places
+  if places == 0 { "{sign}{digits}" } else { "{sign}{digits[..point]}.{digits[point..]}" }
+}
+
 // Reads a number such as 7, -7/2, 3.5 or 35e-1, with no rounding.
 pub fn parse(text: Str) -> Fraction? {
   if text.cut('/') is (top, some(bottom)) {

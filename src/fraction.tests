@@ -30,3 +30,12 @@ test "arithmetic" {
   expect "{whole(-6).times(third)}" == "-2"
   expect [third.compare(whole(0)), third.compare(third), third.compare(whole(1))] == [1, 0, -1]
 }
+
+fn fixed(text: Str, places: Size) -> Text {
+  (parse(text) else panic("it's a number")).to_fixed(places)
+}
+
+test "rounding for display" {
+  expect [fixed("2/3", 3), fixed("-1/40", 3), fixed("-1/40", 1)] == ["0.667", "-0.025", "0.0"]
+  expect [fixed("5/2", 0), fixed("-7/2", 0), fixed("99.96", 1)] == ["2", "-4", "100.0"]
+}

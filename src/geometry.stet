@@ -121,3 +121,33 @@ fn Body.reduced(self) -> Body {
     scale: divide_exactly(@scale, factor),
   }
 }
+
+// A rectangle with whole edges. An edge is cut back to the range of an Int, which is where every
+// segment is.
+pub data Area { left: Int, right: Int, bottom: Int, top: Int }
+
+// Returns an area that covers the box for the whole of the step.
+pub fn Body.swept_area(self, step: Offset) -> Area {
+  (left, right) = swept_range(@corner.x, @size.x, @scale, step.x())
+  (bottom, top) = swept_range(@corner.y, @size.y, @scale, step.y())
+  Area { left, right, bottom, top }
+}
+
+fn swept_range(start: Integer, size: Integer, scale: Positive, step: Fraction) -> (Int, Int) {
+  low = floor(start, scale)
+  high = floor(start.add(size), scale).add_int(1)
+  whole_step = floor(step.top, step.bottom)
+  if whole_step.sign() < 0 {
+    (nearest_int(low.add(whole_step)), nearest_int(high))
+  } else {
+    (nearest_int(low), nearest_int(high.add(whole_step).add_int(1)))
+  }
+}
+
+fn floor(top: Integer, bottom: Positive) -> Integer {
+  (top.div_rem_floor(bottom) else panic("a denominator is never 0")).quotient
+}
+
+fn nearest_int(n: Integer) -> Int {
+  n.to_int() else if n.sign() < 0 { Int.min_value() } else { Int.max_value() }
+}

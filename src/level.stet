@@ -1,6 +1,6 @@
 // The segments of a level, and the directions in which they can push a box.
 import big { Integer }
-import ./geometry { Vector }
+import ./geometry { Area, Vector }
 
 pub data Point { x: Int, y: Int }
 
@@ -36,6 +36,13 @@ pub fn Segment.reach(self, direction: Vector) -> Integer {
   at_from = direction.dot(@from.vector())
   at_to = direction.dot(@to.vector())
   if at_from.compare(at_to) > 0 { at_from } else { at_to }
+}
+
+pub fn Segment.is_outside(self, area: Area) -> Bool {
+  max(@from.x, @to.x) < area.left
+    or min(@from.x, @to.x) > area.right
+    or max(@from.y, @to.y) < area.bottom
+    or min(@from.y, @to.y) > area.top
 }
 
 // Returns true if the segment, which is one of the level's, stops a box that comes from that side.

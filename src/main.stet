@@ -1,4 +1,4 @@
-// slide [SCENE] [--log FILE] [--tolerance DISTANCE]
+// slide [SCENE] [--log FILE] [--tolerance DISTANCE] [--decimals N]
 //
 // Reads the files and chooses the exit code. No other module uses a port.
 import cli
@@ -7,7 +7,7 @@ import system
 import ./fraction
 import ./game_log { GameLog }
 import ./lines { BadLine }
-import ./report { Verdict }
+import ./report { Notation, Verdict }
 import ./scene { NoBox, Scene }
 
 // Moves a box through a level, and prints each contact exactly.
@@ -15,10 +15,14 @@ data Options {
   scene: cli.File?,  // the level, the box and its moves (standard input if it's left out)
   log: cli.File?,    // a game's positions to check, with a line X Y for each move
   tolerance: Text?,  // how far off the log may be on each axis (0 if it's left out)
+  decimals: u8?,     // print numbers rounded to N places, in place of fractions
 } where tolerance is none or log is not none, "--tolerance needs --log"
 
 Options is cli.Cli {
-  scene as "SCENE", log as "--log FILE", tolerance as "--tolerance DISTANCE"
+  scene as "SCENE",
+  log as "--log FILE",
+  tolerance as "--tolerance DISTANCE",
+  decimals as "--decimals N"
 }
 
 type Failure = bad_input(Text) | output_lost(Text)
@@ -57,8 +61,9 @@ fn read_log(options: Options) -> GameLog? {
 fn run(options: Options) -> Verdict {
   log = read_log(options)
   given = read_scene(options.scene)
+  notation: Notation = if options.decimals is some(places) { :decimals(places) } else { :exact }
   var verdict: Verdict = :no_log
-  io.with_stdout(print => { verdict = report.play(given, log, print) }) catch e {
+  io.with_stdout(print => { verdict = report.play(given, log, notation, print) }) catch e {
     fail Failure.output_lost("the output is incomplete: {e.text()}")
   }
 

@@ -67,6 +67,24 @@ test "a log that agrees exits with 0" with scenarios {
   })
 }
 
+test "--decimals rounds what's printed, and nothing else" with scenarios {
+  stdout = """
+    start at (0.00, 0.00)
+    move 1 by (0.33, 0.50)
+      ends at (0.33, 0.50)
+    move 2 by (0.67, -1.00)
+      t=0.50 at (0.67, 0.00) hits platform 4 facing (0, 1), with (0.33, 0.00) left
+      ends at (1.00, 0.00)
+    the log agrees with every move
+
+    """
+
+  with_tool(() => {
+    write_file("drift", "{drift}platform -9 0 9 0\n")
+    expect check_log("1/3 0.5\n1 0\n", "--decimals 2") == CommandResult { stdout }
+  })
+}
+
 test "only the first disagreement is flagged, and the run goes on" with scenarios {
   stdout = """
     start at (0, 0)

@@ -77,8 +77,11 @@ pub fn Surface.normal(self) -> Vector { @segment.normal(@side).direction() }
 pub data Hit { time: Fraction, surfaces: List<Surface> }
 
 pub fn first_hit(level: [Segment], body: Body, step: Offset) -> Hit? {
+  area = body.swept_area(step)
   var first: Hit? = none
   for segment in level {
+    if segment.is_outside(area) { continue }  // This spares most segments the exact arithmetic.
+
     found = impact(segment, body, step) else continue
     solid_sides = found.sides.filter(side => is_solid(level, segment, side))
     if solid_sides.is_empty() { continue }

@@ -45,4 +45,6 @@ test "the largest coordinates don't overflow" {
   low = Int.min_value()
   high = Int.max_value()
   expect hit("0 3 1 1", "0 -4", "wall {low} {low} {high} {high}") == "1/2: 3 front"
+  expect hit("1e19 0 1 1", "-2e19 0", "wall {high} 0 {high} 1").ends_with(": 3 back")
+  expect hit("-1e19 0 1 1", "2e19 0", "wall {low} 0 {low} 1").ends_with(": 3 front")
 }
