@@ -8,6 +8,18 @@ pub type Positive = Integer where it.sign() > 0
 // This needn't be in lowest terms, so use `compare` and not `==`.
 pub data Fraction { top: Integer, bottom: Positive }
 
+// A fraction for claims to range over.
+pub spec data Ratio { top: Int, bottom: Int }
+
+pub spec fn Fraction.ratio(self) -> Ratio { Ratio { top: @top.value(), bottom: @bottom.value() } }
+
+// Says that this is from 0 to `limit`.
+pub spec fn Ratio.is_up_to(self, limit: Ratio) -> Bool {
+  @top >= 0 and @bottom > 0 and @top * limit.bottom <= limit.top * @bottom
+}
+
+pub spec fn one() -> Ratio { Ratio { top: 1, bottom: 1 } }
+
 pub fn whole(n: Int) -> Fraction {
   Fraction { top: Integer.from_int(n), bottom: Integer.from_int(1) }
 }
@@ -41,6 +53,8 @@ pub fn common_factor(a: Integer, b: Integer) -> Positive {
 }
 
 pub fn divide_exactly(n: Integer, factor: Positive) -> Integer {
+  claim result.value() * factor.value() == n.value()
+
   division = n.div_rem_floor(factor) else panic("a factor is never 0")
   if not division.remainder.is_zero() { panic("a factor leaves no remainder") }
   division.quotient

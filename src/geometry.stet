@@ -1,7 +1,9 @@
 // The box and its motion. Each keeps whole numbers over one shared denominator, its `scale`, so
 // that the tests for a collision are sums and products of whole numbers.
 import big { Integer }
-import ./fraction { Fraction, Positive, common_factor, divide_exactly }
+import ./fraction { Fraction, Positive, Ratio, common_factor, divide_exactly }
+
+part proofs/geometry
 
 pub data Vector { x: Integer, y: Integer }
 
@@ -93,6 +95,44 @@ pub fn Body.new(corner: Offset, size: Offset) -> Body {
   }.reduced()
 }
 
+// A box for claims to talk about. Its corner is at (x / scale, y / scale), and likewise its size.
+pub spec data Place { x: Int, y: Int, width: Int, height: Int, scale: Int }
+
+pub spec fn Body.place(self) -> Place {
+  Place {
+    x: @corner.x.value(),
+    y: @corner.y.value(),
+    width: @size.x.value(),
+    height: @size.y.value(),
+    scale: @scale.value(),
+  }
+}
+
+// The same box, written over a larger denominator.
+pub spec fn Place.rescaled(self, factor: Int) -> Place {
+  Place {
+    x: @x * factor,
+    y: @y * factor,
+    width: @width * factor,
+    height: @height * factor,
+    scale: @scale * factor,
+  }
+}
+
+pub spec fn Place.is_same(self, other: Place) -> Bool {
+  @rescaled(other.scale) == other.rescaled(@scale)
+}
+
+// The box after the fraction `time` of `step`.
+pub spec fn Place.after(self, step: Offset, time: Ratio) -> Place {
+  start = @rescaled(step.scale.value() * time.bottom)
+  Place {
+    ..start,
+    x: start.x + step.vector.x.value() * (@scale * time.top),
+    y: start.y + step.vector.y.value() * (@scale * time.top),
+  }
+}
+
 pub fn Body.position(self) -> Offset { Offset { vector: @corner, scale: @scale } }
 
 // Returns the corner that's least far along `direction`, times the scale.
@@ -105,6 +145,8 @@ pub fn Body.rearmost_corner(self, direction: Vector) -> Vector {
 
 // Returns where the box is after the fraction `time` of `step`.
 pub fn Body.moved(self, step: Offset, time: Fraction) -> Body {
+  claim result.place().is_same(@place().after(step, time.ratio()))
+
   factor = step.scale.mul(time.bottom)
   Body {
     corner: @corner.times(factor).plus(step.vector.times(@scale.mul(time.top))),
@@ -114,6 +156,8 @@ pub fn Body.moved(self, step: Offset, time: Fraction) -> Body {
 }
 
 fn Body.reduced(self) -> Body {
+  claim result.place().is_same(@place())
+
   factor = @corner.factor_shared_with(@size.factor_shared_with(@scale))
   Body {
     corner: @corner.divided_by(factor),
@@ -126,28 +170,73 @@ fn Body.reduced(self) -> Body {
 // segment is.
 pub data Area { left: Int, right: Int, bottom: Int, top: Int }
 
+// Says that no Int below `low` or above `high` is strictly inside this range, which is over
+// `scale`.
+spec fn covers(low: Int, high: Int, start: Int, size: Int, scale: Int) -> Bool {
+  (low == Int.min_value() or low * scale <= start)
+    and (high == Int.max_value() or start + size <= high * scale)
+}
+
+pub spec fn Area.covers(self, box: Place) -> Bool {
+  covers(@left, @right, box.x, box.width, box.scale)
+    and covers(@bottom, @top, box.y, box.height, box.scale)
+}
+
 // Returns an area that covers the box for the whole of the step.
 pub fn Body.swept_area(self, step: Offset) -> Area {
+  claim result.covers(@place()) and result.covers(@place().after(step, fraction.one()))
+
   (left, right) = swept_range(@corner.x, @size.x, @scale, step.x())
   (bottom, top) = swept_range(@corner.y, @size.y, @scale, step.y())
   Area { left, right, bottom, top }
 }
 
 fn swept_range(start: Integer, size: Integer, scale: Positive, step: Fraction) -> (Int, Int) {
+  spec bottom = step.bottom.value()
+  claim covers(result.0, result.1, start.value(), size.value(), scale.value())
+  claim covers(
+    result.0,
+    result.1,
+    start.value() * bottom + step.top.value() * scale.value(),
+    size.value() * bottom,
+    scale.value() * bottom,
+  )
+
   low = floor(start, scale)
   high = floor(start.add(size), scale).add_int(1)
   whole_step = floor(step.top, step.bottom)
-  if whole_step.sign() < 0 {
-    (nearest_int(low.add(whole_step)), nearest_int(high))
+  zero = Integer.from_int(0)
+  (back, forward) = if whole_step.sign() < 0 {
+    (whole_step, zero)
   } else {
-    (nearest_int(low), nearest_int(high.add(whole_step).add_int(1)))
+    (zero, whole_step.add_int(1))
   }
+
+  least = nearest_int(low.add(back))
+  most = nearest_int(high.add(forward))
+  proof edges_cover(
+    least,
+    most,
+    low.value(),
+    high.value(),
+    back.value(),
+    forward.value(),
+    start.value(),
+    size.value(),
+    scale.value(),
+    step.ratio(),
+  )
+  (least, most)
 }
 
 fn floor(top: Integer, bottom: Positive) -> Integer {
+  claim result.value() * bottom.value() <= top.value() < (result.value() + 1) * bottom.value()
+
   (top.div_rem_floor(bottom) else panic("a denominator is never 0")).quotient
 }
 
 fn nearest_int(n: Integer) -> Int {
+  claim result == max(Int.min_value(), min(n.value(), Int.max_value()))
+
   n.to_int() else if n.sign() < 0 { Int.min_value() } else { Int.max_value() }
 }

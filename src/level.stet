@@ -17,8 +17,30 @@ pub data Segment { kind: Kind, from: Point, to: Point, line: Int } where from !=
 // y points up. The other four are past the segment's ends, along an axis.
 pub type Side = front | back | above | below | left | right
 
+pub spec fn Segment.normal_x(self, side: Side) -> Int {
+  match side {
+    :front => @from.y - @to.y
+    :back => @to.y - @from.y
+    :above | :below => 0
+    :left => -1
+    :right => 1
+  }
+}
+
+pub spec fn Segment.normal_y(self, side: Side) -> Int {
+  match side {
+    :front => @to.x - @from.x
+    :back => @from.x - @to.x
+    :above => 1
+    :below => -1
+    :left | :right => 0
+  }
+}
+
 // Returns a vector that points away from the segment, into that side.
 pub fn Segment.normal(self, side: Side) -> Vector {
+  claim result.x.value() == @normal_x(side) and result.y.value() == @normal_y(side)
+
   match side {
     :front => Vector { x: difference(@from.y, @to.y), y: difference(@to.x, @from.x) }
     :back => Vector { x: difference(@to.y, @from.y), y: difference(@from.x, @to.x) }
@@ -31,8 +53,14 @@ pub fn Segment.normal(self, side: Side) -> Vector {
 
 fn difference(a: Int, b: Int) -> Integer { Integer.from_int(a).sub_int(b) }
 
+pub spec fn Segment.reach_along(self, x: Int, y: Int) -> Int {
+  max(x * @from.x + y * @from.y, x * @to.x + y * @to.y)
+}
+
 // Returns how far the segment extends along `direction`, times the length of that vector.
 pub fn Segment.reach(self, direction: Vector) -> Integer {
+  claim result.value() == @reach_along(direction.x.value(), direction.y.value())
+
   at_from = direction.dot(@from.vector())
   at_to = direction.dot(@to.vector())
   if at_from.compare(at_to) > 0 { at_from } else { at_to }

@@ -1,10 +1,16 @@
 // Reads a scene: a level, a box, and the moves that it attempts.
+import ./clearance { is_outside_walls }
 import ./geometry { Body, Offset }
 import ./level { Kind, Point, Segment }
 import ./lines { BadLine, Line }
 import ./sweep
 
-pub data Scene { level: List<Segment>, body: Body, moves: List<Offset> }
+pub type Scene {
+  pub readonly level: List<Segment>,
+  pub readonly body: Body,
+  pub readonly moves: List<Offset>,
+}
+  claim is_outside_walls(@level, @body)
 
 pub data NoBox {}
 

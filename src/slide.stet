@@ -1,9 +1,12 @@
 // Carries out one move: goes to the earliest contact, removes the motion into what was hit, and
 // carries on with what remains.
-import ./fraction { Fraction }
+import ./clearance { is_outside_walls, never_cuts }
+import ./fraction { Fraction, Ratio, one }
 import ./geometry { Body, Offset, Vector }
 import ./level { Segment }
 import ./sweep { Surface }
+
+part proofs/slide
 
 pub data Contact {
   time: Fraction,  // as a fraction of the whole move
@@ -14,16 +17,39 @@ pub data Contact {
 
 pub data Outcome { contacts: List<Contact>, end: Body }
 
+spec fn is_clear_line(level: [Segment], from: Body, to: Body) -> Bool {
+  opaque
+  every wall in level {
+    if wall.kind is :wall { never_cuts(wall, from.place(), to.place()) }
+  }
+}
+
+// Says that no wall cuts the box on its way from `start`, through each contact, to `end`.
+spec fn is_clear_path(level: [Segment], start: Body, contacts: [Contact], end: Body) -> Bool {
+  last = contacts.last() else return is_clear_line(level, start, end)
+  is_clear_path(level, start, contacts[..contacts.size - 1], last.body)
+    and is_clear_line(level, last.body, end)
+}
+
 // The loop needs no limit, and one would stop a fast box partway round a curve. A slide is never
 // blocked at once, so each contact after the first is at a new point where two of the level's
 // surfaces cross. There are only so many of those, so each slide uses up at least a fixed distance.
 pub fn move(level: [Segment], start: Body, attempt: Offset) -> Outcome {
+  proved require is_outside_walls(level, start)
+  claim is_clear_path(level, start, result.contacts, result.end)
+  claim is_outside_walls(level, result.end)
+
   all = fraction.whole(1)
   var contacts = List<Contact>(), body = start, step = attempt, time_left = all
   while sweep.first_hit(level, body, step) is some(hit) {
+    invariant is_outside_walls(level, body)
+    invariant is_clear_so_far(level, start, contacts, body)
+
+    spec before = body
     unused = all.minus(hit.time)
     time_left = time_left.times(unused).reduced()
     body = body.moved(step, hit.time)
+    proof line_is_clear(level, before, step, hit.time.ratio(), body)
     turn = deflect(level, body, step.times(unused), hit.surfaces)
     step = turn.step
     contacts.push(Contact {
@@ -34,7 +60,9 @@ pub fn move(level: [Segment], start: Body, attempt: Offset) -> Outcome {
     })
   }
 
-  Outcome { contacts, end: body.moved(step, all) }
+  end = body.moved(step, all)
+  proof line_is_clear(level, body, step, one(), end)
+  Outcome { contacts, end }
 }
 
 data Deflection { step: Offset, surfaces: List<Surface> }

@@ -4,34 +4,75 @@
 // gap on each side changes at a steady rate, so the time at which that closes is one fraction. No
 // position along the way is sampled, which is why speed makes no difference.
 import big { Integer }
-import ./fraction { Fraction }
-import ./geometry { Body, Offset, Vector }
+import ./clearance { heading, is_apart, margin, stays_apart }
+import ./fraction { Fraction, Ratio, one }
+import ./geometry { Area, Body, Offset, Place, Vector }
 import ./level { Segment, Side, is_solid }
+
+part proofs/sweep
 
 // After the fraction t of a step, the gap is a positive multiple of `size + rate * t`.
 data Gap { side: Side, size: Integer, rate: Integer }
 
+spec fn Gap.at(self, time: Ratio) -> Int { @size.value() * time.bottom + @rate.value() * time.top }
+
+spec fn Gap.measures(self, segment: Segment, body: Body, step: Offset) -> Bool {
+  @size.value() == margin(segment, @side, body.place()) * step.scale.value()
+    and @rate.value() == heading(segment, @side, step) * body.scale.value()
+}
+
+fn all_gaps(segment: Segment, body: Body, step: Offset) -> List<Gap> {
+  claim every gap in result { gap.measures(segment, body, step) }
+  claim is_apart(segment, body.place()) == any gap in result { gap.size.value() >= 0 }
+
+  proof apart_on_a_side(segment, body.place())
+  Side.all.map(side => gap_on(side, segment, body, step))
+}
+
 fn gap_on(side: Side, segment: Segment, body: Body, step: Offset) -> Gap {
+  claim result.side == side and result.measures(segment, body, step)
+  claim (result.size.value() >= 0) == (margin(segment, side, body.place()) >= 0)
+
   Gap {
     side,
-    size: clearance(side, segment, body).mul(step.scale),
+    size: margin_on(side, segment, body).mul(step.scale),
     rate: segment.normal(side).dot(step.vector).mul(body.scale),
   }
 }
 
 // This is 0 or more if the box is wholly on that side of the segment.
-fn clearance(side: Side, segment: Segment, body: Body) -> Integer {
+fn margin_on(side: Side, segment: Segment, body: Body) -> Integer {
+  claim result.value() == margin(segment, side, body.place())
+
   normal = segment.normal(side)
   normal.dot(body.rearmost_corner(normal)).sub(segment.reach(normal).mul(body.scale))
 }
 
+fn is_negative(n: Integer) -> Bool {
+  claim result == (n.value() < 0)
+
+  n.sign() < 0
+}
+
+// A gap of 0 counts as open, since touching isn't overlapping.
+fn Gap.is_open(self) -> Bool { not is_negative(@size) }
+
+fn Gap.is_shrinking(self) -> Bool { is_negative(@rate) }
+
+fn Gap.is_closing(self) -> Bool { @is_open() and @is_shrinking() }
+
+fn Gap.closing_time(self) -> Fraction { Fraction { top: @size, bottom: @rate.neg() } }
+
 fn Gap.sign_at(self, time: Fraction) -> Int {
+  claim (result >= 0) == (@at(time.ratio()) >= 0) and (result == 0) == (@at(time.ratio()) == 0)
+
   @size.mul(time.bottom).add(@rate.mul(time.top)).sign()
 }
 
-// A box that only touches a segment doesn't overlap it.
 pub fn overlaps(segment: Segment, body: Body) -> Bool {
-  Side.all.all(side => clearance(side, segment, body).sign() < 0)
+  claim result == not is_apart(segment, body.place())
+
+  all_gaps(segment, body, Offset.zero()).all(gap => not gap.is_open())
 }
 
 // `sides` has the one that the box comes from, or two if an end pokes at the box's corner.
@@ -40,33 +81,70 @@ data Impact { time: Fraction, sides: List<Side> }
 // Returns the moment after which the box would overlap the segment, if that's within the step. A
 // box that's already partway through a platform has no such moment.
 fn impact(segment: Segment, body: Body, step: Offset) -> Impact? {
-  gaps = Side.all.map(side => gap_on(side, segment, body, step))
-  if gaps.any(gap => gap.size.sign() >= 0 and gap.rate.sign() >= 0) { return none }
-
-  time = try last_to_close(gaps)
-  if time.compare(fraction.whole(1)) > 0 { return none }
-
-  // If another gap has opened by then, the box goes past the segment's end.
-  if gaps.any(gap => gap.rate.sign() >= 0 and gap.sign_at(time) >= 0) { return none }
-
-  // A box that touches the segment's face hits only that, even at the very end. So the ends that
-  // meet at a seam are never surfaces.
-  touching = gaps.filter(gap => gap.sign_at(time) == 0).map(gap => gap.side)
-  faces = touching.filter(side => side is :front | :back)
-  Impact { time, sides: if faces.is_empty() { touching } else { faces } }
-}
-
-// Returns when the last of the gaps that are open and shrinking closes, or none if there are none.
-fn last_to_close(gaps: [Gap]) -> Fraction? {
-  var latest: Fraction? = none
-  for gap in gaps {
-    if gap.size.sign() < 0 or gap.rate.sign() >= 0 { continue }
-    time = Fraction { top: gap.size, bottom: gap.rate.neg() }
-    if latest is some(other) and time.compare(other) <= 0 { continue }
-    latest = time
+  claim if result is some(found) {
+    found.time.ratio().is_up_to(one()) and not found.sides.is_empty()
   }
 
-  latest
+  claim if is_apart(segment, body.place()) {
+    stays_apart(segment, body, step, if result is some(found) { found.time.ratio() } else { one() })
+  }
+
+  gaps = all_gaps(segment, body, step)
+  if gaps.first_where(gap => gap.is_open() and not gap.is_shrinking()) is some(open) {
+    proof one_gap_holds(segment, body, step, open, one())
+    return none
+  }
+
+  prove every gap in gaps {
+    if gap.size.value() >= 0 { gap.is_closing() }
+  }
+
+  last = try last_to_close(gaps)
+  time = last.closing_time()
+  proof one_gap_holds(segment, body, step, last, time.ratio())
+  if time.compare(fraction.whole(1)) > 0 {
+    proof one_gap_holds(segment, body, step, last, one())
+    return none
+  }
+
+  // If another gap has opened by then, the box goes past the segment's end.
+  if gaps.first_where(gap => not gap.is_shrinking() and gap.sign_at(time) >= 0) is some(next) {
+    proof next_gap_takes_over(segment, body, step, next, time.ratio())
+    return none
+  }
+
+  prove last.at(time.ratio()) == 0
+  Impact { time, sides: sides_hit(gaps, time) }
+}
+
+// A box that touches the segment's face hits only that, even at the very end. So the ends that meet
+// at a seam are never surfaces.
+fn sides_hit(gaps: [Gap], time: Fraction) -> List<Side> {
+  claim every gap in gaps {
+    if gap.at(time.ratio()) == 0 { not result.is_empty() }
+  }
+
+  touching = gaps.filter(gap => gap.sign_at(time) == 0).map(gap => gap.side)
+  faces = touching.filter(side => side is :front | :back)
+  if faces.is_empty() { touching } else { faces }
+}
+
+// Of the gaps that are closing, returns the one that stays open longest.
+fn last_to_close(gaps: [Gap]) -> Gap? {
+  claim every gap in gaps {
+    if gap.is_closing() { result is not none }
+  }
+
+  claim if result is some(last) { gaps.has(last) and last.is_closing() }
+
+  var last: Gap? = none
+  for gap in gaps {
+    if not gap.is_closing() { continue }
+    if last is some(other) and gap.closing_time().compare(other.closing_time()) <= 0 { continue }
+    last = gap
+  }
+
+  last
 }
 
 pub data Surface { segment: Segment, side: Side }
@@ -76,11 +154,34 @@ pub fn Surface.normal(self) -> Vector { @segment.normal(@side).direction() }
 // All that the box runs into at one moment, in the level's order.
 pub data Hit { time: Fraction, surfaces: List<Surface> }
 
+// The fraction of its step that the box travels.
+pub spec fn free_time(hit: Hit?) -> Ratio {
+  if hit is some(found) { found.time.ratio() } else { one() }
+}
+
+pub spec fn is_respected(segment: Segment, body: Body, step: Offset, until: Ratio) -> Bool {
+  if segment.kind is :wall and is_apart(segment, body.place()) {
+    stays_apart(segment, body, step, until)
+  } else {
+    true
+  }
+}
+
 pub fn first_hit(level: [Segment], body: Body, step: Offset) -> Hit? {
+  claim if result is some(hit) { hit.time.ratio().is_up_to(one()) }
+  claim every wall in level { is_respected(wall, body, step, free_time(result)) }
+
   area = body.swept_area(step)
   var first: Hit? = none
-  for segment in level {
-    if segment.is_outside(area) { continue }  // This spares most segments the exact arithmetic.
+  for index, segment in level {
+    invariant free_time(first).is_up_to(one())
+    invariant every wall in level[..index] { is_respected(wall, body, step, free_time(first)) }
+
+    // This spares most segments the exact arithmetic.
+    if segment.is_outside(area) {
+      proof outside_stays_apart(segment, body, step, area)
+      continue
+    }
 
     found = impact(segment, body, step) else continue
     solid_sides = found.sides.filter(side => is_solid(level, segment, side))

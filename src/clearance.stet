@@ -1,0 +1,80 @@
+// What it means for a box to be clear of a segment, for claims to use. None of this is built.
+import ./fraction { Ratio, one }
+import ./geometry { Body, Offset, Place }
+import ./level { Segment, Side }
+
+part proofs/clearance
+
+// Says that the point at the fraction `along` of the segment is strictly inside the box.
+pub spec fn is_inside(segment: Segment, along: Ratio, box: Place) -> Bool {
+  x = (segment.from.x * (along.bottom - along.top) + segment.to.x * along.top) * box.scale
+  y = (segment.from.y * (along.bottom - along.top) + segment.to.y * along.top) * box.scale
+  box.x * along.bottom < x < (box.x + box.width) * along.bottom
+    and box.y * along.bottom < y < (box.y + box.height) * along.bottom
+}
+
+// The box at the fraction `time` of the straight line from `start` to `end`.
+pub spec fn between(start: Place, end: Place, time: Ratio) -> Place {
+  a = start.rescaled(end.scale * (time.bottom - time.top))
+  b = end.rescaled(start.scale * time.top)
+  Place {
+    x: a.x + b.x,
+    y: a.y + b.y,
+    width: a.width + b.width,
+    height: a.height + b.height,
+    scale: a.scale + b.scale,
+  }
+}
+
+// Says that no point of the segment is ever inside a box that goes straight from `start` to `end`.
+pub spec fn never_cuts(segment: Segment, start: Place, end: Place) -> Bool {
+  opaque
+  every time: Ratio {
+    every along: Ratio {
+      if time.is_up_to(one()) and along.is_up_to(one()) {
+        not is_inside(segment, along, between(start, end, time))
+      }
+    }
+  }
+}
+
+// How far the whole box is past the whole segment in the direction (x, y), times a positive number.
+pub spec fn margin_along(segment: Segment, x: Int, y: Int, box: Place) -> Int {
+  rear_x = if x < 0 { box.x + box.width } else { box.x }
+  rear_y = if y < 0 { box.y + box.height } else { box.y }
+  x * rear_x + y * rear_y - segment.reach_along(x, y) * box.scale
+}
+
+// This is 0 or more if the box is wholly on that side of the segment.
+pub spec fn margin(segment: Segment, side: Side, box: Place) -> Int {
+  opaque
+  margin_along(segment, segment.normal_x(side), segment.normal_y(side), box)
+}
+
+pub spec fn is_apart(segment: Segment, box: Place) -> Bool {
+  margin(segment, :front, box) >= 0
+    or margin(segment, :back, box) >= 0
+    or margin(segment, :above, box) >= 0
+    or margin(segment, :below, box) >= 0
+    or margin(segment, :left, box) >= 0
+    or margin(segment, :right, box) >= 0
+}
+
+pub spec fn is_outside_walls(level: [Segment], body: Body) -> Bool {
+  every wall in level {
+    if wall.kind is :wall { is_apart(wall, body.place()) }
+  }
+}
+
+// This is below 0 if the step goes toward the segment from that side.
+pub spec fn heading(segment: Segment, side: Side, step: Offset) -> Int {
+  segment.normal_x(side) * step.vector.x.value() + segment.normal_y(side) * step.vector.y.value()
+}
+
+// Says that the box is apart from the segment for the whole step, up to the fraction `until`.
+pub spec fn stays_apart(segment: Segment, body: Body, step: Offset, until: Ratio) -> Bool {
+  opaque
+  every time: Ratio {
+    if time.is_up_to(until) { is_apart(segment, body.place().after(step, time)) }
+  }
+}

@@ -1,0 +1,250 @@
+part of clearance
+
+// A margin changes at a steady rate during a step.
+pub proof fn margin_after(segment: Segment, side: Side, box: Place, step: Offset, time: Ratio) {
+  claim margin(segment, side, box.after(step, time))
+    == margin(segment, side, box) * step.scale.value() * time.bottom
+      + heading(segment, side, step) * box.scale * time.top
+
+  unfold margin
+  margin_along_after(segment, segment.normal_x(side), segment.normal_y(side), box, step, time)
+}
+
+proof fn margin_along_after(
+  segment: Segment,
+  x: Int,
+  y: Int,
+  box: Place,
+  step: Offset,
+  time: Ratio,
+) {
+  claim margin_along(segment, x, y, box.after(step, time))
+    == margin_along(segment, x, y, box) * step.scale.value() * time.bottom
+      + (x * step.vector.x.value() + y * step.vector.y.value()) * box.scale * time.top
+}
+
+proof fn margin_rescaled(segment: Segment, side: Side, box: Place, factor: Int) {
+  claim margin(segment, side, box.rescaled(factor)) == margin(segment, side, box) * factor
+
+  unfold margin
+}
+
+proof fn margin_between(segment: Segment, side: Side, start: Place, end: Place, time: Ratio) {
+  claim margin(segment, side, between(start, end, time))
+    == margin(segment, side, start) * (end.scale * (time.bottom - time.top))
+      + margin(segment, side, end) * (start.scale * time.top)
+
+  unfold margin
+}
+
+pub proof fn same_margin(segment: Segment, side: Side, a: Place, b: Place) {
+  require a.is_same(b)
+  claim margin(segment, side, a) * b.scale == margin(segment, side, b) * a.scale
+
+  margin_rescaled(segment, side, a, b.scale)
+  margin_rescaled(segment, side, b, a.scale)
+}
+
+// A box that's wholly on one side of a segment has no point of it inside.
+proof fn nothing_inside(segment: Segment, side: Side, along: Ratio, box: Place) {
+  require margin(segment, side, box) >= 0, along.is_up_to(one()), box.scale > 0
+  claim not is_inside(segment, along, box)
+
+  unfold margin
+  nothing_inside_along(segment, segment.normal_x(side), segment.normal_y(side), along, box)
+}
+
+proof fn nothing_inside_along(segment: Segment, x: Int, y: Int, along: Ratio, box: Place) {
+  require margin_along(segment, x, y, box) >= 0,
+    x != 0 or y != 0,
+    along.is_up_to(one()),
+    box.scale > 0
+  claim not is_inside(segment, along, box)
+
+  if is_inside(segment, along, box) {
+    point_x = (segment.from.x * (along.bottom - along.top) + segment.to.x * along.top) * box.scale
+    point_y = (segment.from.y * (along.bottom - along.top) + segment.to.y * along.top) * box.scale
+    rear_x = if x < 0 { box.x + box.width } else { box.x }
+    rear_y = if y < 0 { box.y + box.height } else { box.y }
+    reach = segment.reach_along(x, y)
+    prove x * point_x + y * point_y > (x * rear_x + y * rear_y) * along.bottom
+    at_from = x * segment.from.x + y * segment.from.y
+    at_to = x * segment.to.x + y * segment.to.y
+    mul_monotonic(at_from, reach, along.bottom - along.top)
+    mul_monotonic(at_to, reach, along.top)
+    mul_monotonic(
+      at_from * (along.bottom - along.top) + at_to * along.top,
+      reach * along.bottom,
+      box.scale,
+    )
+    mul_monotonic(reach * box.scale, x * rear_x + y * rear_y, along.bottom)
+    prove x * point_x + y * point_y <= reach * along.bottom * box.scale
+  }
+}
+
+pub proof fn stays_apart_sooner(
+  segment: Segment,
+  body: Body,
+  step: Offset,
+  sooner: Ratio,
+  later: Ratio,
+) {
+  require stays_apart(segment, body, step, later), sooner.is_up_to(later), later.bottom > 0
+  claim stays_apart(segment, body, step, sooner)
+
+  unfold stays_apart
+  prove every time: Ratio {
+    if time.is_up_to(sooner) { time.is_up_to(later) }
+  } by {
+    order_chains(time, sooner, later)
+  }
+}
+
+pub proof fn order_chains(a: Ratio, b: Ratio, c: Ratio) {
+  require a.is_up_to(b), b.is_up_to(c), c.bottom > 0
+  claim a.is_up_to(c)
+}
+
+// A point between the two ends of a leg is where the step puts the box at some time during the leg.
+proof fn apart_between(
+  segment: Segment,
+  start: Body,
+  step: Offset,
+  until: Ratio,
+  end: Body,
+  time: Ratio,
+) {
+  require stays_apart(segment, start, step, until), until.is_up_to(one()), time.is_up_to(one())
+  require end.place().is_same(start.place().after(step, until))
+  claim is_apart(segment, between(start.place(), end.place(), time))
+
+  unfold stays_apart
+  moment = Ratio { top: until.top * time.top, bottom: until.bottom * time.bottom }
+  prove moment.is_up_to(until)
+  prove is_apart(segment, start.place().after(step, moment))
+  prove every side: Side {
+    if margin(segment, side, start.place().after(step, moment)) >= 0 {
+      margin(segment, side, between(start.place(), end.place(), time)) >= 0
+    }
+  } by {
+    margin_after(segment, side, start.place(), step, moment)
+    margin_after(segment, side, start.place(), step, until)
+    same_margin(segment, side, end.place(), start.place().after(step, until))
+    margin_between(segment, side, start.place(), end.place(), time)
+    blend_sign(
+      margin(segment, side, start.place()),
+      margin(segment, side, end.place()),
+      heading(segment, side, step),
+      start.scale.value(),
+      end.scale.value(),
+      step.scale.value(),
+      until,
+      time,
+    )
+  }
+}
+
+proof fn blend_sign(
+  first: Int,
+  last: Int,
+  rate: Int,
+  start_scale: Int,
+  end_scale: Int,
+  step_scale: Int,
+  until: Ratio,
+  time: Ratio,
+) {
+  require start_scale > 0, end_scale > 0, step_scale > 0, until.bottom > 0
+  require last * (start_scale * (step_scale * until.bottom))
+    == (first * step_scale * until.bottom + rate * start_scale * until.top) * end_scale
+  require first * step_scale * (until.bottom * time.bottom)
+      + rate * start_scale * (until.top * time.top)
+    >= 0
+  claim first * (end_scale * (time.bottom - time.top)) + last * (start_scale * time.top) >= 0
+
+  blend = first * (end_scale * (time.bottom - time.top)) + last * (start_scale * time.top)
+  at_moment =
+    first * step_scale * (until.bottom * time.bottom) + rate * start_scale * (until.top * time.top)
+  multiply_both_sides(
+    last * (start_scale * (step_scale * until.bottom)),
+    (first * step_scale * until.bottom + rate * start_scale * until.top) * end_scale,
+    time.top,
+  )
+  prove blend * (step_scale * until.bottom) == at_moment * end_scale
+  mul_nonnegative(at_moment, end_scale)
+  scaling_keeps_order(blend, 0, step_scale * until.bottom)
+}
+
+// A leg during which the box stays apart from a segment never cuts it, and ends apart from it.
+pub proof fn leg_is_clear(segment: Segment, start: Body, step: Offset, until: Ratio, end: Body) {
+  require stays_apart(segment, start, step, until), until.is_up_to(one())
+  require end.place().is_same(start.place().after(step, until))
+  claim never_cuts(segment, start.place(), end.place())
+  claim is_apart(segment, end.place())
+
+  prove never_cuts(segment, start.place(), end.place()) by {
+    unfold never_cuts
+    prove every time: Ratio {
+      every along: Ratio {
+        if time.is_up_to(one()) and along.is_up_to(one()) {
+          not is_inside(segment, along, between(start.place(), end.place(), time))
+        }
+      }
+    } by {
+      apart_between(segment, start, step, until, end, time)
+      box = between(start.place(), end.place(), time)
+      prove box.scale == start.scale.value() * end.scale.value() * time.bottom
+      prove box.scale > 0
+      prove every side: Side {
+        if margin(segment, side, box) >= 0 { not is_inside(segment, along, box) }
+      } by {
+        nothing_inside(segment, side, along, box)
+      }
+    }
+  }
+
+  unfold stays_apart
+  reached = start.place().after(step, until)
+  prove is_apart(segment, reached)
+  prove reached.scale > 0
+  prove every side: Side {
+    if margin(segment, side, reached) >= 0 { margin(segment, side, end.place()) >= 0 }
+  } by {
+    same_margin(segment, side, end.place(), reached)
+  }
+}
+
+// A box that's on one side at both ends of a stretch of time is on that side all through it.
+pub proof fn side_holds(segment: Segment, side: Side, body: Body, step: Offset, until: Ratio) {
+  require until.bottom > 0, margin(segment, side, body.place()) >= 0
+  require margin(segment, side, body.place().after(step, until)) >= 0
+  claim stays_apart(segment, body, step, until)
+
+  unfold stays_apart
+  margin_after(segment, side, body.place(), step, until)
+  prove every time: Ratio {
+    if time.is_up_to(until) { margin(segment, side, body.place().after(step, time)) >= 0 }
+  } by {
+    margin_after(segment, side, body.place(), step, time)
+    line_stays_up(
+      margin(segment, side, body.place()) * step.scale.value(),
+      heading(segment, side, step) * body.scale.value(),
+      time,
+      until,
+    )
+  }
+}
+
+proof fn line_stays_up(start: Int, rate: Int, time: Ratio, until: Ratio) {
+  require start >= 0,
+    until.bottom > 0,
+    start * until.bottom + rate * until.top >= 0,
+    time.is_up_to(until)
+  claim start * time.bottom + rate * time.top >= 0
+
+  if rate < 0 {
+    mul_monotonic(time.top * until.bottom, until.top * time.bottom, -rate)
+    mul_nonnegative(start * until.bottom + rate * until.top, time.bottom)
+    prove (start * time.bottom + rate * time.top) * until.bottom >= 0
+  }
+}
