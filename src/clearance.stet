@@ -71,6 +71,18 @@ pub spec fn heading(segment: Segment, side: Side, step: Offset) -> Int {
   segment.normal_x(side) * step.vector.x.value() + segment.normal_y(side) * step.vector.y.value()
 }
 
+// Says that the box is wholly on that side of the segment, and that the step is toward it.
+pub spec fn arrives_from(side: Side, segment: Segment, body: Body, step: Offset) -> Bool {
+  margin(segment, side, body.place()) >= 0 and heading(segment, side, step) < 0
+}
+
+// Says that the box is wholly on one face of the segment's line, and that the step is along that
+// line or away from it.
+pub spec fn skims(segment: Segment, body: Body, step: Offset) -> Bool {
+  (margin(segment, :front, body.place()) >= 0 and heading(segment, :front, step) >= 0)
+    or (margin(segment, :back, body.place()) >= 0 and heading(segment, :back, step) >= 0)
+}
+
 // Says that the box is apart from the segment for the whole step, up to the fraction `until`.
 pub spec fn stays_apart(segment: Segment, body: Body, step: Offset, until: Ratio) -> Bool {
   opaque

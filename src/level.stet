@@ -73,8 +73,16 @@ pub fn Segment.is_outside(self, area: Area) -> Bool {
     or min(@from.y, @to.y) > area.top
 }
 
+// Says that a push into that side is at less than a right angle to a push from the front.
+pub spec fn Segment.faces_front(self, side: Side) -> Bool {
+  @normal_x(side) * @normal_x(:front) + @normal_y(side) * @normal_y(:front) > 0
+}
+
 // Returns true if the segment, which is one of the level's, stops a box that comes from that side.
 pub fn is_solid(level: [Segment], segment: Segment, side: Side) -> Bool {
+  claim if segment.kind is :wall or side is :front { result }
+  claim if segment.kind is :platform and result { segment.faces_front(side) }
+
   if segment.kind is :wall or side is :front { return true }
 
   // A tip that another platform carries on from is only a seam. If it were solid, it would snag a

@@ -4,7 +4,7 @@
 // gap on each side changes at a steady rate, so the time at which that closes is one fraction. No
 // position along the way is sampled, which is why speed makes no difference.
 import big { Integer }
-import ./clearance { heading, is_apart, margin, stays_apart }
+import ./clearance { arrives_from, heading, is_apart, margin, skims, stays_apart }
 import ./fraction { Fraction, Ratio, one }
 import ./geometry { Area, Body, Offset, Place, Vector }
 import ./level { Segment, Side, is_solid }
@@ -19,10 +19,13 @@ spec fn Gap.at(self, time: Ratio) -> Int { @size.value() * time.bottom + @rate.v
 spec fn Gap.measures(self, segment: Segment, body: Body, step: Offset) -> Bool {
   @size.value() == margin(segment, @side, body.place()) * step.scale.value()
     and @rate.value() == heading(segment, @side, step) * body.scale.value()
+    and (@size.value() >= 0) == (margin(segment, @side, body.place()) >= 0)
+    and (@rate.value() >= 0) == (heading(segment, @side, step) >= 0)
 }
 
 fn all_gaps(segment: Segment, body: Body, step: Offset) -> List<Gap> {
   claim every gap in result { gap.measures(segment, body, step) }
+  claim result.size == 6 and result[0].side == :front and result[1].side == :back
   claim is_apart(segment, body.place()) == any gap in result { gap.size.value() >= 0 }
 
   proof apart_on_a_side(segment, body.place())
@@ -31,7 +34,6 @@ fn all_gaps(segment: Segment, body: Body, step: Offset) -> List<Gap> {
 
 fn gap_on(side: Side, segment: Segment, body: Body, step: Offset) -> Gap {
   claim result.side == side and result.measures(segment, body, step)
-  claim (result.size.value() >= 0) == (margin(segment, side, body.place()) >= 0)
 
   Gap {
     side,
@@ -85,6 +87,11 @@ fn impact(segment: Segment, body: Body, step: Offset) -> Impact? {
     found.time.ratio().is_up_to(one()) and not found.sides.is_empty()
   }
 
+  claim if result is some(found) {
+    every side in found.sides { arrives_from(side, segment, body, step) }
+  }
+
+  claim if skims(segment, body, step) { result is none }
   claim if is_apart(segment, body.place()) {
     stays_apart(segment, body, step, if result is some(found) { found.time.ratio() } else { one() })
   }
@@ -114,12 +121,20 @@ fn impact(segment: Segment, body: Body, step: Offset) -> Impact? {
   }
 
   prove last.at(time.ratio()) == 0
+  prove every gap in gaps {
+    if gap.at(time.ratio()) == 0 { gap.is_closing() }
+  }
+
   Impact { time, sides: sides_hit(gaps, time) }
 }
 
 // A box that touches the segment's face hits only that, even at the very end. So the ends that meet
 // at a seam are never surfaces.
 fn sides_hit(gaps: [Gap], time: Fraction) -> List<Side> {
+  claim every side in result {
+    any gap in gaps { gap.side == side and gap.at(time.ratio()) == 0 }
+  }
+
   claim every gap in gaps {
     if gap.at(time.ratio()) == 0 { not result.is_empty() }
   }
@@ -167,14 +182,31 @@ pub spec fn is_respected(segment: Segment, body: Body, step: Offset, until: Rati
   }
 }
 
+// Says that the surface may block the step. It's neither a seam in the floor that the box is
+// sliding on, nor the open side of a platform.
+spec fn Surface.may_block(self, body: Body, step: Offset) -> Bool {
+  not skims(@segment, body, step)
+    and arrives_from(@side, @segment, body, step)
+    and (@segment.kind is :wall or @segment.faces_front(@side))
+}
+
+spec fn Hit.is_justified(self, level: [Segment], body: Body, step: Offset) -> Bool {
+  not @surfaces.is_empty()
+    and every surface in @surfaces { level.has(surface.segment) and surface.may_block(body, step) }
+}
+
 pub fn first_hit(level: [Segment], body: Body, step: Offset) -> Hit? {
-  claim if result is some(hit) { hit.time.ratio().is_up_to(one()) }
+  claim if result is some(hit) {
+    hit.time.ratio().is_up_to(one()) and hit.is_justified(level, body, step)
+  }
+
   claim every wall in level { is_respected(wall, body, step, free_time(result)) }
 
   area = body.swept_area(step)
   var first: Hit? = none
   for index, segment in level {
     invariant free_time(first).is_up_to(one())
+    invariant if first is some(hit) { hit.is_justified(level, body, step) }
     invariant every wall in level[..index] { is_respected(wall, body, step, free_time(first)) }
 
     // This spares most segments the exact arithmetic.
