@@ -123,6 +123,10 @@ pub spec fn Place.is_same(self, other: Place) -> Bool {
   @rescaled(other.scale) == other.rescaled(@scale)
 }
 
+pub spec fn Place.has_size_of(self, other: Place) -> Bool {
+  @width * other.scale == other.width * @scale and @height * other.scale == other.height * @scale
+}
+
 // The box after the fraction `time` of `step`.
 pub spec fn Place.after(self, step: Offset, time: Ratio) -> Place {
   start = @rescaled(step.scale.value() * time.bottom)

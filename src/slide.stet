@@ -2,7 +2,7 @@
 // carries on with what remains.
 import ./clearance { is_outside_walls, never_cuts }
 import ./fraction { Fraction, Ratio, one }
-import ./geometry { Body, Offset, Vector }
+import ./geometry { Body, Offset, Place, Vector }
 import ./level { Segment }
 import ./sweep { Surface }
 
@@ -17,9 +17,10 @@ pub data Contact {
 
 pub data Outcome { contacts: List<Contact>, end: Body }
 
+// The size is part of this, since a box that shrank would miss the walls too.
 spec fn is_clear_line(level: [Segment], from: Body, to: Body) -> Bool {
   opaque
-  every wall in level {
+  to.place().has_size_of(from.place()) and every wall in level {
     if wall.kind is :wall { never_cuts(wall, from.place(), to.place()) }
   }
 }
