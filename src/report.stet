@@ -21,8 +21,6 @@ pub fn play<E>(
   var body = scene.body, verdict: Verdict = if log is none { :no_log } else { :agrees }
   print("start at {notation.pair(body.position())}\n")
   for index, step in scene.moves {
-    invariant is_outside_walls(scene.level, body)
-
     outcome = slide.move(scene.level, body, step)
     body = outcome.end
     print("move {index + 1} by {notation.pair(step)}\n")

@@ -43,7 +43,7 @@ pub fn move(level: [Segment], start: Body, attempt: Offset) -> Outcome {
   all = fraction.whole(1)
   var contacts = List<Contact>(), body = start, step = attempt, time_left = all
   while sweep.first_hit(level, body, step) is some(hit) {
-    invariant is_outside_walls(level, body)
+    invariant is_outside_walls(level, body)  // Each leg starts clear, since the last ended clear.
     invariant is_clear_so_far(level, start, contacts, body)
 
     spec before = body

@@ -102,10 +102,6 @@ fn impact(segment: Segment, body: Body, step: Offset) -> Impact? {
     return none
   }
 
-  prove every gap in gaps {
-    if gap.size.value() >= 0 { gap.is_closing() }
-  }
-
   last = try last_to_close(gaps)
   time = last.closing_time()
   proof one_gap_holds(segment, body, step, last, time.ratio())

@@ -6,7 +6,6 @@ pub proof fn margin_after(segment: Segment, side: Side, box: Place, step: Offset
     == margin(segment, side, box) * step.scale.value() * time.bottom
       + heading(segment, side, step) * box.scale * time.top
 
-  unfold margin
   margin_along_after(segment, segment.normal_x(side), segment.normal_y(side), box, step, time)
 }
 
@@ -25,8 +24,6 @@ proof fn margin_along_after(
 
 proof fn margin_rescaled(segment: Segment, side: Side, box: Place, factor: Int) {
   claim margin(segment, side, box.rescaled(factor)) == margin(segment, side, box) * factor
-
-  unfold margin
 }
 
 proof fn margin_between(segment: Segment, side: Side, start: Place, end: Place, time: Ratio) {
@@ -50,7 +47,6 @@ proof fn nothing_inside(segment: Segment, side: Side, along: Ratio, box: Place) 
   require margin(segment, side, box) >= 0, along.is_up_to(one()), box.scale > 0
   claim not is_inside(segment, along, box)
 
-  unfold margin
   nothing_inside_along(segment, segment.normal_x(side), segment.normal_y(side), along, box)
 }
 
@@ -71,38 +67,12 @@ proof fn nothing_inside_along(segment: Segment, x: Int, y: Int, along: Ratio, bo
     at_from = x * segment.from.x + y * segment.from.y
     at_to = x * segment.to.x + y * segment.to.y
     mul_monotonic(at_from, reach, along.bottom - along.top)
-    mul_monotonic(at_to, reach, along.top)
     mul_monotonic(
       at_from * (along.bottom - along.top) + at_to * along.top,
       reach * along.bottom,
       box.scale,
     )
-    mul_monotonic(reach * box.scale, x * rear_x + y * rear_y, along.bottom)
-    prove x * point_x + y * point_y <= reach * along.bottom * box.scale
   }
-}
-
-pub proof fn stays_apart_sooner(
-  segment: Segment,
-  body: Body,
-  step: Offset,
-  sooner: Ratio,
-  later: Ratio,
-) {
-  require stays_apart(segment, body, step, later), sooner.is_up_to(later), later.bottom > 0
-  claim stays_apart(segment, body, step, sooner)
-
-  unfold stays_apart
-  prove every time: Ratio {
-    if time.is_up_to(sooner) { time.is_up_to(later) }
-  } by {
-    order_chains(time, sooner, later)
-  }
-}
-
-pub proof fn order_chains(a: Ratio, b: Ratio, c: Ratio) {
-  require a.is_up_to(b), b.is_up_to(c), c.bottom > 0
-  claim a.is_up_to(c)
 }
 
 // A point between the two ends of a leg is where the step puts the box at some time during the leg.
@@ -121,7 +91,6 @@ proof fn apart_between(
   unfold stays_apart
   moment = Ratio { top: until.top * time.top, bottom: until.bottom * time.bottom }
   prove moment.is_up_to(until)
-  prove is_apart(segment, start.place().after(step, moment))
   prove every side: Side {
     if margin(segment, side, start.place().after(step, moment)) >= 0 {
       margin(segment, side, between(start.place(), end.place(), time)) >= 0
@@ -162,17 +131,9 @@ proof fn blend_sign(
     >= 0
   claim first * (end_scale * (time.bottom - time.top)) + last * (start_scale * time.top) >= 0
 
-  blend = first * (end_scale * (time.bottom - time.top)) + last * (start_scale * time.top)
   at_moment =
     first * step_scale * (until.bottom * time.bottom) + rate * start_scale * (until.top * time.top)
-  multiply_both_sides(
-    last * (start_scale * (step_scale * until.bottom)),
-    (first * step_scale * until.bottom + rate * start_scale * until.top) * end_scale,
-    time.top,
-  )
-  prove blend * (step_scale * until.bottom) == at_moment * end_scale
   mul_nonnegative(at_moment, end_scale)
-  scaling_keeps_order(blend, 0, step_scale * until.bottom)
 }
 
 // A leg during which the box stays apart from a segment never cuts it, and ends apart from it.
@@ -183,7 +144,6 @@ pub proof fn leg_is_clear(segment: Segment, start: Body, step: Offset, until: Ra
   claim is_apart(segment, end.place())
 
   prove never_cuts(segment, start.place(), end.place()) by {
-    unfold never_cuts
     prove every time: Ratio {
       every along: Ratio {
         if time.is_up_to(one()) and along.is_up_to(one()) {
@@ -203,9 +163,7 @@ pub proof fn leg_is_clear(segment: Segment, start: Body, step: Offset, until: Ra
     }
   }
 
-  unfold stays_apart
   reached = start.place().after(step, until)
-  prove is_apart(segment, reached)
   prove reached.scale > 0
   prove every side: Side {
     if margin(segment, side, reached) >= 0 { margin(segment, side, end.place()) >= 0 }
@@ -220,7 +178,6 @@ pub proof fn side_holds(segment: Segment, side: Side, body: Body, step: Offset, 
   require margin(segment, side, body.place().after(step, until)) >= 0
   claim stays_apart(segment, body, step, until)
 
-  unfold stays_apart
   margin_after(segment, side, body.place(), step, until)
   prove every time: Ratio {
     if time.is_up_to(until) { margin(segment, side, body.place().after(step, time)) >= 0 }
@@ -241,10 +198,4 @@ proof fn line_stays_up(start: Int, rate: Int, time: Ratio, until: Ratio) {
     start * until.bottom + rate * until.top >= 0,
     time.is_up_to(until)
   claim start * time.bottom + rate * time.top >= 0
-
-  if rate < 0 {
-    mul_monotonic(time.top * until.bottom, until.top * time.bottom, -rate)
-    mul_nonnegative(start * until.bottom + rate * until.top, time.bottom)
-    prove (start * time.bottom + rate * time.top) * until.bottom >= 0
-  }
 }

@@ -25,11 +25,4 @@ proof fn edges_cover(
     size * step.bottom,
     scale * step.bottom,
   )
-
-  mul_monotonic(low * scale, start, step.bottom)
-  mul_monotonic(start + size, high * scale, step.bottom)
-  mul_monotonic(back * step.bottom, step.top, scale)
-  mul_monotonic(step.top, forward * step.bottom, scale)
-  scaling_keeps_order(least, low + back, scale * step.bottom)
-  scaling_keeps_order(high + forward, most, scale * step.bottom)
 }

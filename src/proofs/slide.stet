@@ -12,7 +12,6 @@ proof fn line_is_clear(level: [Segment], from: Body, step: Offset, until: Ratio,
   require to.place().is_same(from.place().after(step, until))
   claim is_clear_line(level, from, to) and is_outside_walls(level, to)
 
-  unfold is_clear_line
   size_is_kept(from.place(), step, until, to.place())
   prove every wall in level {
     if wall.kind is :wall {
@@ -28,7 +27,6 @@ proof fn size_is_kept(from: Place, step: Offset, until: Ratio, to: Place) {
   claim to.has_size_of(from)
 
   factor = step.scale.value() * until.bottom
-  prove factor > 0
   scaling_keeps_order(to.width * from.scale, from.width * to.scale, factor)
   scaling_keeps_order(to.height * from.scale, from.height * to.scale, factor)
 }

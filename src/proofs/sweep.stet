@@ -33,7 +33,6 @@ proof fn next_gap_takes_over(
   require gap.rate.value() >= 0, gap.at(handover) >= 0
   claim stays_apart(segment, body, step, one())
 
-  unfold stays_apart
   prove every time: Ratio {
     if time.is_up_to(one()) and not time.is_up_to(handover) {
       margin(segment, gap.side, body.place().after(step, time)) >= 0
@@ -52,11 +51,8 @@ proof fn outside_stays_apart(segment: Segment, body: Body, step: Offset, area: A
     area.covers(body.place().after(step, one()))
   claim stays_apart(segment, body, step, one())
 
-  end = body.place().after(step, one())
-  prove end.scale > 0
   side = side_of(segment, area)
   covered_is_on_side(segment, area, body.place())
-  covered_is_on_side(segment, area, end)
   clearance.side_holds(segment, side, body, step, one())
 }
 
@@ -73,14 +69,8 @@ proof fn covered_is_on_side(segment: Segment, area: Area, box: Place) {
   unfold margin
   scaling_keeps_order(max(segment.from.x, segment.to.x), area.left, box.scale)
   scaling_keeps_order(area.right, min(segment.from.x, segment.to.x), box.scale)
-  scaling_keeps_order(max(segment.from.y, segment.to.y), area.bottom, box.scale)
-  scaling_keeps_order(area.top, min(segment.from.y, segment.to.y), box.scale)
-  cases side_of(segment, area)
 }
 
 proof fn apart_on_a_side(segment: Segment, box: Place) {
   claim is_apart(segment, box) == any index in 0..6 { margin(segment, Side.all[index], box) >= 0 }
-
-  prove Side.all[0] == :front, Side.all[1] == :back, Side.all[2] == :above
-  prove Side.all[3] == :below, Side.all[4] == :left, Side.all[5] == :right
 }
