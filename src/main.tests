@@ -121,6 +121,27 @@ test "a bad log or tolerance is refused" with scenarios {
   })
 }
 
+// Changes one byte of a scene and its log, or cuts them off there.
+test "damaged input is played or refused, and never crashes the tool" (position: u16, new_byte: u8?)
+    with scenarios {
+  var input =
+    copy "wall -9 0 9 1\nplatform 0 3 4 5 # x\nbox 1/2 6 1 1.5\nmove 2 -9e0\n|3 2.5\n".bytes
+  index = Int(position) % input.size
+  if new_byte is some(byte) { input[index] = byte } else { input.truncate(index) }
+  (scene_bytes, log_bytes) = input.cut('|')
+  with_tool(() => {
+    write_file("scene", scene_bytes)
+    write_file("log", log_bytes else "".bytes)
+    result = run_command("scene --log log")
+    if result.exit_code == 2 {
+      expect result.stdout == "" and result.stderr.starts_with("slide: ")
+    } else {
+      expect result.stderr == ""
+      expect result.exit_code == if result.stdout.contains("first disagrees") { 1 } else { 0 }
+    }
+  })
+}
+
 test "a reader that goes away ends the tool with 141" with scenarios {
   with_tool(() => {
     process = start_command("drift")
