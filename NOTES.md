@@ -19,3 +19,16 @@
 5. Every time and position is exact. Nothing is rounded, however long the run.
 6. The move that's flagged is the first at which my log disagrees, and a log that agrees isn't
    flagged.
+
+## Other rules
+- A scene's lines can come in any order, and every segment is there for every move.
+- A scene is refused, with nothing printed, if it has no box or two, a box with no area, a segment
+  with no length, or a box that starts with a wall inside it. The box may start across a platform.
+- An exponent is from -999 to 999, and `--decimals` from 0 to 255. A half rounds to the even digit.
+- A box that reaches a surface just as its move ends has a contact, at t=1.
+- A box that meets the very end of a segment's face with its corner has hit that face.
+- A tip that an aligned platform carries on from, facing the same way, is a seam and never blocks.
+- A contact lists the segments that hold the box, and leaves out one that its slide passes beside.
+  If the box is stopped, it also lists those that were in the way of each slide.
+- A log disagrees if it has too few or too many positions, or has NaN or an infinity.
+- The run goes on after a disagreement, from the exact position, and later ones aren't flagged.

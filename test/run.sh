@@ -18,10 +18,13 @@ expect_text() {
   grep -qF -- "$2" "$1" || { echo "expected '$2' in $1, but got: $(cat "$1")"; exit 1; }
 }
 
-printf 'box 0 0 1 1\nmove 0.5 2\n' > in
-printf 'start at (0, 0)\nmove 1 by (1/2, 2)\n  ends at (1/2, 2)\n' > expected
-expect_exit 0 "$PROGRAM" in
-diff expected out
+# The example in README.md.
+examples=$(dirname "$0")/../examples
+expect_exit 1 "$PROGRAM" "$examples/ramp.txt" --log "$examples/ramp.log"
+diff "$examples/ramp.out" out
+
+expect_exit 0 "$PROGRAM" --decimals 1 < "$examples/ramp.txt"
+expect_text out 'ends at (17.2, 8.0)'
 
 expect_exit 2 "$PROGRAM" missing
 expect_text err 'no such file or folder'
