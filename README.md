@@ -72,13 +72,13 @@ The exit code is 0, or 1 if the log disagrees, 2 for bad input and 3 if output w
 
 Each change of slope can lengthen the fractions, and long ones are slow. 100,000 moves over 10,000
 flat segments take about 4 seconds. 10,000 moves over 1,000 random slopes take 3, and end with
-thousands of digits. A move of a billion units that laps a round room of 64 walls takes 10.
+thousands of digits. A move of a billion units that laps a round room of 64 walls takes 11.
 
 ## What's proved
 These hold for every level, box and speed, once the scene has been read.
 - **The box never passes through a wall.** On the straight lines that join a move's start, its
   contacts and its end, no point of any wall is ever inside the box, and the box keeps its size.
-- **A seam is never hit.** A segment never blocks a box that's wholly on one side of its line and is
+- **A slide hits no seam.** A segment never blocks a box that's wholly on one side of its line and is
   moving along that line or away from it.
 - **A platform blocks only from its solid side.** A box that it blocks was wholly clear of it in a
   direction less than 90 degrees from the way it faces, and was moving against that direction.
