@@ -50,6 +50,12 @@ fn Pair.dot(self, b: Pair) -> Ratio { @x.mul(b.x).add(@y.mul(b.y)) }
 
 fn Pair.turned_left(self) -> Pair { Pair { x: number(0).sub(@y), y: @x } }
 
+// Returns the shortest whole vector that points the same way as this one, which has to be whole.
+fn Pair.shortest(self) -> Pair {
+  factor = @x.top.magnitude.gcd(@y.top.magnitude).to_integer()
+  @mul(ratio(Integer.from_int(1), factor))
+}
+
 pub Pair is Shown {
   fn text(self) -> Text { "({@x}, {@y})" }
 }
@@ -125,8 +131,9 @@ fn is_beyond(box: Rectangle, stick: Stick, direction: Pair) -> Bool {
 fn pushes(stick: Stick, box: Rectangle) -> List<Pair> {
   facing = stick.facing()
   if is_beyond(box, stick, facing) { return [facing] }
-  if is_beyond(box, stick, facing.mul(number(-1))) {
-    return if stick.is_one_way { [] } else { [facing] }
+  behind = facing.mul(number(-1))
+  if is_beyond(box, stick, behind) {
+    return if stick.is_one_way { [] } else { [behind] }
   }
 
   var axes: List<Pair> = [pair(0, 1), pair(0, -1)]
@@ -176,11 +183,17 @@ fn without_seams(sticks: [Stick]) -> List<Stick> {
   rest
 }
 
+// Returns the slide along each stick that stops `wanted` at once.
+fn slides(sticks: [Stick], box: Rectangle, wanted: Pair) -> List<Pair> {
+  sticks
+    .filter(stick => block_time(stick, box, wanted) == number(0))
+    .flat_map(stick => pushes(stick, box))
+    .map(normal => wanted.sub(normal.mul(wanted.dot(normal).div(normal.dot(normal)))))
+}
+
 fn best_slide(sticks: [Stick], box: Rectangle, wanted: Pair) -> Pair {
-  blockers = sticks.filter(stick => block_time(stick, box, wanted) == number(0))
   var best = pair(0, 0)
-  for normal in blockers.flat_map(stick => pushes(stick, box)) {
-    slide = wanted.sub(normal.mul(wanted.dot(normal).div(normal.dot(normal))))
+  for slide in slides(sticks, box, wanted) {
     if sticks.any(stick => block_time(stick, box, slide) == number(0)) { continue }
     loss = wanted.sub(slide).dot(wanted.sub(slide))
     least = wanted.sub(best).dot(wanted.sub(best))
@@ -191,18 +204,50 @@ fn best_slide(sticks: [Stick], box: Rectangle, wanted: Pair) -> Pair {
   best
 }
 
-// Moves the box, and returns the time, the position and the remaining motion at each contact.
-pub fn move(level: [Stick], edit box: Rectangle, attempt: Pair) -> List<Text> {
+// A stick that a contact lists, by its place in the level.
+pub data Holder { stick: Int, facing: Text }
+
+// A contact's time, position and remaining motion, or the position in which a move ends.
+pub data Event { numbers: Text, holders: List<Holder> = [] }
+
+// Lists the sticks that stop one of the motions that were `tried`, and that `slide` doesn't pass
+// beside. A platform pushes only as the seamless one that it's a part of does.
+fn holders(
+  level: [Stick],
+  seamless: [Stick],
+  box: Rectangle,
+  tried: [Pair],
+  slide: Pair,
+) -> List<Holder> {
+  var found = List<Holder>()
+  for index, stick in level {
+    if not tried.any(step => entry_time(stick, box, step) == number(0)) { continue }
+    whole = seamless.first_where(other => joined(other, stick) == other) else stick
+    push = pushes(whole, box).first_where(push => push.dot(slide).top.sign() >= 0) else continue
+    found.push(Holder { stick: index, facing: "{push.shortest()}" })
+  }
+
+  found
+}
+
+// Moves the box, and returns its contacts.
+pub fn move(level: [Stick], edit box: Rectangle, attempt: Pair) -> List<Event> {
   sticks = without_seams(level)
-  var contacts = List<Text>(), step = attempt, elapsed = number(0)
+  var contacts = List<Event>(), step = attempt, elapsed = number(0)
   loop {
     var times = sticks.filter_map(stick => block_time(stick, box, step))
     times.sort_with((a, b) => a.is_below(b))
     time = times.first() else break
     box = box.shifted(step.mul(time))
     elapsed = elapsed.add(number(1).sub(elapsed).mul(time))
-    step = best_slide(sticks, box, step.mul(number(1).sub(time)))
-    contacts.push("{elapsed} {box.low} {step}")
+    wanted = step.mul(number(1).sub(time))
+    var tried: List<Pair> = [step]
+    step = best_slide(sticks, box, wanted)
+    if step == pair(0, 0) { tried.append(slides(sticks, box, wanted)) }
+    contacts.push(Event {
+      numbers: "{elapsed} {box.low} {step}",
+      holders: holders(level, sticks, box, tried, step),
+    })
   }
 
   box = box.shifted(step)

@@ -1,6 +1,6 @@
 // Random worlds, which are small and crowded so that corners often meet exactly.
 import random
-import ./model { Pair, Rectangle, Stick, number, pair }
+import ./model { Event, Holder, Pair, Rectangle, Stick, number, pair }
 import ./scene
 import ./slide { Contact }
 
@@ -67,50 +67,67 @@ fn World.text(self) -> Text {
   text
 }
 
-const refused = "starts in a wall"
+fn refusal() -> List<Event> { [Event { numbers: "starts in a wall" }] }
 
-fn World.by_program(self) -> List<Text> {
-  given = scene.parse(@text()) catch _ { return [refused] }
-  var events = List<Text>(), body = given.body
+const first_stick_line = 2
+
+fn World.by_program(self) -> List<Event> {
+  given = scene.parse(@text()) catch _ { return refusal() }
+  var events = List<Event>(), body = given.body
   for step in given.moves {
     outcome = slide.move(given.level, body, step)
     body = outcome.end
     for contact in outcome.contacts {
       expect not contact.surfaces.is_empty()
-      events.push("{contact.time} {contact.body.position()} {contact.remaining}")
+      events.push(Event {
+        numbers: "{contact.time} {contact.body.position()} {contact.remaining}",
+        holders: contact.surfaces.map(surface => Holder {
+          stick: surface.segment.line - first_stick_line,
+          facing: "{surface.normal()}",
+        }),
+      })
     }
 
-    events.push("{body.position()}")
+    events.push(Event { numbers: "{body.position()}" })
   }
 
   events
 }
 
-fn World.by_model(self) -> List<Text> {
-  if @sticks.any(stick => not stick.is_one_way and model.cuts(stick, @box)) { return [refused] }
+fn World.by_model(self) -> List<Event> {
+  if @sticks.any(stick => not stick.is_one_way and model.cuts(stick, @box)) { return refusal() }
 
-  var events = List<Text>(), box = @box
+  var events = List<Event>(), box = @box
   for step in @moves {
     events.append(model.move(@sticks, edit box, step))
-    events.push("{box.low}")
+    events.push(Event { numbers: "{box.low}" })
   }
 
   events
 }
 
-fn World.expect_events(self, expected: [Text]) {
-  events = @by_program()
+fn World.expect_same(self, events: [Event], expected: [Event]) {
   if events != expected { panic("{@text()}gave {events}\nbut should give {expected}") }
 }
 
-test "every contact and position matches the model's" {
+test "every contact's time, position, segments and facings match the model's" {
   set_time_limit(120s)
   var rng = random.new(each(0..4))
   for _ in 0..150 {
     runs = random_runs(edit rng)
     world = random_world(edit rng, runs.flat_map(run => run.pieces()))
-    world.expect_events(world.by_model())
+    world.expect_same(world.by_program(), world.by_model())
   }
+}
+
+data Piece { run: Int, stick: Stick }
+
+// Lists each run once, in place of its pieces.
+fn with_whole_runs(event: Event, pieces: [Piece]) -> Event {
+  var holders = event.holders.map(holder => Holder { ..holder, stick: pieces[holder.stick].run })
+  holders.sort_by(holder => holder.stick)
+  holders.dedup()
+  Event { ..event, holders }
 }
 
 test "cutting segments into pieces, in any order, changes nothing" {
@@ -119,8 +136,14 @@ test "cutting segments into pieces, in any order, changes nothing" {
   for _ in 0..1000 {
     runs = random_runs(edit rng)
     world = random_world(edit rng, runs.map(run => run.whole()))
-    var pieces = runs.flat_map(run => run.pieces())
+    var pieces = List<Piece>()
+    for index, run in runs {
+      pieces.append(run.pieces().map(stick => Piece { run: index, stick }))
+    }
+
     rng.shuffle(edit pieces)
-    World { ..world, sticks: pieces }.expect_events(world.by_program())
+    cut = World { ..world, sticks: pieces.map(piece => piece.stick) }
+    events = cut.by_program().map(event => with_whole_runs(event, pieces))
+    cut.expect_same(events, world.by_program())
   }
 }
