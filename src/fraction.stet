@@ -18,6 +18,14 @@ pub spec fn Ratio.is_up_to(self, limit: Ratio) -> Bool {
   @top >= 0 and @bottom > 0 and @top * limit.bottom <= limit.top * @bottom
 }
 
+pub spec fn Ratio.is_within(self, distance: Ratio) -> Bool {
+  -distance.top * @bottom <= @top * distance.bottom <= distance.top * @bottom
+}
+
+pub spec fn Ratio.minus(self, other: Ratio) -> Ratio {
+  Ratio { top: @top * other.bottom - other.top * @bottom, bottom: @bottom * other.bottom }
+}
+
 pub spec fn one() -> Ratio { Ratio { top: 1, bottom: 1 } }
 
 pub fn whole(n: Int) -> Fraction {
@@ -31,7 +39,16 @@ pub fn Fraction.compare(self, other: Fraction) -> Int {
 
 pub fn Fraction.abs(self) -> Fraction { Fraction { top: @top.abs(), bottom: @bottom } }
 
+// Returns true if this is no further from 0 than `distance`.
+pub fn Fraction.is_within(self, distance: Fraction) -> Bool {
+  claim result == @ratio().is_within(distance.ratio())
+
+  @abs().compare(distance) <= 0
+}
+
 pub fn Fraction.minus(self, other: Fraction) -> Fraction {
+  claim result.ratio() == @ratio().minus(other.ratio())
+
   Fraction {
     top: @top.mul(other.bottom).sub(other.top.mul(@bottom)),
     bottom: @bottom.mul(other.bottom),

@@ -29,22 +29,37 @@ fn parse_coordinate(line: Line, word: Str) -> Fraction? {
   if unsigned is "nan" | "inf" | "infinity" { none } else { line.fraction(word) }
 }
 
+pub spec fn GameLog.size(self) -> Int { @entries.size }
+
+// Says that the log has a position at `index`, which is within the tolerance on both axes.
+pub spec fn GameLog.agrees(self, index: Int, position: Offset) -> Bool {
+  opaque
+  @entries.get(index) is some(entry)
+    and entry.position is some(logged)
+    and logged.x_ratio().minus(position.x_ratio()).is_within(@tolerance.ratio())
+    and logged.y_ratio().minus(position.y_ratio()).is_within(@tolerance.ratio())
+}
+
 // Says how the log differs from the true `position` after the move at `index`, if it does.
 pub fn GameLog.disagreement(self, index: Size, position: Offset) -> Text? {
+  claim (result is none) == @agrees(index, position)
+
   entry = @entries.get(index) else return "it has no position for this move"
   found = "its line {entry.line} has {entry.as_written}"
   logged = entry.position else return found
   x_error = logged.x().minus(position.x())
   y_error = logged.y().minus(position.y())
-  if x_error.abs().compare(@tolerance) <= 0 and y_error.abs().compare(@tolerance) <= 0 {
-    return none
-  }
+  if x_error.is_within(@tolerance) and y_error.is_within(@tolerance) { return none }
 
   "{found}, which is off by about ({approximately(x_error)}, {approximately(y_error)})"
 }
 
 // Returns the line of the first position that has no move, if there is one.
-pub fn GameLog.extra_line(self, move_count: Size) -> Int? { @entries.get(move_count)?.line }
+pub fn GameLog.extra_line(self, move_count: Size) -> Int? {
+  claim (result is none) == (@size() <= move_count)
+
+  @entries.get(move_count)?.line
+}
 
 // An exact error can be thousands of digits long. One that no float can hold is given in full.
 fn approximately(error: Fraction) -> Text {

@@ -40,6 +40,14 @@ pub Vector is Shown {
 // A motion by `vector / scale`, or the point that it leads to from the origin.
 pub data Offset { vector: Vector, scale: Positive }
 
+pub spec fn Offset.x_ratio(self) -> Ratio {
+  Ratio { top: @vector.x.value(), bottom: @scale.value() }
+}
+
+pub spec fn Offset.y_ratio(self) -> Ratio {
+  Ratio { top: @vector.y.value(), bottom: @scale.value() }
+}
+
 pub fn Offset.new(x: Fraction, y: Fraction) -> Offset {
   Offset {
     vector: Vector { x: x.top.mul(y.bottom), y: y.top.mul(x.bottom) },

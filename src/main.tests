@@ -112,6 +112,57 @@ test "a log that's too short or too long disagrees" with scenarios {
   })
 }
 
+// What a game logs for one move. The tolerance is 1/2.
+type Logged = exact | just_within | x_too_low | x_too_high | y_too_low | y_too_high | not_finite
+type Logs = List<Logged> where it.size <= 6
+type MoveCount = Int where 0 <= it <= 5
+
+// The box slides along a floor, so it's at (move, 0) after each move.
+table log_line(logged: Logged, move: Int) -> Text {
+  :exact       | _ => "{move} 0"
+  :just_within | _ => "{move}.5 -1/2"
+  :x_too_low   | _ => "{move - 1}.499 0"
+  :x_too_high  | _ => "{move}.501 0"
+  :y_too_low   | _ => "{move} -0.501"
+  :y_too_high  | _ => "{move} 0.501"
+  :not_finite  | _ => "{move} nan"
+}
+
+test "the flag, the last line and the exit code all name the first disagreement" (
+  good_count: MoveCount,
+  rest: Logs,
+  move_count: MoveCount,
+) with scenarios {
+  logs = List.filled(good_count, Logged.just_within) + rest
+  first_bad = logs.find_where(logged => logged is not :exact | :just_within) else logs.size
+  with_tool(() => {
+    write_file("drift", "wall 0 0 9 0\nbox 0 0 1 1\n" + "move 1 -1\n".repeat(move_count))
+    var log = ""
+    for index, logged in logs { log.add("{log_line(logged, index + 1)}\n") }
+    result = check_log(log, "--tolerance 1/2")
+
+    var flagged = List<Int>(), move = 0
+    for line in result.stdout.lines() {
+      if line.starts_with("move ") { move += 1 }
+      if line.contains("LOG DISAGREES") { flagged.push(move) }
+    }
+
+    expect move == move_count
+    ending = (result.exit_code, result.stdout.lines().last() else "")
+    if first_bad < move_count {
+      expect flagged == [first_bad + 1]
+      expect ending == (1, "the log first disagrees at move {first_bad + 1}")
+    } else if logs.size > move_count {
+      expect flagged.is_empty()
+      expect ending
+        == (1, "the log first disagrees at its line {move_count + 1}, which is after the last move")
+    } else {
+      expect flagged.is_empty()
+      expect ending == (0, "the log agrees with every move")
+    }
+  })
+}
+
 test "a bad log or tolerance is refused" with scenarios {
   with_tool(() => {
     expect check_log("1/3 0.5\n1\n") == refusal("log: line 2: expected X Y")
