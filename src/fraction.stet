@@ -26,6 +26,12 @@ pub spec fn Ratio.minus(self, other: Ratio) -> Ratio {
   Ratio { top: @top * other.bottom - other.top * @bottom, bottom: @bottom * other.bottom }
 }
 
+pub spec fn Ratio.times(self, other: Ratio) -> Ratio {
+  Ratio { top: @top * other.top, bottom: @bottom * other.bottom }
+}
+
+pub spec fn Ratio.is_same(self, other: Ratio) -> Bool { @top * other.bottom == other.top * @bottom }
+
 pub spec fn one() -> Ratio { Ratio { top: 1, bottom: 1 } }
 
 pub fn whole(n: Int) -> Fraction {
@@ -56,10 +62,14 @@ pub fn Fraction.minus(self, other: Fraction) -> Fraction {
 }
 
 pub fn Fraction.times(self, other: Fraction) -> Fraction {
+  claim result.ratio() == @ratio().times(other.ratio())
+
   Fraction { top: @top.mul(other.top), bottom: @bottom.mul(other.bottom) }
 }
 
 pub fn Fraction.reduced(self) -> Fraction {
+  claim result.ratio().is_same(@ratio())
+
   factor = common_factor(@top, @bottom)
   Fraction { top: divide_exactly(@top, factor), bottom: divide_exactly(@bottom, factor) }
 }

@@ -31,7 +31,18 @@ fn Vector.factor_shared_with(self, other: Positive) -> Positive {
 }
 
 // Returns the shortest whole vector that points the same way.
-pub fn Vector.direction(self) -> Vector { @divided_by(common_factor(@x, @y)) }
+pub fn Vector.direction(self) -> Vector {
+  claim result.points_along(@x.value(), @y.value())
+
+  @divided_by(common_factor(@x, @y))
+}
+
+// Says that (x, y) is this vector times a whole number above 0.
+pub spec fn Vector.points_along(self, x: Int, y: Int) -> Bool {
+  any factor: Positive {
+    @x.value() * factor.value() == x and @y.value() * factor.value() == y
+  }
+}
 
 pub Vector is Shown {
   fn text(self) -> Text { "({@x}, {@y})" }
@@ -48,7 +59,30 @@ pub spec fn Offset.y_ratio(self) -> Ratio {
   Ratio { top: @vector.y.value(), bottom: @scale.value() }
 }
 
+// An offset for claims to talk about. It's (x / scale, y / scale).
+pub spec data Motion { x: Int, y: Int, scale: Int }
+
+pub spec fn Offset.motion(self) -> Motion {
+  Motion { x: @vector.x.value(), y: @vector.y.value(), scale: @scale.value() }
+}
+
+pub spec fn Motion.is_same(self, other: Motion) -> Bool {
+  @x * other.scale == other.x * @scale and @y * other.scale == other.y * @scale
+}
+
+// How far this goes in the direction (x, y), times the length of that vector.
+pub spec fn Motion.along(self, x: Int, y: Int) -> Ratio {
+  Ratio { top: x * @x + y * @y, bottom: @scale }
+}
+
+// Says that this has no part along the normal (x, y), and has all that `wanted` has across it.
+pub spec fn Motion.is_slide_of(self, wanted: Motion, x: Int, y: Int) -> Bool {
+  @along(x, y).top == 0 and @along(y, -x).is_same(wanted.along(y, -x))
+}
+
 pub fn Offset.new(x: Fraction, y: Fraction) -> Offset {
+  claim result.x_ratio().is_same(x.ratio()) and result.y_ratio().is_same(y.ratio())
+
   Offset {
     vector: Vector { x: x.top.mul(y.bottom), y: y.top.mul(x.bottom) },
     scale: x.bottom.mul(y.bottom),
@@ -73,14 +107,23 @@ pub fn Offset.times(self, factor: Fraction) -> Offset {
 
 // Removes the part of this motion that's along `normal`.
 pub fn Offset.without(self, normal: Vector) -> Offset {
+  claim result.motion().is_slide_of(@motion(), normal.x.value(), normal.y.value())
+
   square = normal.dot(normal)
-  Offset {
+  slide = Offset {
     vector: @vector.times(square).plus(normal.times(@vector.dot(normal).neg())),
     scale: @scale.mul(square),
-  }.reduced()
+  }
+
+  lowest = slide.reduced()
+  proof projection_is_slide(@motion(), normal.x.value(), normal.y.value(), slide.motion())
+  proof same_slide(lowest.motion(), slide.motion(), @motion(), normal.x.value(), normal.y.value())
+  lowest
 }
 
 fn Offset.reduced(self) -> Offset {
+  claim result.motion().is_same(@motion())
+
   factor = @vector.factor_shared_with(@scale)
   Offset { vector: @vector.divided_by(factor), scale: divide_exactly(@scale, factor) }
 }
@@ -95,12 +138,19 @@ pub data Body { corner: Vector, size: Vector, scale: Positive }
 
 pub fn Body.new(corner: Offset, size: Offset) -> Body {
   require size.vector.x.sign() > 0, size.vector.y.sign() > 0
+  claim result.place().corner().is_same(corner.motion())
+  claim result.place().size().is_same(size.motion())
 
-  Body {
+  body = Body {
     corner: corner.vector.times(size.scale),
     size: size.vector.times(corner.scale),
     scale: corner.scale.mul(size.scale),
-  }.reduced()
+  }
+
+  lowest = body.reduced()
+  proof same_motion(lowest.place().corner(), body.place().corner(), corner.motion())
+  proof same_motion(lowest.place().size(), body.place().size(), size.motion())
+  lowest
 }
 
 // A box for claims to talk about. Its corner is at (x / scale, y / scale), and likewise its size.
@@ -115,6 +165,10 @@ pub spec fn Body.place(self) -> Place {
     scale: @scale.value(),
   }
 }
+
+pub spec fn Place.corner(self) -> Motion { Motion { x: @x, y: @y, scale: @scale } }
+
+pub spec fn Place.size(self) -> Motion { Motion { x: @width, y: @height, scale: @scale } }
 
 // The same box, written over a larger denominator.
 pub spec fn Place.rescaled(self, factor: Int) -> Place {
@@ -145,7 +199,11 @@ pub spec fn Place.after(self, step: Offset, time: Ratio) -> Place {
   }
 }
 
-pub fn Body.position(self) -> Offset { Offset { vector: @corner, scale: @scale } }
+pub fn Body.position(self) -> Offset {
+  claim result.motion() == @place().corner()
+
+  Offset { vector: @corner, scale: @scale }
+}
 
 // Returns the corner that's least far along `direction`, times the scale.
 pub fn Body.rearmost_corner(self, direction: Vector) -> Vector {

@@ -26,3 +26,39 @@ proof fn edges_cover(
     scale * step.bottom,
   )
 }
+
+pub proof fn same_ratio(a: Ratio, b: Ratio, c: Ratio) {
+  require a.is_same(b), b.is_same(c), b.bottom > 0
+  claim a.is_same(c)
+
+  scaling_keeps_order(a.top * c.bottom, c.top * a.bottom, b.bottom)
+}
+
+proof fn same_motion(a: Motion, b: Motion, c: Motion) {
+  require a.is_same(b), b.is_same(c), b.scale > 0
+  claim a.is_same(c)
+
+  same_ratio(a.along(1, 0), b.along(1, 0), c.along(1, 0))
+  same_ratio(a.along(0, 1), b.along(0, 1), c.along(0, 1))
+}
+
+pub proof fn same_along(a: Motion, b: Motion, x: Int, y: Int) {
+  require a.is_same(b)
+  claim a.along(x, y).is_same(b.along(x, y))
+}
+
+proof fn projection_is_slide(wanted: Motion, x: Int, y: Int, slide: Motion) {
+  require slide.x == wanted.x * (x * x + y * y) - x * (wanted.x * x + wanted.y * y)
+  require slide.y == wanted.y * (x * x + y * y) - y * (wanted.x * x + wanted.y * y)
+  require slide.scale == wanted.scale * (x * x + y * y)
+  claim slide.is_slide_of(wanted, x, y)
+}
+
+proof fn same_slide(a: Motion, b: Motion, wanted: Motion, x: Int, y: Int) {
+  require a.is_same(b), b.is_slide_of(wanted, x, y), b.scale > 0
+  claim a.is_slide_of(wanted, x, y)
+
+  same_along(a, b, x, y)
+  same_along(a, b, y, -x)
+  same_ratio(a.along(y, -x), b.along(y, -x), wanted.along(y, -x))
+}
