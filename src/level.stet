@@ -78,8 +78,59 @@ pub spec fn Segment.faces_front(self, side: Side) -> Bool {
   @normal_x(side) * @normal_x(:front) + @normal_y(side) * @normal_y(:front) > 0
 }
 
+// Says that the point is on this segment's line, though it may be past an end.
+spec fn Segment.lines_up_with(self, point: Point) -> Bool {
+  @normal_x(:front) * (point.x - @from.x) + @normal_y(:front) * (point.y - @from.y) == 0
+}
+
+pub spec fn Segment.is_aligned_with(self, other: Segment) -> Bool {
+  @lines_up_with(other.from) and @lines_up_with(other.to)
+}
+
+// The end that's furthest into that side, of the four that are along an axis.
+spec fn Segment.tip(self, side: Side) -> Point {
+  if @normal_x(side) * (@to.x - @from.x) + @normal_y(side) * (@to.y - @from.y) > 0 {
+    @to
+  } else {
+    @from
+  }
+}
+
+// Says that the segment is tilted, and that its end on that side pushes toward its front. One at 45
+// degrees or less never pushes sideways.
+spec fn Segment.has_solid_tip(self, side: Side) -> Bool {
+  run = max(@to.x - @from.x, @from.x - @to.x)
+  rise = max(@to.y - @from.y, @from.y - @to.y)
+  run > 0
+    and rise > 0
+    and @faces_front(side)
+    and (side is :above | :below or (side is :left | :right and rise > run))
+}
+
+// Says that this is a platform that has the same line and front as `other`, covers its tip on that
+// side, and goes further.
+spec fn Segment.continues(self, other: Segment, side: Side) -> Bool {
+  opaque
+  x = @normal_x(side)
+  y = @normal_y(side)
+  @kind is :platform
+    and other.is_aligned_with(self)
+    and @normal_x(:front) * other.normal_x(:front) + @normal_y(:front) * other.normal_y(:front) > 0
+    and min(@from.x, @to.x) <= other.tip(side).x <= max(@from.x, @to.x)
+    and @reach_along(x, y) > other.reach_along(x, y)
+}
+
+// A wall is solid on every side. A platform is on its front, and at a tip that isn't a seam.
+pub spec fn has_solid_side(level: [Segment], segment: Segment, side: Side) -> Bool {
+  opaque
+  segment.kind is :wall
+    or side is :front
+    or (segment.has_solid_tip(side) and not any other in level { other.continues(segment, side) })
+}
+
 // Returns true if the segment, which is one of the level's, stops a box that comes from that side.
 pub fn is_solid(level: [Segment], segment: Segment, side: Side) -> Bool {
+  claim result == has_solid_side(level, segment, side)
   claim if segment.kind is :wall or side is :front { result }
   claim if segment.kind is :platform and result { segment.faces_front(side) }
 
@@ -95,6 +146,8 @@ pub fn is_solid(level: [Segment], segment: Segment, side: Side) -> Bool {
 // Returns that end if it holds a box on this side. A gentle slope's never pushes sideways, since a
 // walker who meets its low end is mostly underneath it.
 fn Segment.solid_tip(self, side: Side) -> Point? {
+  claim if @has_solid_tip(side) { result == @tip(side) } else { result is none }
+
   if @from.x == @to.x or @from.y == @to.y { return none }
 
   is_steep = difference(@to.y, @from.y).abs().compare(difference(@to.x, @from.x).abs()) > 0
@@ -110,13 +163,23 @@ fn Segment.solid_tip(self, side: Side) -> Point? {
 // Returns true if this platform is in line with `other`, faces the same way, and goes on past the
 // tip that `other` has on that side.
 fn Segment.carries_on(self, other: Segment, tip: Point, side: Side) -> Bool {
+  claim if tip == other.tip(side) { result == @continues(other, side) }
+
   if @kind is not :platform or not min(@from.x, @to.x) <= tip.x <= max(@from.x, @to.x) {
     return false
   }
 
-  front = @normal(:front).direction()
   outward = @normal(side)
-  front == other.normal(:front).direction()
-    and @reach(front) == other.reach(front)
+  other.has_on_its_line(@from)
+    and other.has_on_its_line(@to)
+    and @normal(:front).dot(other.normal(:front)).sign() > 0
     and @reach(outward).compare(other.reach(outward)) > 0
+}
+
+fn Segment.has_on_its_line(self, point: Point) -> Bool {
+  claim result == @lines_up_with(point)
+
+  @normal(:front)
+    .dot(Vector { x: difference(point.x, @from.x), y: difference(point.y, @from.y) })
+    .is_zero()
 }
