@@ -90,3 +90,24 @@ pub spec fn stays_apart(segment: Segment, body: Body, step: Offset, until: Ratio
     if time.is_up_to(until) { is_apart(segment, body.place().after(step, time)) }
   }
 }
+
+// Says that the box isn't wholly on that side of the segment, or that the step takes it off that
+// side at once.
+pub spec fn is_shut(side: Side, segment: Segment, box: Place, step: Offset) -> Bool {
+  margin(segment, side, box) < 0
+    or (margin(segment, side, box) == 0 and heading(segment, side, step) < 0)
+}
+
+// Says that the box is apart from the segment, but wouldn't be after any of the step.
+pub spec fn runs_into(segment: Segment, box: Place, step: Offset) -> Bool {
+  opaque
+  is_apart(segment, box) and every side: Side { is_shut(side, segment, box, step) }
+}
+
+// Says that the box is right against that side of the segment. If it's against a face, even at the
+// very end, then it isn't against the end too.
+pub spec fn is_against(side: Side, segment: Segment, box: Place) -> Bool {
+  margin(segment, side, box) == 0
+    and (side is :front | :back
+      or (margin(segment, :front, box) != 0 and margin(segment, :back, box) != 0))
+}

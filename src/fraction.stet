@@ -3,6 +3,8 @@
 import big { Integer }
 import system
 
+part proofs/fraction
+
 pub type Positive = Integer where it.sign() > 0
 
 // This needn't be in lowest terms, so use `compare` and not `==`.
@@ -17,6 +19,8 @@ pub spec fn Fraction.ratio(self) -> Ratio { Ratio { top: @top.value(), bottom: @
 pub spec fn Ratio.is_up_to(self, limit: Ratio) -> Bool {
   @top >= 0 and @bottom > 0 and @top * limit.bottom <= limit.top * @bottom
 }
+
+pub spec fn Ratio.is_below(self, other: Ratio) -> Bool { @top * other.bottom < other.top * @bottom }
 
 pub spec fn Ratio.is_within(self, distance: Ratio) -> Bool {
   -distance.top * @bottom <= @top * distance.bottom <= distance.top * @bottom

@@ -4,7 +4,9 @@
 // gap on each side changes at a steady rate, so the time at which that closes is one fraction. No
 // position along the way is sampled, which is why speed makes no difference.
 import big { Integer }
-import ./clearance { arrives_from, heading, is_apart, margin, skims, stays_apart }
+import ./clearance {
+  arrives_from, heading, is_against, is_apart, is_shut, margin, runs_into, skims, stays_apart,
+}
 import ./fraction { Fraction, Ratio, one }
 import ./geometry { Area, Body, Offset, Place, Vector }
 import ./level { Segment, Side, is_solid }
@@ -26,6 +28,7 @@ spec fn Gap.measures(self, segment: Segment, body: Body, step: Offset) -> Bool {
 fn all_gaps(segment: Segment, body: Body, step: Offset) -> List<Gap> {
   claim every gap in result { gap.measures(segment, body, step) }
   claim result.size == 6 and result[0].side == :front and result[1].side == :back
+  claim every side: Side { result[Int(side)].side == side }
   claim is_apart(segment, body.place()) == any gap in result { gap.size.value() >= 0 }
 
   proof apart_on_a_side(segment, body.place())
@@ -91,6 +94,20 @@ fn impact(segment: Segment, body: Body, step: Offset) -> Impact? {
     every side in found.sides { arrives_from(side, segment, body, step) }
   }
 
+  // It finds the moment at which the box runs into the segment, and the sides that it's against
+  // then.
+  claim every time: Ratio {
+    if time.is_up_to(one()) and runs_into(segment, body.place().after(step, time), step) {
+      result is some(found) and found.time.ratio().is_same(time)
+    }
+  }
+
+  claim if result is some(found) {
+    box = body.place().after(step, found.time.ratio())
+    runs_into(segment, box, step)
+      and every side: Side { found.sides.has(side) == is_against(side, segment, box) }
+  }
+
   claim if skims(segment, body, step) { result is none }
   claim if is_apart(segment, body.place()) {
     stays_apart(segment, body, step, if result is some(found) { found.time.ratio() } else { one() })
@@ -99,11 +116,14 @@ fn impact(segment: Segment, body: Body, step: Offset) -> Impact? {
   gaps = all_gaps(segment, body, step)
   if gaps.first_where(gap => gap.is_open() and not gap.is_shrinking()) is some(open) {
     proof one_gap_holds(segment, body, step, open, one())
+    proof open_gap_lets_by(segment, body, step, open)
     return none
   }
 
+  proof some_gap_closes(segment, body, step, gaps)
   last = try last_to_close(gaps)
   time = last.closing_time()
+  proof only_as_last_closes(segment, body, step, gaps, last)
   proof one_gap_holds(segment, body, step, last, time.ratio())
   if time.compare(fraction.whole(1)) > 0 {
     proof one_gap_holds(segment, body, step, last, one())
@@ -113,6 +133,8 @@ fn impact(segment: Segment, body: Body, step: Offset) -> Impact? {
   // If another gap has opened by then, the box goes past the segment's end.
   if gaps.first_where(gap => not gap.is_shrinking() and gap.sign_at(time) >= 0) is some(next) {
     proof next_gap_takes_over(segment, body, step, next, time.ratio())
+    proof gap_is_margin(segment, body, step, next, time.ratio())
+    prove not runs_into(segment, body.place().after(step, time.ratio()), step)
     return none
   }
 
@@ -121,7 +143,9 @@ fn impact(segment: Segment, body: Body, step: Offset) -> Impact? {
     if gap.at(time.ratio()) == 0 { gap.is_closing() }
   }
 
-  Impact { time, sides: sides_hit(gaps, time) }
+  sides = sides_hit(gaps, time)
+  proof all_gaps_shut(segment, body, step, gaps, last, sides)
+  Impact { time, sides }
 }
 
 // A box that touches the segment's face hits only that, even at the very end. So the ends that meet
@@ -135,6 +159,8 @@ fn sides_hit(gaps: [Gap], time: Fraction) -> List<Side> {
     if gap.at(time.ratio()) == 0 { not result.is_empty() }
   }
 
+  claim are_sides_hit(result, gaps, time.ratio())
+
   touching = gaps.filter(gap => gap.sign_at(time) == 0).map(gap => gap.side)
   faces = touching.filter(side => side is :front | :back)
   if faces.is_empty() { touching } else { faces }
@@ -147,11 +173,20 @@ fn last_to_close(gaps: [Gap]) -> Gap? {
   }
 
   claim if result is some(last) { gaps.has(last) and last.is_closing() }
+  claim if result is some(last) {
+    every gap in gaps { gap.closes_by(last) }
+  }
 
   var last: Gap? = none
-  for gap in gaps {
+  for index, gap in gaps {
+    invariant if last is some(latest) { gaps.has(latest) and latest.is_closing() }
+    invariant every earlier in gaps[..index] {
+      if earlier.is_closing() { last is some(latest) and earlier.closes_by(latest) }
+    }
+
     if not gap.is_closing() { continue }
     if last is some(other) and gap.closing_time().compare(other.closing_time()) <= 0 { continue }
+    proof if last is some(other) { later_still(gaps[..index], other, gap) }
     last = gap
   }
 

@@ -199,3 +199,40 @@ proof fn line_stays_up(start: Int, rate: Int, time: Ratio, until: Ratio) {
     time.is_up_to(until)
   claim start * time.bottom + rate * time.top >= 0
 }
+
+// Says that each of the segment's margins has the same sign for both boxes.
+pub spec fn is_alike(segment: Segment, a: Place, b: Place) -> Bool {
+  every side: Side {
+    (margin(segment, side, a) < 0) == (margin(segment, side, b) < 0)
+      and (margin(segment, side, a) == 0) == (margin(segment, side, b) == 0)
+  }
+}
+
+// How a box is written makes no difference to what it runs into.
+pub proof fn same_place(segment: Segment, a: Place, b: Place, step: Offset) {
+  require a.is_same(b), a.scale > 0, b.scale > 0
+  claim is_alike(segment, a, b)
+  claim runs_into(segment, a, step) == runs_into(segment, b, step)
+
+  prove is_alike(segment, a, b) by {
+    prove every side: Side {
+      (margin(segment, side, a) < 0) == (margin(segment, side, b) < 0)
+        and (margin(segment, side, a) == 0) == (margin(segment, side, b) == 0)
+    } by {
+      same_margin(segment, side, a, b)
+    }
+  }
+
+  unfold runs_into
+}
+
+pub proof fn same_moment(segment: Segment, body: Body, step: Offset, a: Ratio, b: Ratio) {
+  require a.is_same(b), a.bottom > 0, b.bottom > 0
+  claim is_alike(segment, body.place().after(step, a), body.place().after(step, b))
+  claim runs_into(segment, body.place().after(step, a), step)
+    == runs_into(segment, body.place().after(step, b), step)
+
+  prove body.place().after(step, a).is_same(body.place().after(step, b))
+
+  same_place(segment, body.place().after(step, a), body.place().after(step, b), step)
+}

@@ -27,19 +27,12 @@ proof fn edges_cover(
   )
 }
 
-pub proof fn same_ratio(a: Ratio, b: Ratio, c: Ratio) {
-  require a.is_same(b), b.is_same(c), b.bottom > 0
-  claim a.is_same(c)
-
-  scaling_keeps_order(a.top * c.bottom, c.top * a.bottom, b.bottom)
-}
-
 proof fn same_motion(a: Motion, b: Motion, c: Motion) {
   require a.is_same(b), b.is_same(c), b.scale > 0
   claim a.is_same(c)
 
-  same_ratio(a.along(1, 0), b.along(1, 0), c.along(1, 0))
-  same_ratio(a.along(0, 1), b.along(0, 1), c.along(0, 1))
+  fraction.same_ratio(a.along(1, 0), b.along(1, 0), c.along(1, 0))
+  fraction.same_ratio(a.along(0, 1), b.along(0, 1), c.along(0, 1))
 }
 
 pub proof fn same_along(a: Motion, b: Motion, x: Int, y: Int) {
@@ -60,5 +53,5 @@ proof fn same_slide(a: Motion, b: Motion, wanted: Motion, x: Int, y: Int) {
 
   same_along(a, b, x, y)
   same_along(a, b, y, -x)
-  same_ratio(a.along(y, -x), b.along(y, -x), wanted.along(y, -x))
+  fraction.same_ratio(a.along(y, -x), b.along(y, -x), wanted.along(y, -x))
 }
