@@ -1,7 +1,7 @@
 // What it means for a box to be clear of a segment, for claims to use. None of this is built.
 import ./fraction { Ratio, one }
 import ./geometry { Body, Offset, Place }
-import ./level { Segment, Side }
+import ./level { Segment, Side, has_solid_side }
 
 part proofs/clearance
 
@@ -110,4 +110,44 @@ pub spec fn is_against(side: Side, segment: Segment, box: Place) -> Bool {
   margin(segment, side, box) == 0
     and (side is :front | :back
       or (margin(segment, :front, box) != 0 and margin(segment, :back, box) != 0))
+}
+
+// Says that this side of the segment, which is one of the level's, holds the box back from the
+// step.
+pub spec fn blocks(
+  level: [Segment],
+  segment: Segment,
+  side: Side,
+  box: Place,
+  step: Offset,
+) -> Bool {
+  opaque
+  runs_into(segment, box, step)
+    and is_against(side, segment, box)
+    and has_solid_side(level, segment, side)
+}
+
+pub spec fn is_blocked(level: [Segment], box: Place, step: Offset) -> Bool {
+  opaque
+  any segment in level {
+    any side: Side { blocks(level, segment, side, box, step) }
+  }
+}
+
+// Says that nothing blocks the step at any time before the fraction `until` of it.
+pub spec fn is_free_before(level: [Segment], body: Body, step: Offset, until: Ratio) -> Bool {
+  opaque
+  every time: Ratio {
+    if time.is_up_to(one()) and time.is_below(until) {
+      not is_blocked(level, body.place().after(step, time), step)
+    }
+  }
+}
+
+// Says that nothing blocks the step, up to and including its very end.
+pub spec fn is_free(level: [Segment], body: Body, step: Offset) -> Bool {
+  opaque
+  every time: Ratio {
+    if time.is_up_to(one()) { not is_blocked(level, body.place().after(step, time), step) }
+  }
 }

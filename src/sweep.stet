@@ -5,7 +5,8 @@
 // position along the way is sampled, which is why speed makes no difference.
 import big { Integer }
 import ./clearance {
-  arrives_from, heading, is_against, is_apart, is_shut, margin, runs_into, skims, stays_apart,
+  blocks, is_blocked, is_free, is_free_before, arrives_from, heading, is_against, is_apart, is_shut,
+  margin, runs_into, skims, stays_apart,
 }
 import ./fraction { Fraction, Ratio, one }
 import ./geometry { Area, Body, Offset, Place, Vector }
@@ -226,6 +227,46 @@ spec fn Hit.is_justified(self, level: [Segment], body: Body, step: Offset) -> Bo
     and every surface in @surfaces { level.has(surface.segment) and surface.may_block(body, step) }
 }
 
+// Says that these are all of the level's surfaces that block the step, and no others.
+pub spec fn are_blockers(surfaces: [Surface], level: [Segment], box: Place, step: Offset) -> Bool {
+  opaque
+  (every surface in surfaces {
+    level.has(surface.segment) and blocks(level, surface.segment, surface.side, box, step)
+  })
+    and every segment in level {
+      every side: Side {
+        if blocks(level, segment, side, box, step) { surfaces.has(Surface { segment, side }) }
+      }
+    }
+}
+
+// Returns when, and with which solid sides, one of the level's segments blocks the step.
+fn hit_on(level: [Segment], segment: Segment, body: Body, step: Offset) -> Hit? {
+  claim if result is some(hit) and level.has(segment) {
+    hit.time.ratio().is_up_to(one())
+      and hit.is_justified(level, body, step)
+      and hit.is_real(level, body, step)
+  }
+
+  claim is_respected(segment, body, step, free_time(result))
+  claim accounts_for(result, level, segment, body, step)
+
+  found = try impact(segment, body, step)
+  solid_sides = found.sides.filter(side => is_solid(level, segment, side))
+  proof blocks_only_then(level, segment, body, step, found.time.ratio())
+  if solid_sides.is_empty() { return none }
+
+  surfaces = solid_sides.map(side => Surface { segment, side })
+  prove every side in solid_sides { surfaces.has(Surface { segment, side }) }
+  prove every side: Side {
+    if blocks(level, segment, side, body.place().after(step, found.time.ratio()), step) {
+      solid_sides.has(side)
+    }
+  }
+
+  Hit { time: found.time, surfaces }
+}
+
 pub fn first_hit(level: [Segment], body: Body, step: Offset) -> Hit? {
   claim if result is some(hit) {
     hit.time.ratio().is_up_to(one()) and hit.is_justified(level, body, step)
@@ -233,30 +274,45 @@ pub fn first_hit(level: [Segment], body: Body, step: Offset) -> Hit? {
 
   claim every wall in level { is_respected(wall, body, step, free_time(result)) }
 
+  // The hit is at the first moment that anything blocks the step, and has all that does so then.
+  claim if result is some(hit) {
+    is_free_before(level, body, step, hit.time.ratio())
+      and are_blockers(hit.surfaces, level, body.place().after(step, hit.time.ratio()), step)
+  } else {
+    is_free(level, body, step)
+  }
+
   area = body.swept_area(step)
   var first: Hit? = none
   for index, segment in level {
     invariant free_time(first).is_up_to(one())
     invariant if first is some(hit) { hit.is_justified(level, body, step) }
     invariant every wall in level[..index] { is_respected(wall, body, step, free_time(first)) }
+    invariant if first is some(hit) { hit.is_real(level, body, step) }
+    invariant every earlier in level[..index] { accounts_for(first, level, earlier, body, step) }
 
     // This spares most segments the exact arithmetic.
     if segment.is_outside(area) {
       proof outside_stays_apart(segment, body, step, area)
+      proof outside_never_blocks(first, level, segment, body, step, area)
       continue
     }
 
-    found = impact(segment, body, step) else continue
-    solid_sides = found.sides.filter(side => is_solid(level, segment, side))
-    if solid_sides.is_empty() { continue }
-
-    surfaces = solid_sides.map(side => Surface { segment, side })
+    found = hit_on(level, segment, body, step) else continue
+    spec before = first
+    spec next = found
     if edit first is some(hit) and found.time.compare(hit.time) >= 0 {
-      if found.time.compare(hit.time) == 0 { hit.surfaces.append(surfaces) }
+      if found.time.compare(hit.time) == 0 {
+        proof tie_is_real(level, body, step, hit, found)
+        hit.surfaces.append(found.surfaces)
+      }
     } else {
-      first = Hit { time: found.time, surfaces }
+      first = found
     }
+
+    proof earlier_hit_is_kept(level, index, body, step, before, next, first)
   }
 
+  proof all_accounted_for(first, level, body, step)
   first
 }

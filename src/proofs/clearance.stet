@@ -192,7 +192,7 @@ pub proof fn side_holds(segment: Segment, side: Side, body: Body, step: Offset, 
   }
 }
 
-proof fn line_stays_up(start: Int, rate: Int, time: Ratio, until: Ratio) {
+pub proof fn line_stays_up(start: Int, rate: Int, time: Ratio, until: Ratio) {
   require start >= 0,
     until.bottom > 0,
     start * until.bottom + rate * until.top >= 0,
@@ -235,4 +235,36 @@ pub proof fn same_moment(segment: Segment, body: Body, step: Offset, a: Ratio, b
   prove body.place().after(step, a).is_same(body.place().after(step, b))
 
   same_place(segment, body.place().after(step, a), body.place().after(step, b), step)
+}
+
+pub proof fn blocks_in_same_place(
+  level: [Segment],
+  segment: Segment,
+  side: Side,
+  a: Place,
+  b: Place,
+  step: Offset,
+) {
+  require a.is_same(b), a.scale > 0, b.scale > 0
+  claim blocks(level, segment, side, a, step) == blocks(level, segment, side, b, step)
+
+  same_place(segment, a, b, step)
+  unfold blocks
+}
+
+pub proof fn blocks_at_same_moment(
+  level: [Segment],
+  segment: Segment,
+  side: Side,
+  body: Body,
+  step: Offset,
+  a: Ratio,
+  b: Ratio,
+) {
+  require a.is_same(b), a.bottom > 0, b.bottom > 0
+  claim blocks(level, segment, side, body.place().after(step, a), step)
+    == blocks(level, segment, side, body.place().after(step, b), step)
+
+  same_moment(segment, body, step, a, b)
+  unfold blocks
 }

@@ -64,7 +64,7 @@ spec fn side_of(segment: Segment, area: Area) -> Side {
 
 proof fn covered_is_on_side(segment: Segment, area: Area, box: Place) {
   require segment.is_outside(area), area.covers(box), box.scale > 0
-  claim margin(segment, side_of(segment, area), box) >= 0
+  claim margin(segment, side_of(segment, area), box) > 0
 
   unfold margin
   scaling_keeps_order(max(segment.from.x, segment.to.x), area.left, box.scale)
@@ -209,4 +209,193 @@ proof fn all_gaps_shut(
 
   prove margin(segment, last.side, box) == 0
   prove is_apart(segment, box) by { cases last.side }
+}
+
+spec fn Hit.is_real(self, level: [Segment], body: Body, step: Offset) -> Bool {
+  every surface in @surfaces {
+    level.has(surface.segment)
+      and blocks(
+        level,
+        surface.segment,
+        surface.side,
+        body.place().after(step, @time.ratio()),
+        step,
+      )
+  }
+}
+
+// Says that the hit is before `time`, or else is at that time and has this surface.
+spec fn is_hit_by(first: Hit?, time: Ratio, surface: Surface) -> Bool {
+  first is some(hit)
+    and not time.is_below(hit.time.ratio())
+    and (hit.time.ratio().is_below(time) or hit.surfaces.has(surface))
+}
+
+// Says that `first` misses no moment at which the segment blocks the step.
+spec fn accounts_for(
+  first: Hit?,
+  level: [Segment],
+  segment: Segment,
+  body: Body,
+  step: Offset,
+) -> Bool {
+  opaque
+  every time: Ratio {
+    every side: Side {
+      if time.is_up_to(one())
+          and blocks(level, segment, side, body.place().after(step, time), step) {
+        is_hit_by(first, time, Surface { segment, side })
+      }
+    }
+  }
+}
+
+proof fn blocks_only_then(
+  level: [Segment],
+  segment: Segment,
+  body: Body,
+  step: Offset,
+  moment: Ratio,
+) {
+  require moment.bottom > 0
+  require every time: Ratio {
+    if time.is_up_to(one()) and runs_into(segment, body.place().after(step, time), step) {
+      moment.is_same(time)
+    }
+  }
+
+  claim every time: Ratio {
+    every side: Side {
+      if time.is_up_to(one())
+          and blocks(level, segment, side, body.place().after(step, time), step) {
+        moment.is_same(time)
+          and blocks(level, segment, side, body.place().after(step, moment), step)
+      }
+    }
+  } by {
+    prove runs_into(segment, body.place().after(step, time), step)
+    clearance.blocks_at_same_moment(level, segment, side, body, step, moment, time)
+  }
+}
+
+proof fn outside_never_blocks(
+  first: Hit?,
+  level: [Segment],
+  segment: Segment,
+  body: Body,
+  step: Offset,
+  area: Area,
+) {
+  require segment.is_outside(area),
+    area.covers(body.place()),
+    area.covers(body.place().after(step, one()))
+  claim accounts_for(first, level, segment, body, step)
+
+  side = side_of(segment, area)
+  covered_is_on_side(segment, area, body.place())
+  covered_is_on_side(segment, area, body.place().after(step, one()))
+  clearance.margin_after(segment, side, body.place(), step, one())
+  prove every time: Ratio {
+    if time.is_up_to(one()) { not runs_into(segment, body.place().after(step, time), step) }
+  } by {
+    clearance.margin_after(segment, side, body.place(), step, time)
+    clearance.line_stays_up(
+      margin(segment, side, body.place()) * step.scale.value() - 1,
+      heading(segment, side, step) * body.scale.value(),
+      time,
+      one(),
+    )
+    prove not is_shut(side, segment, body.place().after(step, time), step)
+  }
+}
+
+// Says that this is earlier than `other`, or is at the same time and has all its surfaces.
+spec fn Hit.stands_for(self, other: Hit) -> Bool {
+  not other.time.ratio().is_below(@time.ratio())
+    and (@time.ratio().is_below(other.time.ratio())
+      or every surface in other.surfaces { @surfaces.has(surface) })
+}
+
+proof fn still_accounts_for(
+  before: Hit?,
+  after: Hit,
+  level: [Segment],
+  segment: Segment,
+  body: Body,
+  step: Offset,
+) {
+  require accounts_for(before, level, segment, body, step)
+  require if before is some(hit) { after.stands_for(hit) }
+  claim accounts_for(after, level, segment, body, step)
+
+  prove every time: Ratio {
+    every side: Side {
+      if time.is_up_to(one())
+          and blocks(level, segment, side, body.place().after(step, time), step) {
+        is_hit_by(after, time, Surface { segment, side })
+      }
+    }
+  } by {
+    prove is_hit_by(before, time, Surface { segment, side })
+    if before is some(hit) {
+      fraction.order_carries(after.time.ratio(), hit.time.ratio(), time)
+    }
+  }
+}
+
+proof fn earlier_hit_is_kept(
+  level: [Segment],
+  index: Int,
+  body: Body,
+  step: Offset,
+  before: Hit?,
+  found: Hit,
+  after: Hit?,
+) {
+  require 0 <= index < level.size
+  require every earlier in level[..index] { accounts_for(before, level, earlier, body, step) }
+  require accounts_for(found, level, level[index], body, step)
+  require after is some(hit)
+    and hit.stands_for(found)
+    and if before is some(other) { hit.stands_for(other) } else { true }
+  claim every earlier in level[..index + 1] { accounts_for(after, level, earlier, body, step) }
+
+  if after is some(hit) {
+    prove every earlier in level[..index] { accounts_for(hit, level, earlier, body, step) } by {
+      still_accounts_for(before, hit, level, earlier, body, step)
+    }
+
+    still_accounts_for(found, hit, level, level[index], body, step)
+  }
+}
+
+proof fn tie_is_real(level: [Segment], body: Body, step: Offset, hit: Hit, found: Hit) {
+  require found.is_real(level, body, step), hit.time.ratio().is_same(found.time.ratio())
+  claim every surface in found.surfaces {
+    blocks(level, surface.segment, surface.side, body.place().after(step, hit.time.ratio()), step)
+  } by {
+    clearance.blocks_at_same_moment(
+      level,
+      surface.segment,
+      surface.side,
+      body,
+      step,
+      hit.time.ratio(),
+      found.time.ratio(),
+    )
+  }
+}
+
+proof fn all_accounted_for(first: Hit?, level: [Segment], body: Body, step: Offset) {
+  require every segment in level { accounts_for(first, level, segment, body, step) }
+  require if first is some(hit) {
+    hit.time.ratio().is_up_to(one()) and hit.is_real(level, body, step)
+  }
+
+  claim if first is some(hit) {
+    is_free_before(level, body, step, hit.time.ratio())
+      and are_blockers(hit.surfaces, level, body.place().after(step, hit.time.ratio()), step)
+  } else {
+    is_free(level, body, step)
+  }
 }
