@@ -66,6 +66,10 @@ pub spec fn Offset.motion(self) -> Motion {
   Motion { x: @vector.x.value(), y: @vector.y.value(), scale: @scale.value() }
 }
 
+pub spec fn Motion.times(self, factor: Ratio) -> Motion {
+  Motion { x: @x * factor.top, y: @y * factor.top, scale: @scale * factor.bottom }
+}
+
 pub spec fn Motion.is_same(self, other: Motion) -> Bool {
   @x * other.scale == other.x * @scale and @y * other.scale == other.y * @scale
 }
@@ -91,7 +95,11 @@ pub fn Offset.new(x: Fraction, y: Fraction) -> Offset {
 
 pub fn Offset.zero() -> Offset { Offset { vector: vector(0, 0), scale: Integer.from_int(1) } }
 
-pub fn Offset.is_zero(self) -> Bool { @vector.x.is_zero() and @vector.y.is_zero() }
+pub fn Offset.is_zero(self) -> Bool {
+  claim result == (@motion().x == 0 and @motion().y == 0)
+
+  @vector.x.is_zero() and @vector.y.is_zero()
+}
 
 pub fn Offset.x(self) -> Fraction { Fraction { top: @vector.x, bottom: @scale } }
 
@@ -102,6 +110,8 @@ pub fn Offset.length_squared(self) -> Fraction {
 }
 
 pub fn Offset.times(self, factor: Fraction) -> Offset {
+  claim result.motion() == @motion().times(factor.ratio())
+
   Offset { vector: @vector.times(factor.top), scale: @scale.mul(factor.bottom) }
 }
 

@@ -1,10 +1,11 @@
 // Carries out one move: goes to the earliest contact, removes the motion into what was hit, and
 // carries on with what remains.
-import ./clearance { is_outside_walls, never_cuts }
+import ./clearance { blocks, is_blocked, is_outside_walls, never_cuts }
+import ./course { Bump, beats }
 import ./fraction { Fraction, Ratio, one }
-import ./geometry { Body, Offset, Place, Vector }
-import ./level { Segment }
-import ./sweep { Surface }
+import ./geometry { Body, Motion, Offset, Place, Vector }
+import ./level { Segment, Side }
+import ./sweep { Surface, are_blockers }
 
 part proofs/slide
 
@@ -51,7 +52,14 @@ pub fn move(level: [Segment], start: Body, attempt: Offset) -> Outcome {
     time_left = time_left.times(unused).reduced()
     body = body.moved(step, hit.time)
     proof line_is_clear(level, before, step, hit.time.ratio(), body)
-    turn = deflect(level, body, step.times(unused), hit.surfaces)
+    proof sweep.blockers_in_same_place(
+      hit.surfaces,
+      level,
+      before.place().after(step, hit.time.ratio()),
+      body.place(),
+      step,
+    )
+    turn = deflect(level, body, step, unused, hit.surfaces)
     step = turn.step
     contacts.push(Contact {
       time: all.minus(time_left),
@@ -71,22 +79,55 @@ data Deflection { step: Offset, surfaces: List<Surface> }
 // Tries a slide along each surface that was hit, and keeps the best that goes into nothing. If
 // there's none, the box stops. Taking the surfaces one after another would let the hidden side of a
 // tile snag the box, and would never get out of a wedge.
-fn deflect(level: [Segment], body: Body, wanted: Offset, hit: [Surface]) -> Deflection {
+fn deflect(
+  level: [Segment],
+  body: Body,
+  step: Offset,
+  unused: Fraction,
+  hit: [Surface],
+) -> Deflection {
+  spec bump = Bump { level, box: body.place(), step, wanted: step.motion().times(unused.ratio()) }
+  proved require are_blockers(hit, level, body.place(), step)
+  claim bump.has_best_slide(result.step)
+
+  wanted = step.times(unused)
+  normals = distinct_normals(hit)
   var best = Offset.zero(), in_the_way = List<Surface>()
-  for normal in distinct_normals(hit) {
+  proof clearance.nothing_blocks_rest(level, body.place(), best)
+  for index, normal in normals {
+    invariant (best.is_zero() or bump.offers(best)) and not is_blocked(level, body.place(), best)
+    invariant every tried in normals[..index] { is_no_better(bump, tried, best) }
+
     slide = wanted.without(normal)
-    if sweep.first_hit(level, body, slide) is some(next) and next.time.top.is_zero() {
-      in_the_way.append(next.surfaces)
+    blocking = sweep.blockers(level, body, slide)
+    proof sweep.blocked_if_any(blocking, level, body.place(), slide)
+    proof slide_is_offered(bump, hit, normal, slide)
+    if not blocking.is_empty() {
+      proof one_slide_tells(bump, normal, slide, best)
+      in_the_way.append(blocking)
     } else if is_preferred(slide, best) {
+      proof better_still(bump, normals[..index], best, slide)
+      proof one_slide_tells(bump, normal, slide, slide)
       best = slide
+    } else {
+      proof one_slide_tells(bump, normal, slide, best)
     }
   }
 
+  proof best_of_all(bump, hit, normals, best)
   involved = if best.is_zero() { hit + in_the_way } else { copy hit }
   Deflection { step: best, surfaces: surfaces_that_hold(involved, best) }
 }
 
 fn distinct_normals(surfaces: [Surface]) -> List<Vector> {
+  claim every surface in surfaces {
+    any normal in result { is_normal_of(normal, surface) }
+  }
+
+  claim every normal in result {
+    any surface in surfaces { is_normal_of(normal, surface) }
+  }
+
   var normals = List<Vector>()
   for surface in surfaces { normals.push_unique(surface.normal()) }
   normals
@@ -95,6 +136,8 @@ fn distinct_normals(surfaces: [Surface]) -> List<Vector> {
 // The longer slide loses less of the motion. In a tie the more level one wins, so a box that meets
 // a ledge corner to corner lands on it.
 fn is_preferred(slide: Offset, other: Offset) -> Bool {
+  claim result == beats(slide.motion(), other.motion())
+
   by_length = slide.length_squared().compare(other.length_squared())
   by_length > 0 or (by_length == 0 and slide.x().abs().compare(other.x().abs()) > 0)
 }

@@ -196,7 +196,11 @@ fn last_to_close(gaps: [Gap]) -> Gap? {
 
 pub data Surface { segment: Segment, side: Side }
 
-pub fn Surface.normal(self) -> Vector { @segment.normal(@side).direction() }
+pub fn Surface.normal(self) -> Vector {
+  claim result.points_along(@segment.normal_x(@side), @segment.normal_y(@side))
+
+  @segment.normal(@side).direction()
+}
 
 // All that the box runs into at one moment, in the level's order.
 pub data Hit { time: Fraction, surfaces: List<Surface> }
@@ -315,4 +319,24 @@ pub fn first_hit(level: [Segment], body: Body, step: Offset) -> Hit? {
 
   proof all_accounted_for(first, level, body, step)
   first
+}
+
+// Returns the surfaces that block the step before the box has gone anywhere.
+pub fn blockers(level: [Segment], body: Body, step: Offset) -> List<Surface> {
+  claim are_blockers(result, level, body.place(), step)
+
+  first = first_hit(level, body, step)
+  if first is some(hit) and hit.time.top.is_zero() {
+    proof blockers_in_same_place(
+      hit.surfaces,
+      level,
+      body.place().after(step, hit.time.ratio()),
+      body.place(),
+      step,
+    )
+    return hit.surfaces
+  }
+
+  proof free_at_start(level, body, step, free_time(first))
+  []
 }

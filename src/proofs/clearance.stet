@@ -268,3 +268,57 @@ pub proof fn blocks_at_same_moment(
   same_moment(segment, body, step, a, b)
   unfold blocks
 }
+
+// How a step is written makes no difference to what blocks it.
+pub proof fn blocks_same_step(
+  level: [Segment],
+  segment: Segment,
+  side: Side,
+  box: Place,
+  a: Offset,
+  b: Offset,
+) {
+  require a.motion().is_same(b.motion())
+  claim blocks(level, segment, side, box, a) == blocks(level, segment, side, box, b)
+
+  prove every each_side: Side {
+    (heading(segment, each_side, a) < 0) == (heading(segment, each_side, b) < 0)
+  } by {
+    geometry.same_along(
+      a.motion(),
+      b.motion(),
+      segment.normal_x(each_side),
+      segment.normal_y(each_side),
+    )
+  }
+
+  unfold blocks
+  unfold runs_into
+}
+
+// Only a side that the step heads into can block it.
+pub proof fn blocker_is_ahead(
+  level: [Segment],
+  segment: Segment,
+  side: Side,
+  box: Place,
+  step: Offset,
+) {
+  require blocks(level, segment, side, box, step)
+  claim margin(segment, side, box) == 0 and heading(segment, side, step) < 0
+
+  unfold blocks
+  unfold runs_into
+  prove is_shut(side, segment, box, step)
+}
+
+pub proof fn nothing_blocks_rest(level: [Segment], box: Place, step: Offset) {
+  require step.is_zero()
+  claim not is_blocked(level, box, step)
+
+  prove every segment in level {
+    every side: Side { not blocks(level, segment, side, box, step) }
+  } by {
+    if blocks(level, segment, side, box, step) { blocker_is_ahead(level, segment, side, box, step) }
+  }
+}

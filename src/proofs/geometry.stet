@@ -55,3 +55,56 @@ proof fn same_slide(a: Motion, b: Motion, wanted: Motion, x: Int, y: Int) {
   same_along(a, b, y, -x)
   fraction.same_ratio(a.along(y, -x), b.along(y, -x), wanted.along(y, -x))
 }
+
+// There's only one slide along a surface.
+pub proof fn slide_is_unique(a: Motion, b: Motion, wanted: Motion, x: Int, y: Int) {
+  require a.is_slide_of(wanted, x, y),
+    b.is_slide_of(wanted, x, y),
+    wanted.scale > 0,
+    x != 0 or y != 0
+  claim a.is_same(b)
+
+  fraction.same_ratio(a.along(y, -x), wanted.along(y, -x), b.along(y, -x))
+  no_part_is_zero(a.x * b.scale - b.x * a.scale, a.y * b.scale - b.y * a.scale, x, y)
+}
+
+proof fn no_part_is_zero(u: Int, v: Int, x: Int, y: Int) {
+  require x * u + y * v == 0, y * u - x * v == 0, x != 0 or y != 0
+  claim u == 0 and v == 0
+
+  prove (x * x + y * y) * u == x * (x * u + y * v) + y * (y * u - x * v)
+  prove (x * x + y * y) * v == y * (x * u + y * v) - x * (y * u - x * v)
+  prove x * x + y * y > 0
+}
+
+// A normal's length makes no difference.
+pub proof fn same_normal(normal: Vector, x: Int, y: Int, slide: Motion, wanted: Motion) {
+  require normal.points_along(x, y)
+  claim slide.is_slide_of(wanted, x, y)
+    == slide.is_slide_of(wanted, normal.x.value(), normal.y.value())
+  claim (slide.along(x, y).top >= 0) == (slide.along(normal.x.value(), normal.y.value()).top >= 0)
+
+  prove every factor: Positive {
+    if normal.x.value() * factor.value() == x and normal.y.value() * factor.value() == y {
+      slide.is_slide_of(wanted, x, y)
+          == slide.is_slide_of(wanted, normal.x.value(), normal.y.value())
+        and (slide.along(x, y).top >= 0)
+          == (slide.along(normal.x.value(), normal.y.value()).top >= 0)
+    }
+  } by {
+    longer_normal(normal.x.value(), normal.y.value(), factor.value(), slide, wanted)
+  }
+}
+
+proof fn longer_normal(x: Int, y: Int, factor: Int, slide: Motion, wanted: Motion) {
+  require factor > 0
+  claim slide.is_slide_of(wanted, x * factor, y * factor) == slide.is_slide_of(wanted, x, y)
+  claim (slide.along(x * factor, y * factor).top >= 0) == (slide.along(x, y).top >= 0)
+
+  scaling_keeps_order(slide.along(x, y).top, 0, factor)
+  scaling_keeps_order(
+    slide.along(y, -x).top * wanted.scale,
+    wanted.along(y, -x).top * slide.scale,
+    factor,
+  )
+}

@@ -30,3 +30,153 @@ proof fn size_is_kept(from: Place, step: Offset, until: Ratio, to: Place) {
   scaling_keeps_order(to.width * from.scale, from.width * to.scale, factor)
   scaling_keeps_order(to.height * from.scale, from.height * to.scale, factor)
 }
+
+spec fn is_normal_of(normal: Vector, surface: Surface) -> Bool {
+  normal.points_along(
+    surface.segment.normal_x(surface.side),
+    surface.segment.normal_y(surface.side),
+  )
+}
+
+spec fn is_slide_by(bump: Bump, normal: Vector, slide: Offset) -> Bool {
+  opaque
+  slide.motion().is_slide_of(bump.wanted, normal.x.value(), normal.y.value())
+}
+
+// Says that the slide at right angles to `normal` is blocked, or doesn't beat `best`.
+spec fn is_no_better(bump: Bump, normal: Vector, best: Offset) -> Bool {
+  opaque
+  every other: Offset {
+    if is_slide_by(bump, normal, other) and not is_blocked(bump.level, bump.box, other) {
+      not beats(other.motion(), best.motion())
+    }
+  }
+}
+
+proof fn slide_is_offered(bump: Bump, hit: [Surface], normal: Vector, slide: Offset) {
+  require are_blockers(hit, bump.level, bump.box, bump.step), is_slide_by(bump, normal, slide)
+  require any surface in hit { is_normal_of(normal, surface) }
+  claim bump.offers(slide)
+  claim normal.x.value() != 0 or normal.y.value() != 0
+
+  if hit.first_where(surface => is_normal_of(normal, surface)) is some(surface) {
+    geometry.same_normal(
+      normal,
+      surface.segment.normal_x(surface.side),
+      surface.segment.normal_y(surface.side),
+      slide.motion(),
+      bump.wanted,
+    )
+    prove bump.level.has(surface.segment)
+      and blocks(bump.level, surface.segment, surface.side, bump.box, bump.step)
+  }
+}
+
+proof fn slides_are_alike(bump: Bump, normal: Vector, a: Offset, b: Offset) {
+  require is_slide_by(bump, normal, a), is_slide_by(bump, normal, b), bump.wanted.scale > 0
+  require normal.x.value() != 0 or normal.y.value() != 0
+  claim not beats(a.motion(), b.motion())
+  claim every segment: Segment {
+    every side: Side {
+      blocks(bump.level, segment, side, bump.box, a)
+        == blocks(bump.level, segment, side, bump.box, b)
+    }
+  }
+
+  claim is_blocked(bump.level, bump.box, a) == is_blocked(bump.level, bump.box, b)
+
+  geometry.slide_is_unique(a.motion(), b.motion(), bump.wanted, normal.x.value(), normal.y.value())
+  course.same_rank(a.motion(), b.motion())
+  prove every segment: Segment {
+    every side: Side {
+      blocks(bump.level, segment, side, bump.box, a)
+        == blocks(bump.level, segment, side, bump.box, b)
+    }
+  } by {
+    clearance.blocks_same_step(bump.level, segment, side, bump.box, a, b)
+  }
+}
+
+proof fn one_slide_tells(bump: Bump, normal: Vector, slide: Offset, best: Offset) {
+  require is_slide_by(bump, normal, slide), bump.wanted.scale > 0
+  require normal.x.value() != 0 or normal.y.value() != 0
+  require is_blocked(bump.level, bump.box, slide) or not beats(slide.motion(), best.motion())
+  claim is_no_better(bump, normal, best)
+
+  prove every other: Offset {
+    if is_slide_by(bump, normal, other) and not is_blocked(bump.level, bump.box, other) {
+      not beats(other.motion(), best.motion())
+    }
+  } by {
+    slides_are_alike(bump, normal, other, slide)
+    course.rank_carries(other.motion(), slide.motion(), best.motion())
+  }
+}
+
+proof fn better_still(bump: Bump, normals: [Vector], best: Offset, better: Offset) {
+  require beats(better.motion(), best.motion()),
+    every normal in normals { is_no_better(bump, normal, best) }
+  claim every normal in normals { is_no_better(bump, normal, better) }
+
+  prove not beats(best.motion(), better.motion())
+  prove every other: Offset {
+    if not beats(other.motion(), best.motion()) { not beats(other.motion(), better.motion()) }
+  } by {
+    course.rank_carries(other.motion(), best.motion(), better.motion())
+  }
+}
+
+// Every slide on offer is at right angles to one of the normals.
+proof fn offer_has_normal(bump: Bump, hit: [Surface], normals: [Vector], slide: Offset) {
+  require are_blockers(hit, bump.level, bump.box, bump.step), bump.offers(slide)
+  require every surface in hit {
+    any normal in normals { is_normal_of(normal, surface) }
+  }
+
+  claim any normal in normals { is_slide_by(bump, normal, slide) }
+
+  prove any surface in hit {
+    slide.motion().is_slide_of(
+      bump.wanted,
+      surface.segment.normal_x(surface.side),
+      surface.segment.normal_y(surface.side),
+    )
+  }
+
+  if hit.first_where(
+    surface => slide.motion().is_slide_of(
+      bump.wanted,
+      surface.segment.normal_x(surface.side),
+      surface.segment.normal_y(surface.side),
+    )
+  ) is some(surface)
+      and normals.first_where(normal => is_normal_of(normal, surface)) is some(normal) {
+    geometry.same_normal(
+      normal,
+      surface.segment.normal_x(surface.side),
+      surface.segment.normal_y(surface.side),
+      slide.motion(),
+      bump.wanted,
+    )
+    prove is_slide_by(bump, normal, slide)
+  }
+}
+
+proof fn best_of_all(bump: Bump, hit: [Surface], normals: [Vector], best: Offset) {
+  require are_blockers(hit, bump.level, bump.box, bump.step)
+  require every surface in hit {
+    any normal in normals { is_normal_of(normal, surface) }
+  }
+
+  require every normal in normals { is_no_better(bump, normal, best) }
+  require best.is_zero() or bump.offers(best), not is_blocked(bump.level, bump.box, best)
+  claim bump.has_best_slide(best)
+
+  prove every other: Offset {
+    if bump.offers(other) and not is_blocked(bump.level, bump.box, other) {
+      not beats(other.motion(), best.motion())
+    }
+  } by {
+    offer_has_normal(bump, hit, normals, other)
+  }
+}

@@ -399,3 +399,45 @@ proof fn all_accounted_for(first: Hit?, level: [Segment], body: Body, step: Offs
     is_free(level, body, step)
   }
 }
+
+pub proof fn blockers_in_same_place(
+  surfaces: [Surface],
+  level: [Segment],
+  a: Place,
+  b: Place,
+  step: Offset,
+) {
+  require a.is_same(b), a.scale > 0, b.scale > 0, are_blockers(surfaces, level, a, step)
+  claim are_blockers(surfaces, level, b, step)
+
+  prove every segment: Segment {
+    every side: Side {
+      blocks(level, segment, side, a, step) == blocks(level, segment, side, b, step)
+    }
+  } by {
+    clearance.blocks_in_same_place(level, segment, side, a, b, step)
+  }
+
+  unfold are_blockers
+}
+
+pub proof fn blocked_if_any(surfaces: [Surface], level: [Segment], box: Place, step: Offset) {
+  require are_blockers(surfaces, level, box, step)
+  claim is_blocked(level, box, step) == (surfaces.size > 0)
+
+  unfold are_blockers
+  unfold is_blocked
+  if surfaces.size > 0 {
+    prove blocks(level, surfaces[0].segment, surfaces[0].side, box, step)
+  }
+}
+
+proof fn free_at_start(level: [Segment], body: Body, step: Offset, until: Ratio) {
+  require is_free(level, body, step) or (until.top > 0 and is_free_before(level, body, step, until))
+  claim are_blockers([], level, body.place(), step)
+
+  now = Ratio { top: 0, bottom: 1 }
+  prove not is_blocked(level, body.place().after(step, now), step)
+  prove are_blockers([], level, body.place().after(step, now), step)
+  blockers_in_same_place([], level, body.place().after(step, now), body.place(), step)
+}
