@@ -1,8 +1,9 @@
 // What a move has to do, for claims to use. None of this is built.
-import ./clearance { blocks, is_blocked }
+import ./clearance { blocks, heading, is_blocked }
 import ./fraction { Ratio }
 import ./geometry { Motion, Offset, Place }
 import ./level { Segment, Side }
+import ./sweep { Surface }
 
 part proofs/course
 
@@ -46,5 +47,41 @@ pub spec fn Bump.has_best_slide(self, slide: Offset) -> Bool {
       if @offers(other) and not is_blocked(@level, @box, other) {
         not beats(other.motion(), slide.motion())
       }
+    }
+}
+
+pub spec fn Bump.has_slide_blocked_by(self, surface: Surface) -> Bool {
+  opaque
+  any slide: Offset {
+    @offers(slide) and blocks(@level, surface.segment, surface.side, @box, slide)
+  }
+}
+
+// Says that the surface was hit and `slide` doesn't pass beside it, or that it helped to stop the
+// box.
+pub spec fn Bump.is_held_by(self, surface: Surface, slide: Offset) -> Bool {
+  @level.has(surface.segment)
+    and heading(surface.segment, surface.side, slide) >= 0
+    and (blocks(@level, surface.segment, surface.side, @box, @step)
+      or (slide.is_zero() and @has_slide_blocked_by(surface)))
+}
+
+pub spec fn is_in_line_order(surfaces: [Surface]) -> Bool {
+  every index in 1..surfaces.size {
+    surfaces[index - 1].segment.line < surfaces[index].segment.line
+  }
+}
+
+pub spec fn has_line(surfaces: [Surface], line: Int) -> Bool {
+  any surface in surfaces { surface.segment.line == line }
+}
+
+// Says that `surfaces` has just what holds the box, and has one for each such line of the scene.
+pub spec fn Bump.is_listed_in(self, surfaces: [Surface], slide: Offset) -> Bool {
+  opaque
+  is_in_line_order(surfaces)
+    and (every surface in surfaces { @is_held_by(surface, slide) })
+    and every surface: Surface {
+      if @is_held_by(surface, slide) { has_line(surfaces, surface.segment.line) }
     }
 }

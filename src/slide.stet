@@ -1,7 +1,7 @@
 // Carries out one move: goes to the earliest contact, removes the motion into what was hit, and
 // carries on with what remains.
-import ./clearance { blocks, is_blocked, is_outside_walls, never_cuts }
-import ./course { Bump, beats }
+import ./clearance { blocks, heading, is_blocked, is_outside_walls, never_cuts }
+import ./course { Bump, beats, has_line, is_in_line_order }
 import ./fraction { Fraction, Ratio, one }
 import ./geometry { Body, Motion, Offset, Place, Vector }
 import ./level { Segment, Side }
@@ -89,6 +89,7 @@ fn deflect(
   spec bump = Bump { level, box: body.place(), step, wanted: step.motion().times(unused.ratio()) }
   proved require are_blockers(hit, level, body.place(), step)
   claim bump.has_best_slide(result.step)
+  claim bump.is_listed_in(result.surfaces, result.step)
 
   wanted = step.times(unused)
   normals = distinct_normals(hit)
@@ -97,11 +98,17 @@ fn deflect(
   for index, normal in normals {
     invariant (best.is_zero() or bump.offers(best)) and not is_blocked(level, body.place(), best)
     invariant every tried in normals[..index] { is_no_better(bump, tried, best) }
+    invariant every surface in in_the_way {
+      level.has(surface.segment) and bump.has_slide_blocked_by(surface)
+    }
+
+    invariant every tried in normals[..index] { has_blockers_of(in_the_way, bump, tried) }
 
     slide = wanted.without(normal)
     blocking = sweep.blockers(level, body, slide)
     proof sweep.blocked_if_any(blocking, level, body.place(), slide)
     proof slide_is_offered(bump, hit, normal, slide)
+    proof blockers_are_added(bump, normals[..index], in_the_way, normal, slide, blocking)
     if not blocking.is_empty() {
       proof one_slide_tells(bump, normal, slide, best)
       in_the_way.append(blocking)
@@ -115,8 +122,12 @@ fn deflect(
   }
 
   proof best_of_all(bump, hit, normals, best)
+  proof all_in_the_way(bump, hit, normals, in_the_way)
+  spec obstacles = in_the_way
   involved = if best.is_zero() { hit + in_the_way } else { copy hit }
-  Deflection { step: best, surfaces: surfaces_that_hold(involved, best) }
+  surfaces = surfaces_that_hold(involved, best)
+  proof all_are_listed(bump, hit, obstacles, involved, surfaces, best)
+  Deflection { step: best, surfaces }
 }
 
 fn distinct_normals(surfaces: [Surface]) -> List<Vector> {
@@ -144,8 +155,17 @@ fn is_preferred(slide: Offset, other: Offset) -> Bool {
 
 // Picks one surface of each segment to report, from those that the slide doesn't go into.
 fn surfaces_that_hold(surfaces: [Surface], slide: Offset) -> List<Surface> {
-  var holding = surfaces.filter(surface => surface.normal().dot(slide.vector).sign() >= 0)
+  claim are_picked_from(result, surfaces, slide)
+
+  var holding = surfaces.filter(surface => not goes_into(slide, surface))
   holding.sort_by(surface => surface.segment.line)
+  proof one_for_each_line(holding)
   holding.dedup_by(surface => surface.segment.line)
   holding
+}
+
+fn goes_into(slide: Offset, surface: Surface) -> Bool {
+  claim result == (heading(surface.segment, surface.side, slide) < 0)
+
+  surface.segment.normal(surface.side).dot(slide.vector).sign() < 0
 }

@@ -82,14 +82,11 @@ pub proof fn same_normal(normal: Vector, x: Int, y: Int, slide: Motion, wanted: 
   require normal.points_along(x, y)
   claim slide.is_slide_of(wanted, x, y)
     == slide.is_slide_of(wanted, normal.x.value(), normal.y.value())
-  claim (slide.along(x, y).top >= 0) == (slide.along(normal.x.value(), normal.y.value()).top >= 0)
 
   prove every factor: Positive {
     if normal.x.value() * factor.value() == x and normal.y.value() * factor.value() == y {
       slide.is_slide_of(wanted, x, y)
-          == slide.is_slide_of(wanted, normal.x.value(), normal.y.value())
-        and (slide.along(x, y).top >= 0)
-          == (slide.along(normal.x.value(), normal.y.value()).top >= 0)
+        == slide.is_slide_of(wanted, normal.x.value(), normal.y.value())
     }
   } by {
     longer_normal(normal.x.value(), normal.y.value(), factor.value(), slide, wanted)
@@ -99,7 +96,6 @@ pub proof fn same_normal(normal: Vector, x: Int, y: Int, slide: Motion, wanted: 
 proof fn longer_normal(x: Int, y: Int, factor: Int, slide: Motion, wanted: Motion) {
   require factor > 0
   claim slide.is_slide_of(wanted, x * factor, y * factor) == slide.is_slide_of(wanted, x, y)
-  claim (slide.along(x * factor, y * factor).top >= 0) == (slide.along(x, y).top >= 0)
 
   scaling_keeps_order(slide.along(x, y).top, 0, factor)
   scaling_keeps_order(

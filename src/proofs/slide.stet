@@ -180,3 +180,129 @@ proof fn best_of_all(bump: Bump, hit: [Surface], normals: [Vector], best: Offset
     offer_has_normal(bump, hit, normals, other)
   }
 }
+
+// Says that `surfaces` has all that blocks the slide at right angles to `normal`.
+spec fn has_blockers_of(surfaces: [Surface], bump: Bump, normal: Vector) -> Bool {
+  opaque
+  every slide: Offset {
+    every surface: Surface {
+      if is_slide_by(bump, normal, slide)
+          and bump.level.has(surface.segment)
+          and blocks(bump.level, surface.segment, surface.side, bump.box, slide) {
+        surfaces.has(surface)
+      }
+    }
+  }
+}
+
+proof fn blockers_are_added(
+  bump: Bump,
+  tried: [Vector],
+  known: [Surface],
+  normal: Vector,
+  slide: Offset,
+  blocking: [Surface],
+) {
+  require every earlier in tried { has_blockers_of(known, bump, earlier) }
+  require is_slide_by(bump, normal, slide), bump.offers(slide), bump.wanted.scale > 0
+  require normal.x.value() != 0 or normal.y.value() != 0
+  require are_blockers(blocking, bump.level, bump.box, slide)
+  claim every earlier in tried { has_blockers_of(known + blocking, bump, earlier) }
+  claim has_blockers_of(known + blocking, bump, normal)
+  claim every surface in blocking {
+    bump.level.has(surface.segment) and bump.has_slide_blocked_by(surface)
+  }
+
+  prove every other: Offset {
+    every surface: Surface {
+      if is_slide_by(bump, normal, other)
+          and bump.level.has(surface.segment)
+          and blocks(bump.level, surface.segment, surface.side, bump.box, other) {
+        blocking.has(surface)
+      }
+    }
+  } by {
+    slides_are_alike(bump, normal, other, slide)
+    prove blocks(bump.level, surface.segment, surface.side, bump.box, slide)
+  }
+}
+
+proof fn all_in_the_way(bump: Bump, hit: [Surface], normals: [Vector], in_the_way: [Surface]) {
+  require are_blockers(hit, bump.level, bump.box, bump.step)
+  require every surface in hit {
+    any normal in normals { is_normal_of(normal, surface) }
+  }
+
+  require every normal in normals { has_blockers_of(in_the_way, bump, normal) }
+  claim every surface: Surface {
+    if bump.level.has(surface.segment) and bump.has_slide_blocked_by(surface) {
+      in_the_way.has(surface)
+    }
+  } by {
+    prove every slide: Offset {
+      if bump.offers(slide) and blocks(bump.level, surface.segment, surface.side, bump.box, slide) {
+        in_the_way.has(surface)
+      }
+    } by {
+      offer_has_normal(bump, hit, normals, slide)
+    }
+  }
+}
+
+spec fn are_picked_from(picked: [Surface], surfaces: [Surface], slide: Offset) -> Bool {
+  is_in_line_order(picked)
+    and (every surface in picked {
+      surfaces.has(surface) and heading(surface.segment, surface.side, slide) >= 0
+    })
+    and every surface in surfaces {
+      if heading(surface.segment, surface.side, slide) >= 0 {
+        has_line(picked, surface.segment.line)
+      }
+    }
+}
+
+proof fn one_for_each_line(sorted: [Surface]) {
+  spec picked = sorted.deduped_by(surface => surface.segment.line)
+
+  require every index in 1..sorted.size {
+    sorted[index - 1].segment.line <= sorted[index].segment.line
+  }
+
+  claim is_in_line_order(picked)
+  claim every surface in picked { sorted.has(surface) }
+  claim every surface in sorted { has_line(picked, surface.segment.line) }
+  claim sorted.size == 0
+    or picked[picked.size - 1].segment.line == sorted[sorted.size - 1].segment.line
+
+  if sorted.size > 0 { one_for_each_line(sorted[..sorted.size - 1]) }
+}
+
+proof fn all_are_listed(
+  bump: Bump,
+  hit: [Surface],
+  in_the_way: [Surface],
+  involved: [Surface],
+  listed: [Surface],
+  slide: Offset,
+) {
+  require are_blockers(hit, bump.level, bump.box, bump.step),
+    are_picked_from(listed, involved, slide)
+  require every surface: Surface {
+    in_the_way.has(surface)
+      == (bump.level.has(surface.segment) and bump.has_slide_blocked_by(surface))
+  }
+
+  require involved == if slide.is_zero() { hit + in_the_way } else { hit }
+  claim bump.is_listed_in(listed, slide)
+
+  prove every surface: Surface {
+    hit.has(surface)
+      == (bump.level.has(surface.segment)
+        and blocks(bump.level, surface.segment, surface.side, bump.box, bump.step))
+  }
+
+  prove every surface: Surface {
+    bump.is_held_by(surface, slide)
+      == (involved.has(surface) and heading(surface.segment, surface.side, slide) >= 0)
+  }
+}
