@@ -1,11 +1,67 @@
 // What a move has to do, for claims to use. None of this is built.
-import ./clearance { blocks, heading, is_blocked }
-import ./fraction { Ratio }
-import ./geometry { Motion, Offset, Place }
+import ./clearance { blocks, heading, is_blocked, is_free, is_free_before }
+import ./fraction { Ratio, one }
+import ./geometry { Body, Motion, Offset, Place }
 import ./level { Segment, Side }
+import ./slide { Contact, Outcome }
 import ./sweep { Surface }
 
 part proofs/course
+
+// A straight part of a move, which sets out at the fraction `time` of the whole move.
+pub spec data Leg { body: Body, step: Offset, time: Ratio }
+
+// The leg that follows these contacts.
+pub spec fn leg_after(start: Body, attempt: Offset, contacts: [Contact]) -> Leg {
+  last = contacts.last()
+    else return Leg { body: start, step: attempt, time: Ratio { top: 0, bottom: 1 } }
+  Leg { body: last.body, step: last.remaining, time: last.time.ratio() }
+}
+
+// Says that the box goes along each leg until something blocks it, and along all of the last one.
+pub spec fn is_course(level: [Segment], start: Body, attempt: Offset, outcome: Outcome) -> Bool {
+  opaque
+  last = leg_after(start, attempt, outcome.contacts)
+  are_contacts(level, start, attempt, outcome.contacts)
+    and is_free(level, last.body, last.step)
+    and outcome.end.place().is_same(last.body.place().after(last.step, one()))
+}
+
+pub spec fn are_contacts(
+  level: [Segment],
+  start: Body,
+  attempt: Offset,
+  contacts: [Contact],
+) -> Bool {
+  every index, contact in contacts {
+    any share: Ratio {
+      leg_after(start, attempt, contacts[..index]).leads_to(level, contact, share)
+    }
+  }
+}
+
+// Says that the leg is first blocked after the fraction `share` of its step, and that `contact` is
+// a true account of that.
+pub spec fn Leg.leads_to(self, level: [Segment], contact: Contact, share: Ratio) -> Bool {
+  opaque
+  bump = @bump(level, contact, share)
+  share.is_up_to(one())
+    and is_free_before(level, @body, @step, share)
+    and bump.box.is_same(@body.place().after(@step, share))
+    and is_blocked(level, bump.box, @step)
+    and one().minus(contact.time.ratio()).is_same(one().minus(@time).times(one().minus(share)))
+    and bump.has_best_slide(contact.remaining)
+    and bump.is_listed_in(contact.surfaces, contact.remaining)
+}
+
+pub spec fn Leg.bump(self, level: [Segment], contact: Contact, share: Ratio) -> Bump {
+  Bump {
+    level,
+    box: contact.body.place(),
+    step: @step,
+    wanted: @step.motion().times(one().minus(share)),
+  }
+}
 
 // A box that has run into something during `step`, and has the motion `wanted` left.
 pub spec data Bump { level: List<Segment>, box: Place, step: Offset, wanted: Motion }

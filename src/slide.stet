@@ -1,7 +1,7 @@
 // Carries out one move: goes to the earliest contact, removes the motion into what was hit, and
 // carries on with what remains.
 import ./clearance { blocks, heading, is_blocked, is_outside_walls, never_cuts }
-import ./course { Bump, beats, has_line, is_in_line_order }
+import ./course { Bump, Leg, are_contacts, is_course, leg_after, beats, has_line, is_in_line_order }
 import ./fraction { Fraction, Ratio, one }
 import ./geometry { Body, Motion, Offset, Place, Vector }
 import ./level { Segment, Side }
@@ -40,14 +40,18 @@ pub fn move(level: [Segment], start: Body, attempt: Offset) -> Outcome {
   proved require is_outside_walls(level, start)
   claim is_clear_path(level, start, result.contacts, result.end)
   claim is_outside_walls(level, result.end)
+  claim is_course(level, start, attempt, result)
 
   all = fraction.whole(1)
   var contacts = List<Contact>(), body = start, step = attempt, time_left = all
   while sweep.first_hit(level, body, step) is some(hit) {
     invariant is_outside_walls(level, body)  // Each leg starts clear, since the last ended clear.
     invariant is_clear_so_far(level, start, contacts, body)
+    invariant are_contacts(level, start, attempt, contacts)
+    invariant is_leg(leg_after(start, attempt, contacts), body, step, time_left)
 
     spec before = body
+    spec earlier = contacts
     unused = all.minus(hit.time)
     time_left = time_left.times(unused).reduced()
     body = body.moved(step, hit.time)
@@ -59,6 +63,7 @@ pub fn move(level: [Segment], start: Body, attempt: Offset) -> Outcome {
       body.place(),
       step,
     )
+    proof sweep.blocked_if_any(hit.surfaces, level, body.place(), step)
     turn = deflect(level, body, step, unused, hit.surfaces)
     step = turn.step
     contacts.push(Contact {
@@ -67,6 +72,8 @@ pub fn move(level: [Segment], start: Body, attempt: Offset) -> Outcome {
       surfaces: turn.surfaces,
       remaining: step,
     })
+
+    proof one_more_contact(level, start, attempt, earlier, contacts[earlier.size], hit.time.ratio())
   }
 
   end = body.moved(step, all)

@@ -306,3 +306,22 @@ proof fn all_are_listed(
       == (involved.has(surface) and heading(surface.segment, surface.side, slide) >= 0)
   }
 }
+
+spec fn is_leg(leg: Leg, body: Body, step: Offset, time_left: Fraction) -> Bool {
+  leg.body == body and leg.step == step and one().minus(leg.time) == time_left.ratio()
+}
+
+proof fn one_more_contact(
+  level: [Segment],
+  start: Body,
+  attempt: Offset,
+  contacts: [Contact],
+  next: Contact,
+  share: Ratio,
+) {
+  require are_contacts(level, start, attempt, contacts)
+  require leg_after(start, attempt, contacts).leads_to(level, next, share)
+  claim are_contacts(level, start, attempt, contacts + [next])
+
+  prove every index in 0..=contacts.size { (contacts + [next])[..index] == contacts[..index] }
+}
