@@ -78,7 +78,7 @@ pub spec fn Bump.offers(self, slide: Offset) -> Bool {
   }
 }
 
-spec fn length_squared(motion: Motion) -> Ratio {
+pub spec fn length_squared(motion: Motion) -> Ratio {
   Ratio { top: motion.x * motion.x + motion.y * motion.y, bottom: motion.scale * motion.scale }
 }
 

@@ -5,6 +5,7 @@ import ./course { Bump, Leg, are_contacts, is_course, leg_after, beats, has_line
 import ./fraction { Fraction, Ratio, one }
 import ./geometry { Body, Motion, Offset, Place, Vector }
 import ./level { Segment, Side }
+import ./progress { fuel, is_on_grid, is_sliding }
 import ./sweep { Surface, are_blockers }
 
 part proofs/slide
@@ -33,14 +34,14 @@ spec fn is_clear_path(level: [Segment], start: Body, contacts: [Contact], end: B
     and is_clear_line(level, last.body, end)
 }
 
-// The loop needs no limit, and one would stop a fast box partway round a curve. A slide is never
-// blocked at once, so each contact after the first is at a new point where two of the level's
-// surfaces cross. There are only so many of those, so each slide uses up at least a fixed distance.
+// The loop needs no limit, and one would stop a fast box partway round a curve. progress.stet says
+// why it ends.
 pub fn move(level: [Segment], start: Body, attempt: Offset) -> Outcome {
   proved require is_outside_walls(level, start)
   claim is_clear_path(level, start, result.contacts, result.end)
   claim is_outside_walls(level, result.end)
   claim is_course(level, start, attempt, result)
+  claim terminates
 
   all = fraction.whole(1)
   var contacts = List<Contact>(), body = start, step = attempt, time_left = all
@@ -49,6 +50,10 @@ pub fn move(level: [Segment], start: Body, attempt: Offset) -> Outcome {
     invariant is_clear_so_far(level, start, contacts, body)
     invariant are_contacts(level, start, attempt, contacts)
     invariant is_leg(leg_after(start, attempt, contacts), body, step, time_left)
+    invariant body.place().has_size_of(start.place())
+    invariant if contacts.size >= 1 { is_sliding(level, body.place(), step) }
+    invariant if contacts.size >= 2 { is_on_grid(start.place(), body.place()) }
+    decreases (max(2 - contacts.size, 0), fuel(start.place(), step))
 
     spec before = body
     spec earlier = contacts
@@ -73,6 +78,13 @@ pub fn move(level: [Segment], start: Body, attempt: Offset) -> Outcome {
       remaining: step,
     })
 
+    proof progress.leg_makes_progress(
+      level,
+      start.place(),
+      leg_after(start, attempt, earlier),
+      contacts[earlier.size],
+      hit.time.ratio(),
+    )
     proof one_more_contact(level, start, attempt, earlier, contacts[earlier.size], hit.time.ratio())
   }
 

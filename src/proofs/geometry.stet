@@ -27,7 +27,7 @@ proof fn edges_cover(
   )
 }
 
-proof fn same_motion(a: Motion, b: Motion, c: Motion) {
+pub proof fn same_motion(a: Motion, b: Motion, c: Motion) {
   require a.is_same(b), b.is_same(c), b.scale > 0
   claim a.is_same(c)
 
@@ -103,4 +103,13 @@ proof fn longer_normal(x: Int, y: Int, factor: Int, slide: Motion, wanted: Motio
     wanted.along(y, -x).top * slide.scale,
     factor,
   )
+}
+
+pub proof fn size_is_kept(from: Place, step: Offset, until: Ratio, to: Place) {
+  require until.bottom > 0, to.is_same(from.after(step, until))
+  claim to.has_size_of(from)
+
+  factor = step.scale.value() * until.bottom
+  scaling_keeps_order(to.width * from.scale, from.width * to.scale, factor)
+  scaling_keeps_order(to.height * from.scale, from.height * to.scale, factor)
 }
