@@ -7,6 +7,7 @@ import ./geometry { Body, Motion, Offset, Place, Vector }
 import ./level { Segment, Side }
 import ./progress { fuel, is_on_grid, is_sliding }
 import ./sweep { Surface, are_blockers }
+import ./touch { touches }
 
 part proofs/slide
 
@@ -34,6 +35,12 @@ spec fn is_clear_path(level: [Segment], start: Body, contacts: [Contact], end: B
     and is_clear_line(level, last.body, end)
 }
 
+// Says that the contact lists something, and that the box is touching all that it lists.
+spec fn Contact.is_a_touch(self) -> Bool {
+  not @surfaces.is_empty()
+    and every surface in @surfaces { touches(surface.segment, @body.place()) }
+}
+
 // The loop needs no limit, and one would stop a fast box partway round a curve. progress.stet says
 // why it ends.
 pub fn move(level: [Segment], start: Body, attempt: Offset) -> Outcome {
@@ -41,6 +48,7 @@ pub fn move(level: [Segment], start: Body, attempt: Offset) -> Outcome {
   claim is_clear_path(level, start, result.contacts, result.end)
   claim is_outside_walls(level, result.end)
   claim is_course(level, start, attempt, result)
+  claim every contact in result.contacts { contact.is_a_touch() }
   claim terminates
 
   all = fraction.whole(1)
@@ -50,6 +58,7 @@ pub fn move(level: [Segment], start: Body, attempt: Offset) -> Outcome {
     invariant is_clear_so_far(level, start, contacts, body)
     invariant are_contacts(level, start, attempt, contacts)
     invariant is_leg(leg_after(start, attempt, contacts), body, step, time_left)
+    invariant every contact in contacts { contact.is_a_touch() }
     invariant body.place().has_size_of(start.place())
     invariant if contacts.size >= 1 { is_sliding(level, body.place(), step) }
     invariant if contacts.size >= 2 { is_on_grid(start.place(), body.place()) }
@@ -70,6 +79,12 @@ pub fn move(level: [Segment], start: Body, attempt: Offset) -> Outcome {
     )
     proof sweep.blocked_if_any(hit.surfaces, level, body.place(), step)
     turn = deflect(level, body, step, unused, hit.surfaces)
+    proof listed_are_touching(
+      Bump { level, box: body.place(), step, wanted: step.motion().times(unused.ratio()) },
+      body,
+      turn.surfaces,
+      turn.step,
+    )
     step = turn.step
     contacts.push(Contact {
       time: all.minus(time_left),

@@ -11,6 +11,7 @@ import ./clearance {
 import ./fraction { Fraction, Ratio, one }
 import ./geometry { Area, Body, Offset, Place, Vector }
 import ./level { Segment, Side, is_solid }
+import ./touch
 
 part proofs/sweep
 
@@ -77,7 +78,9 @@ fn Gap.sign_at(self, time: Fraction) -> Int {
 
 pub fn overlaps(segment: Segment, body: Body) -> Bool {
   claim result == not is_apart(segment, body.place())
+  claim result == touch.cuts(segment, body.place())
 
+  proof touch.cuts_unless_apart(segment, body.place())
   all_gaps(segment, body, Offset.zero()).all(gap => not gap.is_open())
 }
 

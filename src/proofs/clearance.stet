@@ -43,7 +43,7 @@ pub proof fn same_margin(segment: Segment, side: Side, a: Place, b: Place) {
 }
 
 // A box that's wholly on one side of a segment has no point of it inside.
-proof fn nothing_inside(segment: Segment, side: Side, along: Ratio, box: Place) {
+pub proof fn nothing_inside(segment: Segment, side: Side, along: Ratio, box: Place) {
   require margin(segment, side, box) >= 0, along.is_up_to(one()), box.scale > 0
   claim not is_inside(segment, along, box)
 

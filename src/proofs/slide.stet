@@ -316,3 +316,31 @@ proof fn one_more_contact(
 
   prove every index in 0..=contacts.size { (contacts + [next])[..index] == contacts[..index] }
 }
+
+proof fn listed_are_touching(bump: Bump, body: Body, surfaces: [Surface], slide: Offset) {
+  require bump.box == body.place(), is_blocked(bump.level, bump.box, bump.step)
+  require bump.has_best_slide(slide), bump.is_listed_in(surfaces, slide)
+  claim surfaces.size > 0 and every surface in surfaces { touches(surface.segment, bump.box) }
+
+  unfold Bump.is_listed_in
+  prove every surface in surfaces { touches(surface.segment, bump.box) } by {
+    prove every step: Offset {
+      if blocks(bump.level, surface.segment, surface.side, bump.box, step) {
+        touches(surface.segment, bump.box)
+      }
+    } by {
+      touch.block_is_real(bump.level, surface.segment, surface.side, body, step)
+    }
+  }
+
+  prove every segment in bump.level {
+    every side: Side {
+      if blocks(bump.level, segment, side, bump.box, bump.step)
+          and heading(segment, side, slide) == 0 {
+        surfaces.size > 0
+      }
+    }
+  } by {
+    prove bump.is_held_by(Surface { segment, side }, slide)
+  }
+}
