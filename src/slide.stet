@@ -1,13 +1,13 @@
 // Carries out one move: goes to the earliest contact, removes the motion into what was hit, and
 // carries on with what remains.
-import ./clearance { blocks, heading, is_blocked, is_outside_walls, never_cuts }
+import ./clearance { is_free_before, blocks, heading, is_blocked, is_outside_walls, never_cuts }
 import ./course { Bump, Leg, are_contacts, is_course, leg_after, beats, has_line, is_in_line_order }
 import ./fraction { Fraction, Ratio, one }
 import ./geometry { Body, Motion, Offset, Place, Vector }
 import ./level { Segment, Side }
 import ./progress { fuel, is_on_grid, is_sliding }
 import ./sweep { Surface, are_blockers }
-import ./touch { touches }
+import ./touch { holds_from_front, touches }
 
 part proofs/slide
 
@@ -23,12 +23,16 @@ pub data Outcome { contacts: List<Contact>, end: Body }
 // The size is part of this, since a box that shrank would miss the walls too.
 spec fn is_clear_line(level: [Segment], from: Body, to: Body) -> Bool {
   opaque
-  to.place().has_size_of(from.place()) and every wall in level {
-    if wall.kind is :wall { never_cuts(wall, from.place(), to.place()) }
+  to.place().has_size_of(from.place()) and every segment in level {
+    match segment.kind {
+      :wall => never_cuts(segment, from.place(), to.place())
+      :platform => holds_from_front(segment, from.place(), to.place())
+    }
   }
 }
 
-// Says that no wall cuts the box on its way from `start`, through each contact, to `end`.
+// Says that no wall cuts the box, and that it sinks into no platform, on its way from `start`,
+// through each contact, to `end`.
 spec fn is_clear_path(level: [Segment], start: Body, contacts: [Contact], end: Body) -> Bool {
   last = contacts.last() else return is_clear_line(level, start, end)
   is_clear_path(level, start, contacts[..contacts.size - 1], last.body)

@@ -1,11 +1,12 @@
 // Ties the margins and sides that the other claims use to plain points, for claims to use. None of
 // this is built.
 import ./clearance {
-  blocks, heading, is_apart, is_inside, is_shut, margin, margin_along, runs_into,
+  between, is_blocked, is_box, is_free_before, blocks, heading, is_apart, is_inside, is_shut,
+  margin, margin_along, runs_into,
 }
 import ./fraction { Ratio, one }
 import ./geometry { Body, Offset, Place }
-import ./level { Segment, Side }
+import ./level { Segment, Side, has_solid_side }
 
 part proofs/touch
 
@@ -35,6 +36,23 @@ pub spec fn would_cut(segment: Segment, box: Place, step: Offset) -> Bool {
   any soon: Ratio {
     soon.top > 0 and soon.bottom > 0 and every time: Ratio {
       if time.top > 0 and time.is_up_to(soon) { cuts(segment, box.after(step, time)) }
+    }
+  }
+}
+
+// Says that a box that goes straight from `start` to `end`, and touches the segment from wholly in
+// front of it, doesn't go on into it.
+pub spec fn holds_from_front(segment: Segment, start: Place, end: Place) -> Bool {
+  opaque
+  every landing: Ratio {
+    every later: Ratio {
+      box = between(start, end, landing)
+      if landing.is_up_to(later)
+          and later.is_up_to(one())
+          and margin(segment, :front, box) >= 0
+          and touches(segment, box) {
+        not cuts(segment, between(start, end, later))
+      }
     }
   }
 }

@@ -75,7 +75,75 @@ proof fn nothing_inside_along(segment: Segment, x: Int, y: Int, along: Ratio, bo
   }
 }
 
-// A point between the two ends of a leg is where the step puts the box at some time during the leg.
+pub spec fn is_box(box: Place) -> Bool { box.width > 0 and box.height > 0 and box.scale > 0 }
+
+// A place between the two ends of a leg is where the step puts the box at some time during the leg.
+pub proof fn between_is_after(
+  segment: Segment,
+  start: Body,
+  step: Offset,
+  until: Ratio,
+  end: Body,
+  time: Ratio,
+) {
+  spec box = between(start.place(), end.place(), time)
+
+  require end.place().is_same(start.place().after(step, until)),
+    until.is_up_to(one()),
+    time.is_up_to(one())
+
+  claim is_box(box) and is_alike(segment, box, start.place().after(step, until.times(time)))
+
+  prove box.scale == start.scale.value() * end.scale.value() * time.bottom
+  prove is_box(box)
+  prove every side: Side {
+    (margin(segment, side, box) < 0)
+        == (margin(segment, side, start.place().after(step, until.times(time))) < 0)
+      and (margin(segment, side, box) == 0)
+        == (margin(segment, side, start.place().after(step, until.times(time))) == 0)
+  } by {
+    margin_after(segment, side, start.place(), step, until.times(time))
+    margin_after(segment, side, start.place(), step, until)
+    same_margin(segment, side, end.place(), start.place().after(step, until))
+    margin_between(segment, side, start.place(), end.place(), time)
+    blend(
+      margin(segment, side, start.place()),
+      margin(segment, side, end.place()),
+      heading(segment, side, step),
+      start.scale.value(),
+      end.scale.value(),
+      step.scale.value(),
+      until,
+      time,
+    )
+  }
+}
+
+proof fn blend(
+  first: Int,
+  last: Int,
+  rate: Int,
+  start_scale: Int,
+  end_scale: Int,
+  step_scale: Int,
+  until: Ratio,
+  time: Ratio,
+) {
+  spec blended = first * (end_scale * (time.bottom - time.top)) + last * (start_scale * time.top)
+  spec at_moment =
+    first * step_scale * (until.bottom * time.bottom) + rate * start_scale * (until.top * time.top)
+
+  require start_scale > 0, end_scale > 0, step_scale > 0, until.bottom > 0
+  require last * (start_scale * (step_scale * until.bottom))
+    == (first * step_scale * until.bottom + rate * start_scale * until.top) * end_scale
+
+  claim (blended < 0) == (at_moment < 0) and (blended == 0) == (at_moment == 0)
+
+  prove blended * (step_scale * until.bottom) == at_moment * end_scale
+  scaling_keeps_order(blended, 0, step_scale * until.bottom)
+  scaling_keeps_order(at_moment, 0, end_scale)
+}
+
 proof fn apart_between(
   segment: Segment,
   start: Body,
@@ -89,51 +157,8 @@ proof fn apart_between(
   claim is_apart(segment, between(start.place(), end.place(), time))
 
   unfold stays_apart
-  moment = Ratio { top: until.top * time.top, bottom: until.bottom * time.bottom }
-  prove moment.is_up_to(until)
-  prove every side: Side {
-    if margin(segment, side, start.place().after(step, moment)) >= 0 {
-      margin(segment, side, between(start.place(), end.place(), time)) >= 0
-    }
-  } by {
-    margin_after(segment, side, start.place(), step, moment)
-    margin_after(segment, side, start.place(), step, until)
-    same_margin(segment, side, end.place(), start.place().after(step, until))
-    margin_between(segment, side, start.place(), end.place(), time)
-    blend_sign(
-      margin(segment, side, start.place()),
-      margin(segment, side, end.place()),
-      heading(segment, side, step),
-      start.scale.value(),
-      end.scale.value(),
-      step.scale.value(),
-      until,
-      time,
-    )
-  }
-}
-
-proof fn blend_sign(
-  first: Int,
-  last: Int,
-  rate: Int,
-  start_scale: Int,
-  end_scale: Int,
-  step_scale: Int,
-  until: Ratio,
-  time: Ratio,
-) {
-  require start_scale > 0, end_scale > 0, step_scale > 0, until.bottom > 0
-  require last * (start_scale * (step_scale * until.bottom))
-    == (first * step_scale * until.bottom + rate * start_scale * until.top) * end_scale
-  require first * step_scale * (until.bottom * time.bottom)
-      + rate * start_scale * (until.top * time.top)
-    >= 0
-  claim first * (end_scale * (time.bottom - time.top)) + last * (start_scale * time.top) >= 0
-
-  at_moment =
-    first * step_scale * (until.bottom * time.bottom) + rate * start_scale * (until.top * time.top)
-  mul_nonnegative(at_moment, end_scale)
+  prove until.times(time).is_up_to(until)
+  between_is_after(segment, start, step, until, end, time)
 }
 
 // A leg during which the box stays apart from a segment never cuts it, and ends apart from it.

@@ -8,6 +8,7 @@ spec fn is_clear_so_far(level: [Segment], start: Body, contacts: [Contact], body
 
 proof fn line_is_clear(level: [Segment], from: Body, step: Offset, until: Ratio, to: Body) {
   require is_outside_walls(level, from), until.is_up_to(one())
+  require is_free_before(level, from, step, until)
   require every wall in level { sweep.is_respected(wall, from, step, until) }
   require to.place().is_same(from.place().after(step, until))
   claim is_clear_line(level, from, to) and is_outside_walls(level, to)
@@ -19,6 +20,10 @@ proof fn line_is_clear(level: [Segment], from: Body, step: Offset, until: Ratio,
     }
   } by {
     clearance.leg_is_clear(wall, from, step, until, to)
+  }
+
+  prove every segment in level { holds_from_front(segment, from.place(), to.place()) } by {
+    touch.front_holds(level, segment, from, step, until, to)
   }
 }
 

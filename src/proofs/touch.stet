@@ -1,7 +1,5 @@
 part of touch
 
-pub spec fn is_box(box: Place) -> Bool { box.width > 0 and box.height > 0 and box.scale > 0 }
-
 pub spec fn has_no_gap(segment: Segment, box: Place) -> Bool {
   every side: Side { margin(segment, side, box) <= 0 }
 }
@@ -160,4 +158,145 @@ proof fn stays_shut(size: Int, rate: Int, box_scale: Int, step_scale: Int, time:
   require box_scale > 0, step_scale > 0, time.top > 0, time.bottom > 0
   require size < 0 or (size == 0 and rate < 0), rate * box_scale * time.top < time.bottom
   claim size * step_scale * time.bottom + rate * box_scale * time.top < 0
+}
+
+pub proof fn no_gap_if_touching(segment: Segment, box: Place) {
+  require touches(segment, box), box.scale > 0
+  claim has_no_gap(segment, box)
+
+  prove every along: Ratio {
+    every side: Side {
+      if along.is_up_to(one()) and is_on(segment, along, box) { margin(segment, side, box) <= 0 }
+    }
+  } by {
+    no_gap_along(segment, segment.normal_x(side), segment.normal_y(side), along, box)
+  }
+}
+
+proof fn no_gap_along(segment: Segment, x: Int, y: Int, along: Ratio, box: Place) {
+  require is_on(segment, along, box), along.is_up_to(one()), box.scale > 0
+  claim margin_along(segment, x, y, box) <= 0
+
+  point_x = (segment.from.x * (along.bottom - along.top) + segment.to.x * along.top) * box.scale
+  point_y = (segment.from.y * (along.bottom - along.top) + segment.to.y * along.top) * box.scale
+  rear = x * (if x < 0 { box.x + box.width } else { box.x })
+    + y * (if y < 0 { box.y + box.height } else { box.y })
+  reach = segment.reach_along(x, y)
+  prove x * point_x + y * point_y >= rear * along.bottom
+  at_from = x * segment.from.x + y * segment.from.y
+  at_to = x * segment.to.x + y * segment.to.y
+  mul_monotonic(at_from, reach, along.bottom - along.top)
+  mul_monotonic(at_to, reach, along.top)
+  mul_monotonic(
+    at_from * (along.bottom - along.top) + at_to * along.top,
+    reach * along.bottom,
+    box.scale,
+  )
+  scaling_keeps_order(rear, reach * box.scale, along.bottom)
+}
+
+// A margin that goes from 0 to below 0 is shrinking, and takes some time to do so.
+proof fn margin_falls(
+  segment: Segment,
+  side: Side,
+  body: Body,
+  step: Offset,
+  first: Ratio,
+  second: Ratio,
+) {
+  require first.is_up_to(second), second.bottom > 0
+  require margin(segment, side, body.place().after(step, first)) == 0,
+    margin(segment, side, body.place().after(step, second)) < 0
+  claim heading(segment, side, step) < 0 and first.is_below(second)
+
+  clearance.margin_after(segment, side, body.place(), step, first)
+  clearance.margin_after(segment, side, body.place(), step, second)
+  line_falls(
+    margin(segment, side, body.place()) * step.scale.value(),
+    heading(segment, side, step) * body.scale.value(),
+    first,
+    second,
+  )
+}
+
+proof fn line_falls(start: Int, rate: Int, first: Ratio, second: Ratio) {
+  require first.is_up_to(second), second.bottom > 0
+  require start * first.bottom + rate * first.top == 0,
+    start * second.bottom + rate * second.top < 0
+  claim rate < 0 and first.is_below(second)
+
+  scaling_keeps_order(start * second.bottom + rate * second.top, 0, first.bottom)
+  prove rate * (second.top * first.bottom - first.top * second.bottom) < 0
+}
+
+// To get from against a segment's front to across it, the box has to ignore a block.
+proof fn sinking_is_blocked(
+  level: [Segment],
+  segment: Segment,
+  body: Body,
+  step: Offset,
+  first: Ratio,
+  second: Ratio,
+) {
+  spec landed = body.place().after(step, first)
+
+  require level.has(segment), first.is_up_to(second), second.bottom > 0
+  require has_no_gap(segment, landed), margin(segment, :front, landed) == 0
+  require not is_apart(segment, body.place().after(step, second))
+
+  claim is_blocked(level, landed, step) and first.is_below(second)
+
+  margin_falls(segment, :front, body, step, first, second)
+  prove every side: Side { is_shut(side, segment, landed, step) } by {
+    if margin(segment, side, landed) == 0 { margin_falls(segment, side, body, step, first, second) }
+  }
+
+  prove blocks(level, segment, :front, landed, step)
+}
+
+pub proof fn front_holds(
+  level: [Segment],
+  segment: Segment,
+  start: Body,
+  step: Offset,
+  until: Ratio,
+  end: Body,
+) {
+  require level.has(segment), is_free_before(level, start, step, until), until.is_up_to(one())
+  require end.place().is_same(start.place().after(step, until))
+  claim holds_from_front(segment, start.place(), end.place())
+
+  prove every landing: Ratio {
+    every later: Ratio {
+      if landing.is_up_to(later)
+          and later.is_up_to(one())
+          and margin(segment, :front, between(start.place(), end.place(), landing)) >= 0
+          and touches(segment, between(start.place(), end.place(), landing)) {
+        not cuts(segment, between(start.place(), end.place(), later))
+      }
+    }
+  } by {
+    first = until.times(landing)
+    second = until.times(later)
+    fraction.order_carries(landing, later, one())
+    clearance.between_is_after(segment, start, step, until, end, landing)
+    clearance.between_is_after(segment, start, step, until, end, later)
+    no_gap_if_touching(segment, between(start.place(), end.place(), landing))
+    cuts_unless_apart(segment, between(start.place(), end.place(), later))
+    if not is_apart(segment, start.place().after(step, second)) {
+      parts_keep_order(until, landing, later)
+      parts_keep_order(until, later, one())
+      sinking_is_blocked(level, segment, start, step, first, second)
+      fraction.order_carries(first, second, until)
+      fraction.order_carries(first, until, one())
+      prove first.is_up_to(one()) and first.is_below(until)
+    }
+  }
+}
+
+proof fn parts_keep_order(whole: Ratio, a: Ratio, b: Ratio) {
+  require whole.is_up_to(one()), a.is_up_to(b)
+  claim whole.times(a).is_up_to(whole.times(b))
+
+  mul_monotonic(a.top * b.bottom, b.top * a.bottom, whole.top * whole.bottom)
 }
