@@ -3,6 +3,7 @@ import ./clearance { blocks, heading, is_blocked, is_free, is_free_before }
 import ./fraction { Ratio, one }
 import ./geometry { Body, Motion, Offset, Place }
 import ./level { Segment, Side }
+import ./seam { glides }
 import ./slide { Contact, Outcome }
 import ./sweep { Surface }
 
@@ -51,6 +52,7 @@ pub spec fn Leg.leads_to(self, level: [Segment], contact: Contact, share: Ratio)
     and is_blocked(level, bump.box, @step)
     and one().minus(contact.time.ratio()).is_same(one().minus(@time).times(one().minus(share)))
     and bump.has_best_slide(contact.remaining)
+    and glides(bump, contact.remaining)
     and bump.is_listed_in(contact.surfaces, contact.remaining)
 }
 

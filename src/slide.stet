@@ -6,6 +6,7 @@ import ./fraction { Fraction, Ratio, one }
 import ./geometry { Body, Motion, Offset, Place, Vector }
 import ./level { Segment, Side }
 import ./progress { fuel, is_on_grid, is_sliding }
+import ./seam { glides }
 import ./sweep { Surface, are_blockers }
 import ./touch { holds_from_front, touches }
 
@@ -125,8 +126,8 @@ fn deflect(
   hit: [Surface],
 ) -> Deflection {
   spec bump = Bump { level, box: body.place(), step, wanted: step.motion().times(unused.ratio()) }
-  proved require are_blockers(hit, level, body.place(), step)
-  claim bump.has_best_slide(result.step)
+  proved require are_blockers(hit, level, body.place(), step), not hit.is_empty()
+  claim bump.has_best_slide(result.step) and glides(bump, result.step)
   claim bump.is_listed_in(result.surfaces, result.step)
 
   wanted = step.times(unused)
@@ -135,6 +136,7 @@ fn deflect(
   proof clearance.nothing_blocks_rest(level, body.place(), best)
   for index, normal in normals {
     invariant (best.is_zero() or bump.offers(best)) and not is_blocked(level, body.place(), best)
+    invariant index == 0 or any offered: Offset { bump.offers(offered) }
     invariant every tried in normals[..index] { is_no_better(bump, tried, best) }
     invariant every surface in in_the_way {
       level.has(surface.segment) and bump.has_slide_blocked_by(surface)
@@ -160,6 +162,7 @@ fn deflect(
   }
 
   proof best_of_all(bump, hit, normals, best)
+  proof seam.best_slide_glides(bump, body, best)
   proof all_in_the_way(bump, hit, normals, in_the_way)
   spec obstacles = in_the_way
   involved = if best.is_zero() { hit + in_the_way } else { copy hit }

@@ -20,3 +20,11 @@ pub proof fn same_rank(a: Motion, b: Motion) {
   prove (a.y * b.scale) * (a.y * b.scale) == (b.y * a.scale) * (b.y * a.scale)
   prove length_squared(a).is_same(length_squared(b))
 }
+
+pub proof fn only_zero_ties_with_zero(slide: Motion, zero: Motion) {
+  require zero.x == 0, zero.y == 0, zero.scale > 0, not beats(slide, zero)
+  claim slide.x == 0 and slide.y == 0
+
+  unfold beats
+  scaling_keeps_order(length_squared(slide).top, 0, zero.scale * zero.scale)
+}

@@ -93,7 +93,7 @@ pub proof fn same_normal(normal: Vector, x: Int, y: Int, slide: Motion, wanted: 
   }
 }
 
-proof fn longer_normal(x: Int, y: Int, factor: Int, slide: Motion, wanted: Motion) {
+pub proof fn longer_normal(x: Int, y: Int, factor: Int, slide: Motion, wanted: Motion) {
   require factor > 0
   claim slide.is_slide_of(wanted, x * factor, y * factor) == slide.is_slide_of(wanted, x, y)
 
