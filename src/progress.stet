@@ -83,3 +83,29 @@ pub proof fn leg_makes_progress(
     }
   }
 }
+
+// Says that the leg sets out during the move, and before its very end if it's to go anywhere.
+pub spec fn has_time(leg: Leg) -> Bool {
+  leg.time.is_up_to(one()) and (leg.time.is_below(one()) or leg.step.is_zero())
+}
+
+pub proof fn time_moves_on(level: [Segment], leg: Leg, contact: Contact, share: Ratio) {
+  require has_time(leg), leg.leads_to(level, contact, share)
+  claim has_time(Leg { body: contact.body, step: contact.remaining, time: contact.time.ratio() })
+  claim if is_sliding(level, leg.body.place(), leg.step) { leg.time.is_below(contact.time.ratio()) }
+
+  unfold Leg.leads_to
+  if leg.step.is_zero() {
+    clearance.nothing_blocks_rest(level, contact.body.place(), leg.step)
+  }
+
+  time_left_shrinks(one().minus(leg.time), share, one().minus(contact.time.ratio()))
+  if share.top == share.bottom {
+    slide_is_no_longer(leg.bump(level, contact, share), contact.remaining)
+    course.no_longer_than_zero(contact.remaining.motion(), leg.bump(level, contact, share).wanted)
+  }
+
+  if is_sliding(level, leg.body.place(), leg.step) {
+    slide_gets_somewhere(level, leg.body, leg.step, share, contact.body.place())
+  }
+}

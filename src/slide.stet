@@ -1,11 +1,14 @@
 // Carries out one move: goes to the earliest contact, removes the motion into what was hit, and
 // carries on with what remains.
-import ./clearance { is_free_before, blocks, heading, is_blocked, is_outside_walls, never_cuts }
+import ./clearance {
+  arrives_from, margin, skims, is_free_before, blocks, heading, is_blocked, is_outside_walls,
+  never_cuts,
+}
 import ./course { Bump, Leg, are_contacts, is_course, leg_after, beats, has_line, is_in_line_order }
 import ./fraction { Fraction, Ratio, one }
 import ./geometry { Body, Motion, Offset, Place, Vector }
 import ./level { Segment, Side }
-import ./progress { fuel, is_on_grid, is_sliding }
+import ./progress { fuel, has_time, is_on_grid, is_sliding }
 import ./seam { glides }
 import ./sweep { Surface, are_blockers }
 import ./touch { holds_from_front, touches }
@@ -40,10 +43,32 @@ spec fn is_clear_path(level: [Segment], start: Body, contacts: [Contact], end: B
     and is_clear_line(level, last.body, end)
 }
 
-// Says that the contact lists something, and that the box is touching all that it lists.
+// Says that the contact lists something, that the box is touching all that it lists, and that it's
+// on the solid side of each platform.
 spec fn Contact.is_a_touch(self) -> Bool {
-  not @surfaces.is_empty()
-    and every surface in @surfaces { touches(surface.segment, @body.place()) }
+  not @surfaces.is_empty() and every surface in @surfaces { is_touching(surface, @body.place()) }
+}
+
+spec fn is_touching(surface: Surface, box: Place) -> Bool {
+  touches(surface.segment, box)
+    and margin(surface.segment, surface.side, box) == 0
+    and (surface.segment.kind is :wall or surface.segment.faces_front(surface.side))
+}
+
+// Says that the box is only skimming the segment, or isn't coming at a platform from its solid
+// side.
+spec fn lets_pass(segment: Segment, body: Body, step: Offset) -> Bool {
+  skims(segment, body, step)
+    or (segment.kind is :platform and every side: Side {
+      not (segment.faces_front(side) and arrives_from(side, segment, body, step))
+    })
+}
+
+spec fn are_in_time_order(contacts: [Contact]) -> Bool {
+  (every contact in contacts { contact.time.ratio().is_up_to(one()) })
+    and every index in 1..contacts.size {
+      contacts[index - 1].time.ratio().is_below(contacts[index].time.ratio())
+    }
 }
 
 // The loop needs no limit, and one would stop a fast box partway round a curve. progress.stet says
@@ -54,6 +79,11 @@ pub fn move(level: [Segment], start: Body, attempt: Offset) -> Outcome {
   claim is_outside_walls(level, result.end)
   claim is_course(level, start, attempt, result)
   claim every contact in result.contacts { contact.is_a_touch() }
+  claim are_in_time_order(result.contacts)
+  claim if every segment in level { lets_pass(segment, start, attempt) } {
+    result.contacts.is_empty() and result.end.place().is_same(start.place().after(attempt, one()))
+  }
+
   claim terminates
 
   all = fraction.whole(1)
@@ -64,6 +94,11 @@ pub fn move(level: [Segment], start: Body, attempt: Offset) -> Outcome {
     invariant are_contacts(level, start, attempt, contacts)
     invariant is_leg(leg_after(start, attempt, contacts), body, step, time_left)
     invariant every contact in contacts { contact.is_a_touch() }
+    invariant are_in_time_order(contacts) and has_time(leg_after(start, attempt, contacts))
+    invariant if every segment in level { lets_pass(segment, start, attempt) } {
+      contacts.is_empty()
+    }
+
     invariant body.place().has_size_of(start.place())
     invariant if contacts.size >= 1 { is_sliding(level, body.place(), step) }
     invariant if contacts.size >= 2 { is_on_grid(start.place(), body.place()) }
@@ -101,6 +136,12 @@ pub fn move(level: [Segment], start: Body, attempt: Offset) -> Outcome {
     proof progress.leg_makes_progress(
       level,
       start.place(),
+      leg_after(start, attempt, earlier),
+      contacts[earlier.size],
+      hit.time.ratio(),
+    )
+    proof progress.time_moves_on(
+      level,
       leg_after(start, attempt, earlier),
       contacts[earlier.size],
       hit.time.ratio(),

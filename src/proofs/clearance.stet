@@ -321,7 +321,7 @@ pub proof fn blocks_same_step(
   unfold runs_into
 }
 
-// Only a side that the step heads into can block it.
+// Only a solid side that the step heads into can block it.
 pub proof fn blocker_is_ahead(
   level: [Segment],
   segment: Segment,
@@ -331,6 +331,7 @@ pub proof fn blocker_is_ahead(
 ) {
   require blocks(level, segment, side, box, step)
   claim margin(segment, side, box) == 0 and heading(segment, side, step) < 0
+  claim segment.kind is :wall or segment.faces_front(side)
 
   unfold blocks
   unfold runs_into

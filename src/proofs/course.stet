@@ -21,8 +21,9 @@ pub proof fn same_rank(a: Motion, b: Motion) {
   prove length_squared(a).is_same(length_squared(b))
 }
 
-pub proof fn only_zero_ties_with_zero(slide: Motion, zero: Motion) {
-  require zero.x == 0, zero.y == 0, zero.scale > 0, not beats(slide, zero)
+pub proof fn no_longer_than_zero(slide: Motion, zero: Motion) {
+  require zero.x == 0, zero.y == 0, zero.scale > 0
+  require not beats(slide, zero) or not length_squared(zero).is_below(length_squared(slide))
   claim slide.x == 0 and slide.y == 0
 
   unfold beats

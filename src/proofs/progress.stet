@@ -433,3 +433,20 @@ proof fn floor_falls(low: Ratio, high: Ratio) {
   whole = Ratio { top: low.top / low.bottom, bottom: 1 }
   fraction.order_carries(whole, low, high.minus(one()))
 }
+
+proof fn time_left_shrinks(before: Ratio, share: Ratio, after: Ratio) {
+  spec product = before.times(one().minus(share))
+
+  require before.is_up_to(one()),
+    before.top > 0,
+    share.is_up_to(one()),
+    after.bottom > 0,
+    after.is_same(product)
+
+  claim after.is_up_to(one()) and (after.top > 0 or share.top == share.bottom)
+  claim if share.top > 0 { after.is_below(before) }
+
+  scaling_keeps_order(0, share.top, before.top * before.bottom)
+  fraction.order_carries(after, product, before)
+  fraction.order_carries(after, before, one())
+}

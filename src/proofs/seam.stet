@@ -135,6 +135,6 @@ proof fn nothing_was_left(bump: Bump, floor: Segment, slide: Offset, best: Offse
     not beats(slide.motion(), best.motion())
   claim is_along(floor, :front, bump, best)
 
-  course.only_zero_ties_with_zero(slide.motion(), best.motion())
+  course.no_longer_than_zero(slide.motion(), best.motion())
   unfold is_along
 }

@@ -325,16 +325,17 @@ proof fn one_more_contact(
 proof fn listed_are_touching(bump: Bump, body: Body, surfaces: [Surface], slide: Offset) {
   require bump.box == body.place(), is_blocked(bump.level, bump.box, bump.step)
   require bump.has_best_slide(slide), bump.is_listed_in(surfaces, slide)
-  claim surfaces.size > 0 and every surface in surfaces { touches(surface.segment, bump.box) }
+  claim surfaces.size > 0 and every surface in surfaces { is_touching(surface, bump.box) }
 
   unfold Bump.is_listed_in
-  prove every surface in surfaces { touches(surface.segment, bump.box) } by {
+  prove every surface in surfaces { is_touching(surface, bump.box) } by {
     prove every step: Offset {
       if blocks(bump.level, surface.segment, surface.side, bump.box, step) {
-        touches(surface.segment, bump.box)
+        is_touching(surface, bump.box)
       }
     } by {
       touch.block_is_real(bump.level, surface.segment, surface.side, body, step)
+      clearance.blocker_is_ahead(bump.level, surface.segment, surface.side, bump.box, step)
     }
   }
 
