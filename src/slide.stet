@@ -1,16 +1,16 @@
 // Carries out one move: goes to the earliest contact, removes the motion into what was hit, and
 // carries on with what remains.
 import ./clearance {
-  arrives_from, margin, skims, is_free_before, blocks, heading, is_blocked, is_outside_walls,
-  never_cuts,
+  arrives_from, blocks, heading, is_blocked, is_free_before, is_outside_walls, margin, never_cuts,
+  skims,
 }
-import ./course { Bump, Leg, are_contacts, is_course, leg_after, beats, has_line, is_in_line_order }
+import ./course { Bump, Leg, are_contacts, beats, has_line, is_course, is_in_line_order, leg_after }
 import ./fraction { Fraction, Ratio, one }
-import ./geometry { Body, Motion, Offset, Place, Vector }
+import ./geometry { Body, Offset, Place, Vector }
 import ./level { Segment, Side }
 import ./progress { fuel, has_time, is_on_grid, is_sliding }
 import ./seam { glides }
-import ./sweep { Surface, are_blockers }
+import ./sweep { Hit, Surface, are_blockers }
 import ./touch { holds_from_front, touches }
 
 part proofs/slide
@@ -75,33 +75,28 @@ spec fn are_in_time_order(contacts: [Contact]) -> Bool {
 // why it ends.
 pub fn move(level: [Segment], start: Body, attempt: Offset) -> Outcome {
   proved require is_outside_walls(level, start)
+  claim terminates
+
+  // The box goes on until it's blocked and no further, and then takes the best slide.
+  claim is_course(level, start, attempt, result)
+
+  // These say what must never happen, without that rule.
   claim is_clear_path(level, start, result.contacts, result.end)
   claim is_outside_walls(level, result.end)
-  claim is_course(level, start, attempt, result)
   claim every contact in result.contacts { contact.is_a_touch() }
   claim are_in_time_order(result.contacts)
   claim if every segment in level { lets_pass(segment, start, attempt) } {
     result.contacts.is_empty() and result.end.place().is_same(start.place().after(attempt, one()))
   }
 
-  claim terminates
-
   all = fraction.whole(1)
   var contacts = List<Contact>(), body = start, step = attempt, time_left = all
   while sweep.first_hit(level, body, step) is some(hit) {
     invariant is_outside_walls(level, body)  // Each leg starts clear, since the last ended clear.
     invariant is_clear_so_far(level, start, contacts, body)
-    invariant are_contacts(level, start, attempt, contacts)
     invariant is_leg(leg_after(start, attempt, contacts), body, step, time_left)
-    invariant every contact in contacts { contact.is_a_touch() }
-    invariant are_in_time_order(contacts) and has_time(leg_after(start, attempt, contacts))
-    invariant if every segment in level { lets_pass(segment, start, attempt) } {
-      contacts.is_empty()
-    }
-
-    invariant body.place().has_size_of(start.place())
-    invariant if contacts.size >= 1 { is_sliding(level, body.place(), step) }
-    invariant if contacts.size >= 2 { is_on_grid(start.place(), body.place()) }
+    invariant is_under_way(level, start, attempt, contacts)
+    invariant contacts.is_empty() or any segment in level { not lets_pass(segment, start, attempt) }
     decreases (max(2 - contacts.size, 0), fuel(start.place(), step))
 
     spec before = body
@@ -110,21 +105,8 @@ pub fn move(level: [Segment], start: Body, attempt: Offset) -> Outcome {
     time_left = time_left.times(unused).reduced()
     body = body.moved(step, hit.time)
     proof line_is_clear(level, before, step, hit.time.ratio(), body)
-    proof sweep.blockers_in_same_place(
-      hit.surfaces,
-      level,
-      before.place().after(step, hit.time.ratio()),
-      body.place(),
-      step,
-    )
-    proof sweep.blocked_if_any(hit.surfaces, level, body.place(), step)
+    proof hit_is_reached(level, before, step, hit, body)
     turn = deflect(level, body, step, unused, hit.surfaces)
-    proof listed_are_touching(
-      Bump { level, box: body.place(), step, wanted: step.motion().times(unused.ratio()) },
-      body,
-      turn.surfaces,
-      turn.step,
-    )
     step = turn.step
     contacts.push(Contact {
       time: all.minus(time_left),
@@ -133,19 +115,6 @@ pub fn move(level: [Segment], start: Body, attempt: Offset) -> Outcome {
       remaining: step,
     })
 
-    proof progress.leg_makes_progress(
-      level,
-      start.place(),
-      leg_after(start, attempt, earlier),
-      contacts[earlier.size],
-      hit.time.ratio(),
-    )
-    proof progress.time_moves_on(
-      level,
-      leg_after(start, attempt, earlier),
-      contacts[earlier.size],
-      hit.time.ratio(),
-    )
     proof one_more_contact(level, start, attempt, earlier, contacts[earlier.size], hit.time.ratio())
   }
 
@@ -176,29 +145,15 @@ fn deflect(
   var best = Offset.zero(), in_the_way = List<Surface>()
   proof clearance.nothing_blocks_rest(level, body.place(), best)
   for index, normal in normals {
-    invariant (best.is_zero() or bump.offers(best)) and not is_blocked(level, body.place(), best)
-    invariant index == 0 or any offered: Offset { bump.offers(offered) }
-    invariant every tried in normals[..index] { is_no_better(bump, tried, best) }
-    invariant every surface in in_the_way {
-      level.has(surface.segment) and bump.has_slide_blocked_by(surface)
-    }
-
-    invariant every tried in normals[..index] { has_blockers_of(in_the_way, bump, tried) }
+    invariant has_tried(bump, normals[..index], best, in_the_way)
 
     slide = wanted.without(normal)
     blocking = sweep.blockers(level, body, slide)
-    proof sweep.blocked_if_any(blocking, level, body.place(), slide)
-    proof slide_is_offered(bump, hit, normal, slide)
-    proof blockers_are_added(bump, normals[..index], in_the_way, normal, slide, blocking)
+    proof one_more_try(bump, hit, normals[..index], best, in_the_way, normal, slide, blocking)
     if not blocking.is_empty() {
-      proof one_slide_tells(bump, normal, slide, best)
       in_the_way.append(blocking)
     } else if is_preferred(slide, best) {
-      proof better_still(bump, normals[..index], best, slide)
-      proof one_slide_tells(bump, normal, slide, slide)
       best = slide
-    } else {
-      proof one_slide_tells(bump, normal, slide, best)
     }
   }
 

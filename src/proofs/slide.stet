@@ -223,6 +223,46 @@ proof fn blockers_are_added(
   }
 }
 
+// What's known of a bump once the slides at right angles to these normals have been tried.
+spec fn has_tried(bump: Bump, normals: [Vector], best: Offset, in_the_way: [Surface]) -> Bool {
+  (best.is_zero() or bump.offers(best))
+    and not is_blocked(bump.level, bump.box, best)
+    and (normals.size == 0 or any slide: Offset { bump.offers(slide) })
+    and (every normal in normals {
+      is_no_better(bump, normal, best) and has_blockers_of(in_the_way, bump, normal)
+    })
+    and every surface in in_the_way {
+      bump.level.has(surface.segment) and bump.has_slide_blocked_by(surface)
+    }
+}
+
+proof fn one_more_try(
+  bump: Bump,
+  hit: [Surface],
+  tried: [Vector],
+  best: Offset,
+  in_the_way: [Surface],
+  normal: Vector,
+  slide: Offset,
+  blocking: [Surface],
+) {
+  spec is_better = blocking.size == 0 and beats(slide.motion(), best.motion())
+  spec next_best = if is_better { slide } else { best }
+
+  require has_tried(bump, tried, best, in_the_way), bump.wanted.scale > 0
+  require are_blockers(hit, bump.level, bump.box, bump.step),
+    any surface in hit { is_normal_of(normal, surface) }
+  require is_slide_by(bump, normal, slide), are_blockers(blocking, bump.level, bump.box, slide)
+
+  claim has_tried(bump, tried + [normal], next_best, in_the_way + blocking)
+
+  sweep.blocked_if_any(blocking, bump.level, bump.box, slide)
+  slide_is_offered(bump, hit, normal, slide)
+  blockers_are_added(bump, tried, in_the_way, normal, slide, blocking)
+  if is_better { better_still(bump, tried, best, slide) }
+  one_slide_tells(bump, normal, slide, next_best)
+}
+
 proof fn all_in_the_way(bump: Bump, hit: [Surface], normals: [Vector], in_the_way: [Surface]) {
   require are_blockers(hit, bump.level, bump.box, bump.step)
   require every surface in hit {
@@ -307,6 +347,31 @@ spec fn is_leg(leg: Leg, body: Body, step: Offset, time_left: Fraction) -> Bool 
   leg.body == body and leg.step == step and one().minus(leg.time) == time_left.ratio()
 }
 
+// What's known of a move once it has had these contacts.
+spec fn is_under_way(level: [Segment], start: Body, attempt: Offset, contacts: [Contact]) -> Bool {
+  leg = leg_after(start, attempt, contacts)
+  are_contacts(level, start, attempt, contacts)
+    and (every contact in contacts { contact.is_a_touch() })
+    and are_in_time_order(contacts)
+    and has_time(leg)
+    and leg.body.place().has_size_of(start.place())
+    and (contacts.size < 1 or is_sliding(level, leg.body.place(), leg.step))
+    and (contacts.size < 2 or is_on_grid(start.place(), leg.body.place()))
+}
+
+proof fn hit_is_reached(level: [Segment], from: Body, step: Offset, hit: Hit, to: Body) {
+  spec reached = from.place().after(step, hit.time.ratio())
+
+  require to.place().is_same(reached),
+    are_blockers(hit.surfaces, level, reached, step),
+    not hit.surfaces.is_empty()
+
+  claim are_blockers(hit.surfaces, level, to.place(), step) and is_blocked(level, to.place(), step)
+
+  sweep.blockers_in_same_place(hit.surfaces, level, reached, to.place(), step)
+  sweep.blocked_if_any(hit.surfaces, level, to.place(), step)
+}
+
 proof fn one_more_contact(
   level: [Segment],
   start: Body,
@@ -315,10 +380,18 @@ proof fn one_more_contact(
   next: Contact,
   share: Ratio,
 ) {
-  require are_contacts(level, start, attempt, contacts)
-  require leg_after(start, attempt, contacts).leads_to(level, next, share)
-  claim are_contacts(level, start, attempt, contacts + [next])
+  spec leg = leg_after(start, attempt, contacts)
 
+  require is_under_way(level, start, attempt, contacts), leg.leads_to(level, next, share)
+
+  claim is_under_way(level, start, attempt, contacts + [next])
+  claim if contacts.size >= 2 {
+    0 <= fuel(start.place(), next.remaining) < fuel(start.place(), leg.step)
+  }
+
+  progress.leg_makes_progress(level, start.place(), leg, next, share)
+  progress.time_moves_on(level, leg, next, share)
+  listed_are_touching(leg.bump(level, next, share), next.body, next.surfaces, next.remaining)
   prove every index in 0..=contacts.size { (contacts + [next])[..index] == contacts[..index] }
 }
 
