@@ -24,6 +24,21 @@ test "a printed fraction reads back the same" (top: Int, bottom: Bottom) {
   expect number.reduced().compare(number) == 0
 }
 
+type Places = Int where 0 <= it <= 25
+
+test "a decimal is read as exactly the fraction that it stands for" (
+  digits: Int,
+  places: Places,
+  exponent: Exponent,
+) {
+  padded = Integer.from_int(digits).abs().decimal().pad_start(places, '0')
+  point = padded.size - places
+  sign = if digits < 0 { "-" } else { "" }
+  as_fraction = "{digits}{"0".repeat(max(exponent, 0))}/1{"0".repeat(places + max(-exponent, 0))}"
+  expect reprinted(as_fraction) != "refused"
+  expect reprinted("{sign}{padded[..point]}.{padded[point..]}e{exponent}") == reprinted(as_fraction)
+}
+
 test "arithmetic" {
   third = parse("1/3") else panic("it's a number")
   expect "{whole(1).minus(third)}" == "2/3"
@@ -38,4 +53,15 @@ fn fixed(text: Str, places: Size) -> Text {
 test "rounding for display" {
   expect [fixed("2/3", 3), fixed("-1/40", 3), fixed("-1/40", 1)] == ["0.667", "-0.025", "0.0"]
   expect [fixed("5/2", 0), fixed("-7/2", 0), fixed("99.96", 1)] == ["2", "-4", "100.0"]
+}
+
+test "what's displayed is within half of its last place" (
+  top: Int,
+  bottom: Bottom,
+  places: Places,
+) {
+  number = Fraction { top: Integer.from_int(top), bottom: Integer.from_int(bottom) }
+  shown = parse(number.to_fixed(places)) else panic("it's a number")
+  half = parse("5e-{places + 1}") else panic("it's a number")
+  expect shown.minus(number).is_within(half)
 }

@@ -44,6 +44,21 @@ test "every contact is printed" with scenarios {
   })
 }
 
+test "a contact prints each segment that holds the box, with its kind and facing" with scenarios {
+  input = "platform 0 0 9 0\nwall 0 6 12 0\nbox 0 0 2 2\nmove 12 0\n"
+  stdout = """
+    start at (0, 0)
+    move 1 by (12, 0)
+      t=1/2 at (6, 0) hits platform 1 facing (0, 1) and wall 2 facing (-1, -2), with (0, 0) left
+      ends at (6, 0)
+
+    """
+
+  with_tool(() => {
+    expect run_command("", input: input) == CommandResult { stdout }
+  })
+}
+
 test "bad input is refused before anything is printed" with scenarios {
   with_tool(() => {
     expect run_command("x") == refusal("\"x\": no such file or folder")

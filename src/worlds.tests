@@ -110,14 +110,16 @@ fn World.expect_same(self, events: [Event], expected: [Event]) {
   if events != expected { panic("{@text()}gave {events}\nbut should give {expected}") }
 }
 
+fn check_against_model(edit rng: random.Rng) {
+  runs = random_runs(edit rng)
+  world = random_world(edit rng, runs.flat_map(run => run.pieces()))
+  world.expect_same(world.by_program(), world.by_model())
+}
+
 test "every contact's time, position, segments and facings match the model's" {
   set_time_limit(120s)
   var rng = random.new(each(0..4))
-  for _ in 0..150 {
-    runs = random_runs(edit rng)
-    world = random_world(edit rng, runs.flat_map(run => run.pieces()))
-    world.expect_same(world.by_program(), world.by_model())
-  }
+  for _ in 0..150 { check_against_model(edit rng) }
 }
 
 data Piece { run: Int, stick: Stick }
@@ -130,20 +132,30 @@ fn with_whole_runs(event: Event, pieces: [Piece]) -> Event {
   Event { ..event, holders }
 }
 
+fn check_cutting(edit rng: random.Rng) {
+  runs = random_runs(edit rng)
+  world = random_world(edit rng, runs.map(run => run.whole()))
+  var pieces = List<Piece>()
+  for index, run in runs {
+    pieces.append(run.pieces().map(stick => Piece { run: index, stick }))
+  }
+
+  rng.shuffle(edit pieces)
+  cut = World { ..world, sticks: pieces.map(piece => piece.stick) }
+  events = cut.by_program().map(event => with_whole_runs(event, pieces))
+  cut.expect_same(events, world.by_program())
+}
+
 test "cutting segments into pieces, in any order, changes nothing" {
   set_time_limit(120s)
   var rng = random.new(each(4..8))
-  for _ in 0..1000 {
-    runs = random_runs(edit rng)
-    world = random_world(edit rng, runs.map(run => run.whole()))
-    var pieces = List<Piece>()
-    for index, run in runs {
-      pieces.append(run.pieces().map(stick => Piece { run: index, stick }))
-    }
+  for _ in 0..1000 { check_cutting(edit rng) }
+}
 
-    rng.shuffle(edit pieces)
-    cut = World { ..world, sticks: pieces.map(piece => piece.stick) }
-    events = cut.by_program().map(event => with_whole_runs(event, pieces))
-    cut.expect_same(events, world.by_program())
-  }
+// The seeds above never change. This lets `stet test --for 5m` try new worlds.
+test "worlds from any seed match the model, and can be cut" (seed: Int) {
+  set_time_limit(120s)
+  var rng = random.new(seed)
+  check_against_model(edit rng)
+  check_cutting(edit rng)
 }
