@@ -126,7 +126,6 @@ pub fn Offset.without(self, normal: Vector) -> Offset {
   }
 
   lowest = slide.reduced()
-  proof projection_is_slide(@motion(), normal.x.value(), normal.y.value(), slide.motion())
   proof same_slide(lowest.motion(), slide.motion(), @motion(), normal.x.value(), normal.y.value())
   lowest
 }

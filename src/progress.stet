@@ -68,7 +68,6 @@ pub proof fn leg_makes_progress(
     0 <= fuel(start, contact.remaining) < fuel(start, leg.step)
   }
 
-  unfold Leg.leads_to
   bump = leg.bump(level, contact, share)
   geometry.size_is_kept(from, leg.step, share, to)
   geometry.same_motion(to.size(), from.size(), start.size())
@@ -94,7 +93,6 @@ pub proof fn time_moves_on(level: [Segment], leg: Leg, contact: Contact, share: 
   claim has_time(Leg { body: contact.body, step: contact.remaining, time: contact.time.ratio() })
   claim if is_sliding(level, leg.body.place(), leg.step) { leg.time.is_below(contact.time.ratio()) }
 
-  unfold Leg.leads_to
   if leg.step.is_zero() {
     clearance.nothing_blocks_rest(level, contact.body.place(), leg.step)
   }

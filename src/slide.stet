@@ -95,7 +95,7 @@ pub fn move(level: [Segment], start: Body, attempt: Offset) -> Outcome {
     invariant is_outside_walls(level, body)  // Each leg starts clear, since the last ended clear.
     invariant is_clear_so_far(level, start, contacts, body)
     invariant is_leg(leg_after(start, attempt, contacts), body, step, time_left)
-    invariant is_under_way(level, start, attempt, contacts)
+    invariant is_under_way(level, start, attempt, contacts)  // Each contact so far keeps the rules.
     invariant contacts.is_empty() or any segment in level { not lets_pass(segment, start, attempt) }
     decreases (max(2 - contacts.size, 0), fuel(start.place(), step))
 

@@ -33,7 +33,6 @@ fn all_gaps(segment: Segment, body: Body, step: Offset) -> List<Gap> {
   claim every side: Side { result[Int(side)].side == side }
   claim is_apart(segment, body.place()) == any gap in result { gap.size.value() >= 0 }
 
-  proof apart_on_a_side(segment, body.place())
   Side.all.map(side => gap_on(side, segment, body, step))
 }
 
@@ -293,9 +292,13 @@ pub fn first_hit(level: [Segment], body: Body, step: Offset) -> Hit? {
   var first: Hit? = none
   for index, segment in level {
     invariant free_time(first).is_up_to(one())
-    invariant if first is some(hit) { hit.is_justified(level, body, step) }
     invariant every wall in level[..index] { is_respected(wall, body, step, free_time(first)) }
-    invariant if first is some(hit) { hit.is_real(level, body, step) }
+
+    // The hit so far has only surfaces that block the step, and none so far blocks it sooner.
+    invariant if first is some(hit) {
+      hit.is_justified(level, body, step) and hit.is_real(level, body, step)
+    }
+
     invariant every earlier in level[..index] { accounts_for(first, level, earlier, body, step) }
 
     // This spares most segments the exact arithmetic.

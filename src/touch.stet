@@ -70,8 +70,6 @@ pub proof fn block_is_real(
   claim would_cut(segment, body.place(), step)
 
   unfold blocks
-  unfold runs_into
-  prove every other: Side { is_shut(other, segment, body.place(), step) }
   touches_if_no_gap(segment, body.place())
   cuts_unless_apart(segment, body.place())
   shut_box_is_cut(segment, body.place(), step)

@@ -141,7 +141,6 @@ proof fn blend(
 
   prove blended * (step_scale * until.bottom) == at_moment * end_scale
   scaling_keeps_order(blended, 0, step_scale * until.bottom)
-  scaling_keeps_order(at_moment, 0, end_scale)
 }
 
 proof fn apart_between(
@@ -179,7 +178,6 @@ pub proof fn leg_is_clear(segment: Segment, start: Body, step: Offset, until: Ra
       apart_between(segment, start, step, until, end, time)
       box = between(start.place(), end.place(), time)
       prove box.scale == start.scale.value() * end.scale.value() * time.bottom
-      prove box.scale > 0
       prove every side: Side {
         if margin(segment, side, box) >= 0 { not is_inside(segment, along, box) }
       } by {
@@ -247,8 +245,6 @@ pub proof fn same_place(segment: Segment, a: Place, b: Place, step: Offset) {
       same_margin(segment, side, a, b)
     }
   }
-
-  unfold runs_into
 }
 
 pub proof fn same_moment(segment: Segment, body: Body, step: Offset, a: Ratio, b: Ratio) {
@@ -274,7 +270,6 @@ pub proof fn blocks_in_same_place(
   claim blocks(level, segment, side, a, step) == blocks(level, segment, side, b, step)
 
   same_place(segment, a, b, step)
-  unfold blocks
 }
 
 pub proof fn blocks_at_same_moment(
@@ -291,7 +286,6 @@ pub proof fn blocks_at_same_moment(
     == blocks(level, segment, side, body.place().after(step, b), step)
 
   same_moment(segment, body, step, a, b)
-  unfold blocks
 }
 
 // How a step is written makes no difference to what blocks it.
@@ -332,19 +326,9 @@ pub proof fn blocker_is_ahead(
   require blocks(level, segment, side, box, step)
   claim margin(segment, side, box) == 0 and heading(segment, side, step) < 0
   claim segment.kind is :wall or segment.faces_front(side)
-
-  unfold blocks
-  unfold runs_into
-  prove is_shut(side, segment, box, step)
 }
 
 pub proof fn nothing_blocks_rest(level: [Segment], box: Place, step: Offset) {
   require step.is_zero()
   claim not is_blocked(level, box, step)
-
-  prove every segment in level {
-    every side: Side { not blocks(level, segment, side, box, step) }
-  } by {
-    if blocks(level, segment, side, box, step) { blocker_is_ahead(level, segment, side, box, step) }
-  }
 }

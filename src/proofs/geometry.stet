@@ -30,9 +30,6 @@ proof fn edges_cover(
 pub proof fn same_motion(a: Motion, b: Motion, c: Motion) {
   require a.is_same(b), b.is_same(c), b.scale > 0
   claim a.is_same(c)
-
-  fraction.same_ratio(a.along(1, 0), b.along(1, 0), c.along(1, 0))
-  fraction.same_ratio(a.along(0, 1), b.along(0, 1), c.along(0, 1))
 }
 
 pub proof fn same_along(a: Motion, b: Motion, x: Int, y: Int) {
@@ -40,20 +37,9 @@ pub proof fn same_along(a: Motion, b: Motion, x: Int, y: Int) {
   claim a.along(x, y).is_same(b.along(x, y))
 }
 
-proof fn projection_is_slide(wanted: Motion, x: Int, y: Int, slide: Motion) {
-  require slide.x == wanted.x * (x * x + y * y) - x * (wanted.x * x + wanted.y * y)
-  require slide.y == wanted.y * (x * x + y * y) - y * (wanted.x * x + wanted.y * y)
-  require slide.scale == wanted.scale * (x * x + y * y)
-  claim slide.is_slide_of(wanted, x, y)
-}
-
 proof fn same_slide(a: Motion, b: Motion, wanted: Motion, x: Int, y: Int) {
   require a.is_same(b), b.is_slide_of(wanted, x, y), b.scale > 0
   claim a.is_slide_of(wanted, x, y)
-
-  same_along(a, b, x, y)
-  same_along(a, b, y, -x)
-  fraction.same_ratio(a.along(y, -x), b.along(y, -x), wanted.along(y, -x))
 }
 
 // There's only one slide along a surface.
@@ -64,17 +50,12 @@ pub proof fn slide_is_unique(a: Motion, b: Motion, wanted: Motion, x: Int, y: In
     x != 0 or y != 0
   claim a.is_same(b)
 
-  fraction.same_ratio(a.along(y, -x), wanted.along(y, -x), b.along(y, -x))
   no_part_is_zero(a.x * b.scale - b.x * a.scale, a.y * b.scale - b.y * a.scale, x, y)
 }
 
 proof fn no_part_is_zero(u: Int, v: Int, x: Int, y: Int) {
   require x * u + y * v == 0, y * u - x * v == 0, x != 0 or y != 0
   claim u == 0 and v == 0
-
-  prove (x * x + y * y) * u == x * (x * u + y * v) + y * (y * u - x * v)
-  prove (x * x + y * y) * v == y * (x * u + y * v) - x * (y * u - x * v)
-  prove x * x + y * y > 0
 }
 
 // A normal's length makes no difference.
@@ -97,7 +78,6 @@ pub proof fn longer_normal(x: Int, y: Int, factor: Int, slide: Motion, wanted: M
   require factor > 0
   claim slide.is_slide_of(wanted, x * factor, y * factor) == slide.is_slide_of(wanted, x, y)
 
-  scaling_keeps_order(slide.along(x, y).top, 0, factor)
   scaling_keeps_order(
     slide.along(y, -x).top * wanted.scale,
     wanted.along(y, -x).top * slide.scale,

@@ -4,18 +4,7 @@ proof fn slide_is_sliding(bump: Bump, slide: Offset) {
   require bump.has_best_slide(slide)
   claim is_sliding(bump.level, bump.box, slide)
 
-  prove every segment in bump.level {
-    every side: Side {
-      if blocks(bump.level, segment, side, bump.box, bump.step) {
-        margin(segment, side, bump.box) == 0
-      }
-    }
-  } by {
-    clearance.blocker_is_ahead(bump.level, segment, side, bump.box, bump.step)
-  }
-
   unfold Bump.has_best_slide
-  unfold Bump.offers
 }
 
 proof fn slide_is_no_longer(bump: Bump, slide: Offset) {
@@ -36,9 +25,6 @@ proof fn slide_is_no_longer(bump: Bump, slide: Offset) {
       segment.normal_y(side),
     )
   }
-
-  unfold Bump.has_best_slide
-  unfold Bump.offers
 }
 
 // Pythagoras, for a motion's parts along and across (x, y).
@@ -52,9 +38,6 @@ proof fn projection_is_no_longer(slide: Motion, wanted: Motion, x: Int, y: Int) 
   require slide.is_slide_of(wanted, x, y), x != 0 or y != 0
   claim not length_squared(wanted).is_below(length_squared(slide))
 
-  parts_add_up(slide, x, y)
-  parts_add_up(wanted, x, y)
-  prove x * x + y * y > 0
   shorter_by_parts(
     x * x + y * y,
     slide.along(y, -x),
@@ -79,10 +62,6 @@ proof fn shorter_by_parts(
     long.bottom == across.bottom * across.bottom
   claim not long.is_below(short)
 
-  prove (kept.top * across.bottom) * (kept.top * across.bottom)
-    == (across.top * kept.bottom) * (across.top * kept.bottom)
-
-  mul_nonnegative(lost * lost, short.bottom)
   scaling_keeps_order(long.top * short.bottom, short.top * long.bottom, square)
 }
 
@@ -180,7 +159,6 @@ proof fn is_level_with(segment: Segment, side: Side, start: Place, box: Place) {
   claim box.corner().along(segment.normal_x(side), segment.normal_y(side)).top * start.scale
     == level_with(segment, side, start) * box.scale
 
-  unfold margin
   rear_is_level(
     segment.normal_x(side),
     segment.normal_y(side),
@@ -225,7 +203,6 @@ proof fn crossing_is_on_grid(
   b = Line { x: wall.normal_x(side), y: wall.normal_y(side), level: level_with(wall, side, start) }
   is_level_with(floor, floor_side, start, box)
   is_level_with(wall, side, start, box)
-  prove is_normal(a.x, a.y) and is_normal(b.x, b.y)
   lines_cross(a, b, step.motion())
   if a.cross(b) > 0 { solve_crossing(start, box, a, b) } else { solve_crossing(start, box, b, a) }
 }
@@ -244,7 +221,6 @@ proof fn lines_cross(a: Line, b: Line, step: Motion) {
   claim a.cross(b) != 0
 
   prove a.x * step.along(b.x, b.y).top == b.x * step.along(a.x, a.y).top + a.cross(b) * step.y
-  prove a.y * step.along(b.x, b.y).top == b.y * step.along(a.x, a.y).top - a.cross(b) * step.x
 }
 
 // This is Cramer's rule.
@@ -262,14 +238,9 @@ proof fn solve_crossing(start: Place, box: Place, a: Line, b: Line) {
     y: b.level * a.x - a.level * b.x,
   }
 
-  prove a.cross(b) <= normal_limit()
-  mul_monotonic(a.cross(b), normal_limit(), start.scale)
   at_a = (a.x * box.x + a.y * box.y) * start.scale
   at_b = (b.x * box.x + b.y * box.y) * start.scale
-  scaling_keeps_order(at_a, a.level * box.scale, max(b.y, -b.y))
-  scaling_keeps_order(at_b, b.level * box.scale, max(a.y, -a.y))
   prove coarse.x * box.scale == at_a * b.y - at_b * a.y
-  prove coarse.y * box.scale == at_b * a.x - at_a * b.x
   prove coarse.is_same(box) and 0 < coarse.scale <= finest_scale(start)
 }
 
@@ -336,7 +307,6 @@ proof fn wall_is_far(
     step.scale.value() * share.bottom,
     speed * share.top,
   )
-  prove is_normal(wall.normal_x(side), wall.normal_y(side))
   heading_is_limited(step.motion(), wall.normal_x(side), wall.normal_y(side))
   square_both(
     step.scale.value() * share.bottom,
@@ -346,7 +316,6 @@ proof fn wall_is_far(
     finest_scale(start),
     normal_limit() * length_squared(step.motion()).top,
   )
-  unfold is_long
 }
 
 // A margin on the grid is a whole number, so one that's above 0 is at least 1.
@@ -361,10 +330,6 @@ proof fn whole_margin(
   require fine_scale > 0, coarse_scale > 0, unit > 0, closed > 0
   require coarse * fine_scale == fine * coarse_scale, fine * unit == closed * fine_scale
   claim unit <= closed * coarse_scale
-
-  scaling_keeps_order(coarse * unit, closed * coarse_scale, fine_scale)
-  prove coarse * unit == closed * coarse_scale
-  prove coarse >= 1
 }
 
 proof fn heading_is_limited(step: Motion, x: Int, y: Int) {
@@ -372,7 +337,6 @@ proof fn heading_is_limited(step: Motion, x: Int, y: Int) {
   claim step.along(x, y).top * step.along(x, y).top <= normal_limit() * length_squared(step).top
 
   parts_add_up(step, x, y)
-  prove step.along(y, -x).top * step.along(y, -x).top >= 0
   mul_monotonic(x * x + y * y, normal_limit(), length_squared(step).top)
 }
 
@@ -385,10 +349,7 @@ proof fn square_both(unit: Int, speed: Int, share: Int, scale: Int, finest: Int,
   claim unit * unit <= limit * ((share * finest) * (share * finest))
 
   far = speed * (share * finest)
-  mul_monotonic(scale, finest, speed * share)
-  mul_monotonic(unit, far, unit)
   mul_monotonic(unit, far, far)
-  mul_monotonic(speed * speed, limit, (share * finest) * (share * finest))
 }
 
 proof fn fuel_is_used(start: Place, step: Offset, share: Ratio, slide: Offset) {
@@ -422,8 +383,6 @@ proof fn rest_is_shorter(whole: Ratio, share: Ratio, rest: Ratio) {
   claim not whole.minus(one()).is_below(rest)
 
   mul_nonnegative(share.top, kept)
-  mul_nonnegative(whole.top, share.top * kept)
-  mul_monotonic(rest.top, (whole.top - whole.bottom) * (share.bottom * share.bottom), whole.bottom)
 }
 
 proof fn floor_falls(low: Ratio, high: Ratio) {
@@ -448,5 +407,4 @@ proof fn time_left_shrinks(before: Ratio, share: Ratio, after: Ratio) {
 
   scaling_keeps_order(0, share.top, before.top * before.bottom)
   fraction.order_carries(after, product, before)
-  fraction.order_carries(after, before, one())
 }

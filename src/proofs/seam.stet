@@ -20,19 +20,14 @@ proof fn faces_match(floor: Segment, side: Side, other: Segment, bump: Bump, sli
 
   (x, y) = (floor.normal_x(side), floor.normal_y(side))
   (u, v) = (other.normal_x(face), other.normal_y(face))
-  prove x * v == y * u
-  parallel_normals(x, y, other.normal_x(:front), other.normal_y(:front))
   parallel_normals(x, y, u, v)
   dot = x * u + y * v
   square = x * x + y * y
-  prove dot > 0 and square > 0
   prove other.reach_along(x, y) == floor.reach_along(x, y)
   longer_margin(other, x, y, dot, bump.box)
   longer_margin(other, u, v, square, bump.box)
   geometry.longer_normal(x, y, dot, slide.motion(), bump.wanted)
   geometry.longer_normal(u, v, square, slide.motion(), bump.wanted)
-  unfold margin
-  unfold is_along
 }
 
 proof fn parallel_normals(x: Int, y: Int, u: Int, v: Int) {
@@ -49,15 +44,9 @@ proof fn longer_margin(segment: Segment, x: Int, y: Int, factor: Int, box: Place
   claim (margin_along(segment, x * factor, y * factor, box) >= 0)
     == (margin_along(segment, x, y, box) >= 0)
 
-  scaling_keeps_order(
-    x * segment.from.x + y * segment.from.y,
-    x * segment.to.x + y * segment.to.y,
-    factor,
-  )
   prove segment.reach_along(x * factor, y * factor) == segment.reach_along(x, y) * factor
   prove margin_along(segment, x * factor, y * factor, box)
     == margin_along(segment, x, y, box) * factor
-  scaling_keeps_order(margin_along(segment, x, y, box), 0, factor)
 }
 
 proof fn either_face(segment: Segment, bump: Bump, slide: Offset) {
@@ -81,11 +70,7 @@ proof fn blocker_is_along_floor(
   touch.block_is_real(bump.level, other, side, body, step)
   floor_side: Side = if margin(floor, :front, bump.box) >= 0 { :front } else { :back }
   faces_match(floor, floor_side, other, bump, slide)
-  unfold blocks
-  unfold runs_into
   prove is_shut(matching_face(floor, floor_side, other), other, bump.box, step)
-  prove side is :front | :back
-  either_face(floor, bump, slide)
   either_face(other, bump, slide)
 }
 
@@ -123,7 +108,6 @@ proof fn floor_lets_slide(bump: Bump, body: Body, floor: Segment, slide: Offset)
     if blocks(bump.level, other, side, bump.box, slide) {
       blocker_is_along_floor(bump, body, floor, other, side, slide, slide)
       clearance.blocker_is_ahead(bump.level, other, side, bump.box, slide)
-      prove heading(other, side, slide) == 0
     }
   }
 }
@@ -136,5 +120,4 @@ proof fn nothing_was_left(bump: Bump, floor: Segment, slide: Offset, best: Offse
   claim is_along(floor, :front, bump, best)
 
   course.no_longer_than_zero(slide.motion(), best.motion())
-  unfold is_along
 }

@@ -82,7 +82,6 @@ proof fn slides_are_alike(bump: Bump, normal: Vector, a: Offset, b: Offset) {
   claim is_blocked(bump.level, bump.box, a) == is_blocked(bump.level, bump.box, b)
 
   geometry.slide_is_unique(a.motion(), b.motion(), bump.wanted, normal.x.value(), normal.y.value())
-  course.same_rank(a.motion(), b.motion())
   prove every segment: Segment {
     every side: Side {
       blocks(bump.level, segment, side, bump.box, a)
@@ -115,11 +114,6 @@ proof fn better_still(bump: Bump, normals: [Vector], best: Offset, better: Offse
   claim every normal in normals { is_no_better(bump, normal, better) }
 
   prove not beats(best.motion(), better.motion())
-  prove every other: Offset {
-    if not beats(other.motion(), best.motion()) { not beats(other.motion(), better.motion()) }
-  } by {
-    course.rank_carries(other.motion(), best.motion(), better.motion())
-  }
 }
 
 // Every slide on offer is at right angles to one of the normals.
@@ -130,14 +124,6 @@ proof fn offer_has_normal(bump: Bump, hit: [Surface], normals: [Vector], slide: 
   }
 
   claim any normal in normals { is_slide_by(bump, normal, slide) }
-
-  prove any surface in hit {
-    slide.motion().is_slide_of(
-      bump.wanted,
-      surface.segment.normal_x(surface.side),
-      surface.segment.normal_y(surface.side),
-    )
-  }
 
   if hit.first_where(
     surface => slide.motion().is_slide_of(
@@ -154,7 +140,6 @@ proof fn offer_has_normal(bump: Bump, hit: [Surface], normals: [Vector], slide: 
       slide.motion(),
       bump.wanted,
     )
-    prove is_slide_by(bump, normal, slide)
   }
 }
 
@@ -219,7 +204,6 @@ proof fn blockers_are_added(
     }
   } by {
     slides_are_alike(bump, normal, other, slide)
-    prove blocks(bump.level, surface.segment, surface.side, bump.box, slide)
   }
 }
 
@@ -330,17 +314,6 @@ proof fn all_are_listed(
 
   require involved == if slide.is_zero() { hit + in_the_way } else { hit }
   claim bump.is_listed_in(listed, slide)
-
-  prove every surface: Surface {
-    hit.has(surface)
-      == (bump.level.has(surface.segment)
-        and blocks(bump.level, surface.segment, surface.side, bump.box, bump.step))
-  }
-
-  prove every surface: Surface {
-    bump.is_held_by(surface, slide)
-      == (involved.has(surface) and heading(surface.segment, surface.side, slide) >= 0)
-  }
 }
 
 spec fn is_leg(leg: Leg, body: Body, step: Offset, time_left: Fraction) -> Bool {
@@ -392,7 +365,6 @@ proof fn one_more_contact(
   progress.leg_makes_progress(level, start.place(), leg, next, share)
   progress.time_moves_on(level, leg, next, share)
   listed_are_touching(leg.bump(level, next, share), next.body, next.surfaces, next.remaining)
-  prove every index in 0..=contacts.size { (contacts + [next])[..index] == contacts[..index] }
 }
 
 proof fn listed_are_touching(bump: Bump, body: Body, surfaces: [Surface], slide: Offset) {
@@ -400,7 +372,6 @@ proof fn listed_are_touching(bump: Bump, body: Body, surfaces: [Surface], slide:
   require bump.has_best_slide(slide), bump.is_listed_in(surfaces, slide)
   claim surfaces.size > 0 and every surface in surfaces { is_touching(surface, bump.box) }
 
-  unfold Bump.is_listed_in
   prove every surface in surfaces { is_touching(surface, bump.box) } by {
     prove every step: Offset {
       if blocks(bump.level, surface.segment, surface.side, bump.box, step) {
@@ -408,7 +379,6 @@ proof fn listed_are_touching(bump: Bump, body: Body, surfaces: [Surface], slide:
       }
     } by {
       touch.block_is_real(bump.level, surface.segment, surface.side, body, step)
-      clearance.blocker_is_ahead(bump.level, surface.segment, surface.side, bump.box, step)
     }
   }
 
@@ -419,7 +389,5 @@ proof fn listed_are_touching(bump: Bump, body: Body, surfaces: [Surface], slide:
         surfaces.size > 0
       }
     }
-  } by {
-    prove bump.is_held_by(Surface { segment, side }, slide)
   }
 }

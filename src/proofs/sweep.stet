@@ -68,11 +68,6 @@ proof fn covered_is_on_side(segment: Segment, area: Area, box: Place) {
 
   unfold margin
   scaling_keeps_order(max(segment.from.x, segment.to.x), area.left, box.scale)
-  scaling_keeps_order(area.right, min(segment.from.x, segment.to.x), box.scale)
-}
-
-proof fn apart_on_a_side(segment: Segment, box: Place) {
-  claim is_apart(segment, box) == any index in 0..6 { margin(segment, Side.all[index], box) >= 0 }
 }
 
 spec fn Gap.closing_ratio(self) -> Ratio { Ratio { top: @size.value(), bottom: -@rate.value() } }
@@ -166,12 +161,9 @@ proof fn only_as_last_closes(segment: Segment, body: Body, step: Offset, gaps: [
   } by {
     gap_just_closed(segment, body, step, gaps, time)
     gap = gaps[Int(touching_side(segment, body.place().after(step, time)))]
-    prove gap.closes_by(last)
     fraction.order_carries(time, gap.closing_ratio(), last.closing_ratio())
     gap_is_margin(segment, body, step, last, time)
     prove is_shut(last.side, segment, body.place().after(step, time), step)
-    prove last.closing_ratio().is_same(time)
-    fraction.order_carries(last.closing_ratio(), time, one())
     clearance.same_moment(segment, body, step, last.closing_ratio(), time)
   }
 }
@@ -203,12 +195,8 @@ proof fn all_gaps_shut(
   prove every side: Side { gaps[Int(side)].at(time) == margin(segment, side, box) }
   prove every side: Side { is_shut(side, segment, box, step) } by {
     gap = gaps[Int(side)]
-    prove gap.closes_by(last)
     prove gap.at(time) < 0 or (gap.at(time) == 0 and gap.rate.value() < 0)
   }
-
-  prove margin(segment, last.side, box) == 0
-  prove is_apart(segment, box) by { cases last.side }
 }
 
 spec fn Hit.is_real(self, level: [Segment], body: Body, step: Offset) -> Bool {
@@ -273,7 +261,6 @@ proof fn blocks_only_then(
       }
     }
   } by {
-    prove runs_into(segment, body.place().after(step, time), step)
     clearance.blocks_at_same_moment(level, segment, side, body, step, moment, time)
   }
 }
@@ -293,7 +280,6 @@ proof fn outside_never_blocks(
 
   side = side_of(segment, area)
   covered_is_on_side(segment, area, body.place())
-  covered_is_on_side(segment, area, body.place().after(step, one()))
   clearance.margin_after(segment, side, body.place(), step, one())
   prove every time: Ratio {
     if time.is_up_to(one()) { not runs_into(segment, body.place().after(step, time), step) }
@@ -417,19 +403,11 @@ pub proof fn blockers_in_same_place(
   } by {
     clearance.blocks_in_same_place(level, segment, side, a, b, step)
   }
-
-  unfold are_blockers
 }
 
 pub proof fn blocked_if_any(surfaces: [Surface], level: [Segment], box: Place, step: Offset) {
   require are_blockers(surfaces, level, box, step)
   claim is_blocked(level, box, step) == (surfaces.size > 0)
-
-  unfold are_blockers
-  unfold is_blocked
-  if surfaces.size > 0 {
-    prove blocks(level, surfaces[0].segment, surfaces[0].side, box, step)
-  }
 }
 
 proof fn free_at_start(level: [Segment], body: Body, step: Offset, until: Ratio) {
@@ -438,6 +416,5 @@ proof fn free_at_start(level: [Segment], body: Body, step: Offset, until: Ratio)
 
   now = Ratio { top: 0, bottom: 1 }
   prove not is_blocked(level, body.place().after(step, now), step)
-  prove are_blockers([], level, body.place().after(step, now), step)
   blockers_in_same_place([], level, body.place().after(step, now), body.place(), step)
 }

@@ -52,9 +52,6 @@ proof fn touches_if_no_gap(segment: Segment, box: Place) {
   x = span(segment.from.x, segment.to.x, box.x, box.width, box.scale)
   y = span(segment.from.y, segment.to.y, box.y, box.height, box.scale)
   unfold margin
-  prove margin(segment, :left, box) <= 0 and margin(segment, :right, box) <= 0
-  prove margin(segment, :above, box) <= 0 and margin(segment, :below, box) <= 0
-  prove margin(segment, :front, box) <= 0 and margin(segment, :back, box) <= 0
   prove x.is_reached()
   prove y.is_reached()
   faces_are_spans(segment, box, x, y)
@@ -68,13 +65,9 @@ proof fn faces_are_spans(segment: Segment, box: Place, x: Span, y: Span) {
   require is_box(box), margin(segment, :front, box) <= 0, margin(segment, :back, box) <= 0
   claim x.low * y.run <= y.high * x.run and y.low * x.run <= x.high * y.run
 
-  unfold margin
   run = max(segment.to.x - segment.from.x, segment.from.x - segment.to.x)
   rise = max(segment.to.y - segment.from.y, segment.from.y - segment.to.y)
-  prove x.low * rise <= y.high * run and y.low * run <= x.high * rise by {
-    cases segment.to.x >= segment.from.x
-    cases segment.to.y >= segment.from.y
-  }
+  prove x.low * rise <= y.high * run and y.low * run <= x.high * rise
 
   mul_monotonic(x.low * rise, y.high * run, box.scale)
   mul_monotonic(y.low * run, x.high * rise, box.scale)
@@ -106,10 +99,7 @@ pub proof fn cuts_unless_apart(segment: Segment, box: Place) {
     }
 
     prove every side: Side { margin(segment, side, core) <= 0 } by {
-      prove margin(segment, side, box) < 0
-      prove margin(segment, side, core) <= margin(segment, side, box) * (1 << 66) + (1 << 66) by {
-        unfold margin
-      }
+      prove margin(segment, side, core) <= margin(segment, side, box) * (1 << 66) + (1 << 66)
     }
 
     touches_if_no_gap(segment, core)
@@ -186,13 +176,11 @@ proof fn no_gap_along(segment: Segment, x: Int, y: Int, along: Ratio, box: Place
   at_from = x * segment.from.x + y * segment.from.y
   at_to = x * segment.to.x + y * segment.to.y
   mul_monotonic(at_from, reach, along.bottom - along.top)
-  mul_monotonic(at_to, reach, along.top)
   mul_monotonic(
     at_from * (along.bottom - along.top) + at_to * along.top,
     reach * along.bottom,
     box.scale,
   )
-  scaling_keeps_order(rear, reach * box.scale, along.bottom)
 }
 
 // A margin that goes from 0 to below 0 is shrinking, and takes some time to do so.
@@ -224,9 +212,6 @@ proof fn line_falls(start: Int, rate: Int, first: Ratio, second: Ratio) {
   require start * first.bottom + rate * first.top == 0,
     start * second.bottom + rate * second.top < 0
   claim rate < 0 and first.is_below(second)
-
-  scaling_keeps_order(start * second.bottom + rate * second.top, 0, first.bottom)
-  prove rate * (second.top * first.bottom - first.top * second.bottom) < 0
 }
 
 // To get from against a segment's front to across it, the box has to ignore a block.
@@ -278,18 +263,15 @@ pub proof fn front_holds(
   } by {
     first = until.times(landing)
     second = until.times(later)
-    fraction.order_carries(landing, later, one())
     clearance.between_is_after(segment, start, step, until, end, landing)
     clearance.between_is_after(segment, start, step, until, end, later)
     no_gap_if_touching(segment, between(start.place(), end.place(), landing))
     cuts_unless_apart(segment, between(start.place(), end.place(), later))
     if not is_apart(segment, start.place().after(step, second)) {
-      parts_keep_order(until, landing, later)
       parts_keep_order(until, later, one())
       sinking_is_blocked(level, segment, start, step, first, second)
       fraction.order_carries(first, second, until)
       fraction.order_carries(first, until, one())
-      prove first.is_up_to(one()) and first.is_below(until)
     }
   }
 }
@@ -297,6 +279,4 @@ pub proof fn front_holds(
 proof fn parts_keep_order(whole: Ratio, a: Ratio, b: Ratio) {
   require whole.is_up_to(one()), a.is_up_to(b)
   claim whole.times(a).is_up_to(whole.times(b))
-
-  mul_monotonic(a.top * b.bottom, b.top * a.bottom, whole.top * whole.bottom)
 }
