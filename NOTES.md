@@ -30,5 +30,7 @@
 - A tip that an aligned platform carries on from, facing the same way, is a seam and never blocks.
 - A contact lists the segments that hold the box, and leaves out one that its slide passes beside.
   If the box is stopped, it also lists those that were in the way of each slide.
+- A segment whose end meets the box's corner is listed once. Its facing is the vertical one, unless
+  the box slides up or down past it.
 - A log disagrees if it has too few or too many positions, or has NaN or an infinity.
 - The run goes on after a disagreement, from the exact position, and later ones aren't flagged.

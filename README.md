@@ -75,21 +75,42 @@ flat segments take about 4 seconds. 10,000 moves over 1,000 random slopes take 3
 thousands of digits. A move of a billion units that laps a round room of 64 walls takes 11.
 
 ## What's proved
-These hold for every level, box and speed, once the scene has been read.
-- **The box never passes through a wall.** On the straight lines that join a move's start, its
-  contacts and its end, no point of any wall is ever inside the box, and the box keeps its size.
-- **A slide hits no seam.** A segment never blocks a box that's wholly on one side of its line and is
-  moving along that line or away from it.
-- **A platform blocks only from its solid side.** A box that it blocks was wholly clear of it in a
-  direction less than 90 degrees from the way it faces, and was moving against that direction.
+These hold for every level, box and speed, from the numbers that were read to those that are about
+to be printed. A move's path is the straight lines that join its start, its contacts and its end.
+- **The box never passes through a wall.** No point of any wall is ever inside the box on its path,
+  and the box keeps its size.
+- **It never falls through a platform.** If it touches one from wholly on the solid side, it doesn't
+  go on into it along that line of its path. It can still go round the end, and enter from there.
+- **A platform blocks only from its solid side.** It's listed only if the box is right against its
+  solid face or a tip that pushes that way. A move that only skims walls, and doesn't come at a
+  platform from its solid side, has no contact and goes the whole way.
+- **The box stops at the earliest contact, and no sooner.** It follows each motion up to the first
+  moment that a solid side blocks it, or else to the end. What blocks it is touching it, with no
+  gap, and would be inside it if it went any further.
+- **It loses only its motion into the surface.** It takes the best slide that nothing blocks, as
+  "How the box moves" says, and stops only if there's none.
+- **A seam never stops a slide.** A segment never blocks a box that's wholly on one side of its line
+  and is moving along that line or away from it. If such a box lands on pieces of one line, and is
+  touching nothing else, it keeps all of its motion along that line.
+- **A contact is a true account.** Its time is the exact fraction of the whole move, and is later
+  than the contact before. It lists just the segments that hold the box, once each and in order, and
+  each `facing` is a direction in which that segment pushes.
+- **Every move comes to an end.** That sets no useful limit on how long it takes.
+- **The verdict on a log is right.** The moves are made in order, each from where the last ended.
+  The verdict names the first whose position is missing, isn't finite or is beyond the tolerance.
+  The log agrees if there's no such move and it has no extra position.
 
-The proofs rely on the big-number library's claims. Its common divisors aren't proved, so each
-division by one is checked at run time to leave no remainder.
+The claims are on `move` in src/slide.stet, `first_hit` in src/sweep.stet, `block_is_real` in
+src/touch.stet and `play` in src/report.stet. They rely on the big-number library's claims. Its
+common divisors aren't proved, so each division by one is checked at run time to leave no remainder.
+The proofs don't rule out a crash, such as from that check or from running out of memory.
 
 ## What's only tested
-- That the box stops no sooner than it has to, takes the right slide, and never falls through a
-  platform's solid side. Random crowded levels are compared with a slow model that shares no code.
-- That cutting segments into pieces changes no contact's time and no position, even for a box that
-  lands exactly on a seam.
-- That every move comes to an end. A comment in src/slide.stet gives the reason.
-- Reading the files, printing the report, and comparing the log.
+- That cutting segments into pieces changes no contact and no position over a whole run, even in a
+  corner or on a platform that the box is partway through.
+- That the proved rules are the ones that were meant, such as which tips are solid. Random crowded
+  levels are compared with a slow model that shares no code, down to each contact's segments and
+  facings. `stet test --for 5m` tries new ones.
+- Which `facing` is given when a segment's end pushes the box's corner in two directions.
+- Reading the files and their numbers, and printing the report, in lowest terms or rounded. That
+  includes where the flag is printed, the log's line numbers and the exit code.
