@@ -109,6 +109,16 @@ test "a tip pushes sideways only if its platform is steep" {
   expect path("0 0 2 4", "3 0", "platform 5 0 4 3") == "2/3 (2, 0) [(-1, 0)] (2, 0)"
 }
 
+test "a steep platform's tip doesn't snag a box that passes through from its open side" {
+  expect path("-3 -10 2 2", "2 18", "platform 0 0 2 3") == "(-1, 8)"
+  expect path("1 -10 2 2", "-2 18", "platform -2 3 0 0") == "(-1, 8)"
+  expect path("-3 8 2 2", "2 -18", "platform 2 -3 0 0") == "(-1, -10)"
+
+  // This is one short step of the first jump, and then a move along the platform's own line.
+  expect path("-2 -1 2 2", "1/9 1", "platform 0 0 2 3") == "(-17/9, 0)"
+  expect path("-4 -4 2 2", "4 6", "platform 0 0 2 3") == "(0, 2)"
+}
+
 test "a seam in a one-way ramp doesn't catch a box that's dropping through it" {
   ramp = each("platform 0 0 4 4\nplatform 4 4 9 9", "platform 2 2 9 9\nplatform 0 0 4 4")
   expect path("3 5 3 3", "0 -9", ramp) == "(3, -4)"
