@@ -76,6 +76,15 @@ pub spec fn arrives_from(side: Side, segment: Segment, body: Body, step: Offset)
   margin(segment, side, body.place()) >= 0 and heading(segment, side, step) < 0
 }
 
+// Says that the step crosses the platform's line from the solid side toward the open one, or else
+// that it's a landing. That's a fall from wholly above a platform that's solid from above, or the
+// same upside down.
+pub spec fn comes_from_solid_side(platform: Segment, body: Body, step: Offset) -> Bool {
+  heading(platform, :front, step) < 0
+    or (platform.from.x < platform.to.x and arrives_from(:above, platform, body, step))
+    or (platform.from.x > platform.to.x and arrives_from(:below, platform, body, step))
+}
+
 // Says that the box is wholly on one face of the segment's line, and that the step is along that
 // line or away from it.
 pub spec fn skims(segment: Segment, body: Body, step: Offset) -> Bool {

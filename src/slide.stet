@@ -1,8 +1,8 @@
 // Carries out one move: goes to the earliest contact, removes the motion into what was hit, and
 // carries on with what remains.
 import ./clearance {
-  arrives_from, blocks, heading, is_blocked, is_free_before, is_outside_walls, margin, never_cuts,
-  skims,
+  arrives_from, blocks, comes_from_solid_side, heading, is_blocked, is_free_before,
+  is_outside_walls, margin, never_cuts, skims,
 }
 import ./course { Bump, Leg, are_contacts, beats, has_line, is_course, is_in_line_order, leg_after }
 import ./fraction { Fraction, Ratio, one }
@@ -59,6 +59,7 @@ spec fn is_touching(surface: Surface, box: Place) -> Bool {
 // side.
 spec fn lets_pass(segment: Segment, body: Body, step: Offset) -> Bool {
   skims(segment, body, step)
+    or (segment.kind is :platform and not comes_from_solid_side(segment, body, step))
     or (segment.kind is :platform and every side: Side {
       not (segment.faces_front(side) and arrives_from(side, segment, body, step))
     })

@@ -6,7 +6,7 @@
 import big { Integer }
 import ./clearance {
   blocks, is_blocked, is_free, is_free_before, arrives_from, heading, is_against, is_apart, is_shut,
-  margin, runs_into, skims, stays_apart,
+  comes_from_solid_side, margin, runs_into, skims, stays_apart,
 }
 import ./fraction { Fraction, Ratio, one }
 import ./geometry { Area, Body, Offset, Place, Vector }
@@ -225,7 +225,8 @@ pub spec fn is_respected(segment: Segment, body: Body, step: Offset, until: Rati
 spec fn Surface.may_block(self, body: Body, step: Offset) -> Bool {
   not skims(@segment, body, step)
     and arrives_from(@side, @segment, body, step)
-    and (@segment.kind is :wall or @segment.faces_front(@side))
+    and (@segment.kind is :wall
+      or (@segment.faces_front(@side) and comes_from_solid_side(@segment, body, step)))
 }
 
 spec fn Hit.is_justified(self, level: [Segment], body: Body, step: Offset) -> Bool {
