@@ -4,17 +4,21 @@
 - **Is "what remains" the bent motion, or the rest of the original move?** It's taken as the bent
   motion. So a box that slides down into a shallow valley runs on up the far side, and a fast one
   can follow a curve until it heads against its move. Some engines stop the box there.
-- **What is "arriving from the solid side" at the end of a tilted platform?** Its tip holds a box
-  that comes down on it, or a walker would drop through the top of every ramp. README.md has the
-  exact rule.
+- **Has a box that lands on a ramp's top from behind arrived "from its solid side"?** It's taken
+  that it has, so `platform 0 0 4 4` holds `box 9 6 2 2` on `move -12 -4`. If that motion went
+  through, so would a walker who turns back downhill on the top. README.md has the exact rule.
+- **Should a platform's low end stop a box that's mostly on its solid side?** It does only if the
+  platform is steep and the box is heading into its face. So `box 0 1.9 2 4` enters
+  `platform 4 2 14 7` on `move 4 0`, and can then fall through, and a box can enter a closed one-way
+  diamond at a side point. A solid end would stop that, but would snag a box that's underneath.
 - **What does a game log hold?** It's taken as the box's position after each move.
 
 ## Rules that must always hold
 1. My box never passes through a solid wall, or ends up in one, at any speed.
 2. A seam between two aligned segments never stops a slide: cutting a segment in two doesn't change
    where my box goes.
-3. A one-way platform blocks only a box that arrives from its solid side, and a box that does
-   arrive from there never falls through.
+3. A one-way platform blocks only a box that arrives from its solid side, and a box that meets
+   its solid face never falls through.
 4. My box stops at the earliest contact and no sooner, and loses only its motion into the surface.
 5. Every time and position is exact. Nothing is rounded, however long the run.
 6. The move that's flagged is the first at which my log disagrees, and a log that agrees isn't

@@ -67,8 +67,10 @@ The exit code is 0, or 1 if the log disagrees, 2 for bad input and 3 if output w
   hits several at once, it takes the longest slide along one of them that goes into nothing, or the
   more level one in a tie. If there's none, it stops.
 - A platform blocks a box that meets its solid face. A box that's partway through carries on.
-- A tilted platform's tip also blocks, if its push is toward the solid side, so the top of a one-way
-  ramp holds a box. A platform at 45 degrees or less never pushes sideways with its tip.
+- The top of a one-way ramp holds a box that comes down on it, from any direction. The same goes
+  upside down, for a ramp that's solid from below.
+- A tip pushes sideways only if its platform is steeper than 45 degrees, the push is toward the
+  solid side, and the box is crossing the platform's line from that side.
 
 Each change of slope can lengthen the fractions, and long ones are slow. 100,000 moves over 10,000
 flat segments take about 4 seconds. 10,000 moves over 1,000 random slopes take 3, and end with
@@ -81,9 +83,11 @@ to be printed. A move's path is the straight lines that join its start, its cont
   and the box keeps its size.
 - **It never falls through a platform.** If it touches one from wholly on the solid side, it doesn't
   go on into it along that line of its path. It can still go round the end, and enter from there.
-- **A platform blocks only from its solid side.** It's listed only if the box is right against its
-  solid face or a tip that pushes that way. A move that only skims walls, and doesn't come at a
-  platform from its solid side, has no contact and goes the whole way.
+- **A platform blocks only motion from its solid side toward its open one, or a landing.** A landing
+  is a fall from wholly above a platform that's solid from above, or the same upside down. On a
+  ramp's top, it can come from behind the ramp's line. A platform is listed only if the box is right
+  against its solid face or a tip that pushes that way. A move that only skims walls, and comes at
+  no platform in either of those ways, has no contact and goes the whole way.
 - **The box stops at the earliest contact, and no sooner.** It follows each motion up to the first
   moment that a solid side blocks it, or else to the end. What blocks it is touching it, with no
   gap, and would be inside it if it went any further.

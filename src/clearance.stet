@@ -133,7 +133,7 @@ pub spec fn blocks(
   opaque
   runs_into(segment, box, step)
     and is_against(side, segment, box)
-    and has_solid_side(level, segment, side)
+    and has_solid_side(level, segment, side, step)
 }
 
 pub spec fn is_blocked(level: [Segment], box: Place, step: Offset) -> Bool {

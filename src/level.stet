@@ -1,6 +1,7 @@
 // The segments of a level, and the directions in which they can push a box.
 import big { Integer }
-import ./geometry { Area, Vector }
+import ./clearance { heading }
+import ./geometry { Area, Offset, Vector }
 
 pub data Point { x: Int, y: Int }
 
@@ -52,6 +53,12 @@ pub fn Segment.normal(self, side: Side) -> Vector {
 }
 
 fn difference(a: Int, b: Int) -> Integer { Integer.from_int(a).sub_int(b) }
+
+pub fn goes_into(step: Offset, segment: Segment, side: Side) -> Bool {
+  claim result == (heading(segment, side, step) < 0)
+
+  segment.normal(side).dot(step.vector).sign() < 0
+}
 
 pub spec fn Segment.reach_along(self, x: Int, y: Int) -> Int {
   max(x * @from.x + y * @from.y, x * @to.x + y * @to.y)
@@ -120,21 +127,27 @@ spec fn Segment.continues(self, other: Segment, side: Side) -> Bool {
     and @reach_along(x, y) > other.reach_along(x, y)
 }
 
-// A wall is solid on every side. A platform is on its front, and at a tip that isn't a seam.
-pub spec fn has_solid_side(level: [Segment], segment: Segment, side: Side) -> Bool {
+// A wall is solid on every side. A platform is on its front, and at a tip that isn't a seam. A tip
+// pushes sideways only against a step that the front would stop too.
+pub spec fn has_solid_side(level: [Segment], segment: Segment, side: Side, step: Offset) -> Bool {
   opaque
   segment.kind is :wall
     or side is :front
-    or (segment.has_solid_tip(side) and not any other in level { other.continues(segment, side) })
+    or (segment.has_solid_tip(side)
+      and (side is :above | :below or heading(segment, :front, step) < 0)
+      and not any other in level { other.continues(segment, side) })
 }
 
-// Returns true if the segment, which is one of the level's, stops a box that comes from that side.
-pub fn is_solid(level: [Segment], segment: Segment, side: Side) -> Bool {
-  claim result == has_solid_side(level, segment, side)
+// Returns true if the segment, which is one of the level's, stops a step from that side.
+pub fn is_solid(level: [Segment], segment: Segment, side: Side, step: Offset) -> Bool {
+  claim result == has_solid_side(level, segment, side, step)
   claim if segment.kind is :wall or side is :front { result }
   claim if segment.kind is :platform and result { segment.faces_front(side) }
 
   if segment.kind is :wall or side is :front { return true }
+
+  // A box that jumps up through a steep ramp can clip its low end, which mustn't snag it.
+  if side is :left | :right and not goes_into(step, segment, :front) { return false }
 
   // A tip that another platform carries on from is only a seam. If it were solid, it would snag a
   // box that's partway through the other.

@@ -127,8 +127,8 @@ fn is_beyond(box: Rectangle, stick: Stick, direction: Pair) -> Bool {
     .all(corner => [stick.a, stick.b].all(end => corner.sub(end).dot(direction).top.sign() >= 0))
 }
 
-// Returns the directions in which the stick pushes a box that's touching it.
-fn pushes(stick: Stick, box: Rectangle) -> List<Pair> {
+// Returns the directions in which the stick pushes a box that runs into it with `step`.
+fn pushes(stick: Stick, box: Rectangle, step: Pair) -> List<Pair> {
   facing = stick.facing()
   if is_beyond(box, stick, facing) { return [facing] }
   behind = facing.mul(number(-1))
@@ -138,14 +138,15 @@ fn pushes(stick: Stick, box: Rectangle) -> List<Pair> {
 
   var axes: List<Pair> = [pair(0, 1), pair(0, -1)]
   is_steep = facing.y.mul(facing.y).is_below(facing.x.mul(facing.x))
-  if is_steep or not stick.is_one_way { axes.extend([pair(1, 0), pair(-1, 0)]) }
+  is_head_on = step.dot(facing).top.sign() < 0
+  if (is_steep and is_head_on) or not stick.is_one_way { axes.extend([pair(1, 0), pair(-1, 0)]) }
   if stick.is_one_way { axes.retain(axis => axis.dot(facing).top.sign() > 0) }
   axes.filter(axis => is_beyond(box, stick, axis))
 }
 
 fn block_time(stick: Stick, box: Rectangle, step: Pair) -> Ratio? {
   time = try entry_time(stick, box, step)
-  if stick.is_one_way and pushes(stick, box.shifted(step.mul(time))).is_empty() {
+  if stick.is_one_way and pushes(stick, box.shifted(step.mul(time)), step).is_empty() {
     none
   } else {
     time
@@ -187,7 +188,7 @@ fn without_seams(sticks: [Stick]) -> List<Stick> {
 fn slides(sticks: [Stick], box: Rectangle, wanted: Pair) -> List<Pair> {
   sticks
     .filter(stick => block_time(stick, box, wanted) == number(0))
-    .flat_map(stick => pushes(stick, box))
+    .flat_map(stick => pushes(stick, box, wanted))
     .map(normal => wanted.sub(normal.mul(wanted.dot(normal).div(normal.dot(normal)))))
 }
 
@@ -221,9 +222,13 @@ fn holders(
 ) -> List<Holder> {
   var found = List<Holder>()
   for index, stick in level {
-    if not tried.any(step => entry_time(stick, box, step) == number(0)) { continue }
+    entering = tried.filter(step => entry_time(stick, box, step) == number(0))
+    if entering.is_empty() { continue }
     whole = seamless.first_where(other => joined(other, stick) == other) else stick
-    push = pushes(whole, box).first_where(push => push.dot(slide).top.sign() >= 0) else continue
+    push = entering
+        .flat_map(step => pushes(whole, box, step))
+        .first_where(push => push.dot(slide).top.sign() >= 0)
+      else continue
     found.push(Holder { stick: index, facing: "{push.shortest()}" })
   }
 

@@ -7,7 +7,7 @@ import ./clearance {
 import ./course { Bump, Leg, are_contacts, beats, has_line, is_course, is_in_line_order, leg_after }
 import ./fraction { Fraction, Ratio, one }
 import ./geometry { Body, Offset, Place, Vector }
-import ./level { Segment, Side }
+import ./level { Segment, Side, goes_into }
 import ./progress { fuel, has_time, is_on_grid, is_sliding }
 import ./seam { glides }
 import ./sweep { Hit, Surface, are_blockers }
@@ -195,15 +195,9 @@ fn is_preferred(slide: Offset, other: Offset) -> Bool {
 fn surfaces_that_hold(surfaces: [Surface], slide: Offset) -> List<Surface> {
   claim are_picked_from(result, surfaces, slide)
 
-  var holding = surfaces.filter(surface => not goes_into(slide, surface))
+  var holding = surfaces.filter(surface => not goes_into(slide, surface.segment, surface.side))
   holding.sort_by(surface => surface.segment.line)
   proof one_for_each_line(holding)
   holding.dedup_by(surface => surface.segment.line)
   holding
-}
-
-fn goes_into(slide: Offset, surface: Surface) -> Bool {
-  claim result == (heading(surface.segment, surface.side, slide) < 0)
-
-  surface.segment.normal(surface.side).dot(slide.vector).sign() < 0
 }

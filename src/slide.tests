@@ -119,6 +119,12 @@ test "a steep platform's tip doesn't snag a box that passes through from its ope
   expect path("-4 -4 2 2", "4 6", "platform 0 0 2 3") == "(0, 2)"
 }
 
+test "the point where two steep platforms meet holds a box that comes at any angle" {
+  rise = each(-6..=6)
+  outcome = outcome_of("-2 -10 2 20", "1 {rise}", "platform 2 -3 0 0\nplatform 0 0 2 3")
+  expect "{outcome.end.position()}" == "(-2, {rise - 10})"
+}
+
 test "a seam in a one-way ramp doesn't catch a box that's dropping through it" {
   ramp = each("platform 0 0 4 4\nplatform 4 4 9 9", "platform 2 2 9 9\nplatform 0 0 4 4")
   expect path("3 5 3 3", "0 -9", ramp) == "(3, -4)"

@@ -259,7 +259,7 @@ fn hit_on(level: [Segment], segment: Segment, body: Body, step: Offset) -> Hit? 
   claim accounts_for(result, level, segment, body, step)
 
   found = try impact(segment, body, step)
-  solid_sides = found.sides.filter(side => is_solid(level, segment, side))
+  solid_sides = found.sides.filter(side => is_solid(level, segment, side, step))
   proof blocks_only_then(level, segment, body, step, found.time.ratio())
   if solid_sides.is_empty() { return none }
 
