@@ -23,6 +23,12 @@ test "a position that isn't finite disagrees" {
   expect verdict("1/3 {word}", "1e999") == "its line 1 has (1/3, {word})"
 }
 
+test "so does one that a Windows game printed" {
+  word = each("-nan(ind)", "1.#INF00", "-1.#IND", "∞")
+  log = parse("1 {word} # x y", number("0"))
+  expect log.disagreement(0, Offset(number("1"), number("1"))) == "its line 1 has (1, {word})"
+}
+
 test "an error that no float can hold is given in full" {
   expect approximately(number("1e400")) == "1{"0".repeat(400)}"
   expect approximately(number("1e-400")) == "1/1{"0".repeat(400)}"
