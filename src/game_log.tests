@@ -29,6 +29,42 @@ test "so does one that a Windows game printed" {
   expect log.disagreement(0, Offset(number("1"), number("1"))) == "its line 1 has (1, {word})"
 }
 
+type Sign = unsigned | plus | minus
+
+table sign_text(sign: Sign) -> Str {
+  :unsigned => ""
+  :plus     => "+"
+  :minus    => "-"
+}
+
+// C lets any letters, digits and underscores follow a NaN in brackets. Visual C++ before 2015
+// padded or rounded its words to the precision, as if they were digits.
+fn spellings(payload: u64, padding: u8) -> List<Text> {
+  standard: List<Text> = ["inf", "infinity", "nan", "nan()", "nan(snan)", "nan(0x{payload.hex(1)})"]
+  older = ["INF", "IND", "QNAN", "SNAN"].map(name => "1.#{name}{"0".repeat(padding)}")
+  others: List<Text> = ["1.#J", "1.#IO", "1.#R", "1.#QO", "NaN", "Infinity", "∞"]
+  standard + standard.map(word => word.upper_ascii()) + older + others
+}
+
+test "however it's spelled, only the position that isn't finite disagrees" (
+  sign: Sign,
+  payload: u64,
+  padding: u8,
+  is_x: Bool,
+) {
+  one = "{sign_text(sign)}1."
+  position = Offset(number(one), number(one))
+  for spelling in spellings(payload, padding) {
+    word = "{sign_text(sign)}{spelling}"
+    (x, y) = if is_x { (word, one) } else { (one, word) }
+    for comment in ["", " # INF", "# INF", "#landed"] {
+      log = parse("{one} {one}{comment}\n{x} {y}{comment}\n", number("1e9"))
+      expect log.disagreement(0, position) is none
+      expect log.disagreement(1, position) == "its line 2 has ({x}, {y})"
+    }
+  }
+}
+
 test "an error that no float can hold is given in full" {
   expect approximately(number("1e400")) == "1{"0".repeat(400)}"
   expect approximately(number("1e-400")) == "1/1{"0".repeat(400)}"
