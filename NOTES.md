@@ -36,5 +36,7 @@
   If the box is stopped, it also lists those that were in the way of each slide.
 - A segment whose end meets the box's corner is listed once. Its facing is the vertical one, unless
   the box slides up or down past it.
-- A log disagrees if it has too few or too many positions, or has NaN or an infinity.
+- A log disagrees if it has too few or too many positions, or has NaN or an infinity. Those can be
+  written as `nan`, `nan(…)`, `inf` or `infinity` in any case, as `∞`, or as in `1.#INF`, with a sign.
+- A `#` between `1.` and a capital letter is part of its word, and starts no comment.
 - The run goes on after a disagreement, from the exact position, and later ones aren't flagged.

@@ -24,9 +24,17 @@ fn parse_entry(line: Line) -> Entry {
 }
 
 fn parse_coordinate(line: Line, word: Str) -> Fraction? {
-  lower = word.lower_ascii()
-  unsigned = lower.strip_prefix("-") else lower.trim_prefix("+")
-  if unsigned is "nan" | "inf" | "infinity" { none } else { line.fraction(word) }
+  if is_nan_or_infinity(word) { none } else { line.fraction(word) }
+}
+
+fn is_nan_or_infinity(word: Str) -> Bool {
+  unsigned = word.strip_prefix("-") else word.trim_prefix("+")
+
+  // Older Visual C++ prints 1.#INF or 1.#QNAN, and rounds those letters too, as in 1.#J.
+  if unsigned.strip_prefix("1.#") is some(name) { return name == name.upper_ascii() }
+
+  lower = unsigned.lower_ascii()
+  lower is "nan" | "inf" | "infinity" | "∞" or (lower.starts_with("nan(") and lower.ends_with(")"))
 }
 
 pub spec fn GameLog.size(self) -> Int { @entries.size }

@@ -72,4 +72,7 @@ test "an error that no float can hold is given in full" {
 
 test "a line that isn't a position is refused" {
   expect verdict(each("\n1", "\n1 2 3", "\nnan x")) fails BadLine { number: 2, .. }
+  expect verdict(
+    each("1 nan(", "1 nano", "1 --inf", "1 2.5∞", "1 21.#INF", "1 1.#Landed")
+  ) fails BadLine { number: 1, .. }
 }

@@ -9,12 +9,23 @@ pub data Line { number: Int, words: List<Text> }
 pub fn split(text: Str) -> List<Line> {
   var lines = List<Line>()
   for index, line in text.trim_prefix("\u{feff}").lines() {
-    (content, _) = line.cut('#')
-    words: List<Text> = content.words().map(word => copy word)
+    words: List<Text> = without_comment(line).words().map(word => copy word)
     if not words.is_empty() { lines.push(Line { number: index + 1, words }) }
   }
 
   lines
+}
+
+// The # in a word such as 1.#INF starts no comment, or that would be read as the number 1.
+fn without_comment(line: Str) -> Str {
+  for at, byte in line.bytes {
+    if byte != '#' { continue }
+    before = line[..at]
+    is_in_number = before.ends_with("1.") and line.get(at + 1) is some('A'..='Z')
+    if not is_in_number { return before }
+  }
+
+  line
 }
 
 pub fn Line.problem(self, message: Str) -> BadLine { BadLine { number: @number, message } }

@@ -16,6 +16,7 @@ test "a mistake is reported with its line" {
     == "1: the box's width and height have to be above 0"
   expect problem_in(each("move 1", "move 1 2 3")) == "1: expected move DX DY"
   expect problem_in("move 1 up") == "1: 'up' isn't a number such as 7, -7/2, 3.5 or 35e-1"
+  expect problem_in("move 1 -1.#IND") == "1: '-1.#IND' isn't a number such as 7, -7/2, 3.5 or 35e-1"
   expect parse(each("", "move 1 1")) fails NoBox {}
 }
 
