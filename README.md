@@ -112,6 +112,7 @@ The proofs don't rule out a crash, such as from that check or from running out o
 ## What's only tested
 - That cutting segments into pieces changes no contact and no position over a whole run, even in a
   corner or on a platform that the box is partway through.
+- That the hidden sides of square and sloped tiles never change where the box goes.
 - That the proved rules are the ones that were meant, such as which tips are solid. Random crowded
   levels are compared with a slow model that shares no code, down to each contact's segments and
   facings. `stet test --for 5m` tries new ones.

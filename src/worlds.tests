@@ -159,3 +159,39 @@ test "worlds from any seed match the model, and can be cut" (seed: Int) {
   check_against_model(edit rng)
   check_cutting(edit rng)
 }
+
+// Returns the sides of a square tile, or of a slope that's half of one, in order round it.
+fn random_tile(edit rng: random.Rng, x: Int, y: Int) -> List<Stick> {
+  var corners: List<Pair> = [pair(x, y), pair(x + 2, y), pair(x + 2, y + 2), pair(x, y + 2)]
+  if rng.below(2) == 0 { _ = corners.remove(rng.below(4)) }
+  List.filled_by(corners.size, index => Stick {
+    a: corners[index],
+    b: corners[(index + 1) % corners.size],
+    is_one_way: false,
+  })
+}
+
+// The claim on seams leaves out a box that's also touching one of these sides.
+test "the hidden sides of tiles change no time, position or slide" (seed: Int) {
+  set_time_limit(120s)
+  var rng = random.new(seed), sides = List<Stick>()
+  for x in -4..=4 by 2 {
+    for y in -4..=4 by 2 {
+      if (x, y) != (0, 0) and rng.below(2) == 0 { sides.append(random_tile(edit rng, x, y)) }
+    }
+  }
+
+  tiles = World {
+    sticks: sides,
+    box: Rectangle { low: pair(0, 0), size: pair(1 + rng.below(2), 1 + rng.below(2)) },
+    moves: List.filled_by(12, _ => random_pair(edit rng, -4, 4)),
+  }
+
+  exposed = sides.filter(side => not sides.has(Stick { ..side, a: side.b, b: side.a }))
+  outline = World { ..tiles, sticks: exposed }
+  tiles.expect_same(without_holders(tiles.by_program()), without_holders(outline.by_program()))
+}
+
+fn without_holders(events: [Event]) -> List<Event> {
+  events.map(event => Event { numbers: event.numbers })
+}
