@@ -12,6 +12,9 @@
   `platform 4 2 14 7` on `move 4 0`, and can then fall through, and a box can enter a closed one-way
   diamond at a side point. A solid end would stop that, but would snag a box that's underneath.
 - **What does a game log hold?** It's taken as the box's position after each move.
+- **How long a run over slopes has to be practical?** Each move starts from the last exact position,
+  so fractions grow, and 40,000 moves over 4,000 slopes take over a minute. Starting each move from
+  the log's position would keep them short, but would no longer show a slow drift.
 
 ## Rules that must always hold
 1. My box never passes through a solid wall, or ends up in one, at any speed.
@@ -26,6 +29,7 @@
 
 ## Other rules
 - A scene's lines can come in any order, and every segment is there for every move.
+- A line ends at LF or CR LF. A lone CR is a space, and doesn't end a comment.
 - A scene is refused, with nothing printed, if it has no box or two, a box with no area, a segment
   with no length, or a box that starts with a wall inside it. The box may start across a platform.
 - An exponent is from -999 to 999, and `--decimals` from 0 to 255. A half rounds to the even digit.

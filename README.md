@@ -59,7 +59,8 @@ or `35e-1`, and are read exactly.
 | `--tolerance DISTANCE` | Lets the log be this far off on each axis. It's 0 by default, so give one if your game uses floats. |
 | `--decimals N` | Prints numbers rounded to N places. The work is still exact. |
 
-The exit code is 0, or 1 if the log disagrees, 2 for bad input and 3 if output was lost.
+The exit code is 0, or 1 if the log disagrees, 2 for bad input and 3 if output was lost. A closed
+pipe, as with `| head`, ends it quietly with 141.
 
 ## How the box moves
 - A contact is motion into a surface. Touching one, or moving along it, isn't a contact.
@@ -74,7 +75,9 @@ The exit code is 0, or 1 if the log disagrees, 2 for bad input and 3 if output w
 
 Each change of slope can lengthen the fractions, and long ones are slow. 100,000 moves over 10,000
 flat segments take about 4 seconds. 10,000 moves over 1,000 random slopes take 3, and end with
-thousands of digits. A move of a billion units that laps a round room of 64 walls takes 11.
+thousands of digits. A move of a billion units that laps a round room of 64 walls takes 11. Twice
+as long a run over slopes takes about six times as long, even with `--decimals`, and a move prints
+nothing until it has ended.
 
 ## What's proved
 These hold for every level, box and speed, from the numbers that were read to those that are about
