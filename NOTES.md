@@ -1,33 +1,33 @@
 # Notes
 
 ## Open questions about the spec
-- **Is "what remains" the bent motion, or the rest of the original move?** It's taken as the bent
-  motion. So a box that slides down into a shallow valley runs on up the far side, and a fast one
-  can follow a curve until it heads against its move. Some engines stop the box there.
-- **Has a box that lands on a ramp's top from behind arrived "from its solid side"?** It's taken
-  that it has, so `platform 0 0 4 4` holds `box 9 6 2 2` on `move -12 -4`. If that motion went
-  through, so would a walker who turns back downhill on the top. README.md has the exact rule.
-- **Should a platform's low end stop a box that's mostly on its solid side?** It does only if the
-  platform is steep and the box is heading into its face. So `box 0 1.9 2 4` enters
-  `platform 4 2 14 7` on `move 4 0`, and can then fall through, and a box can enter a closed one-way
-  diamond at a side point. A solid end would stop that, but would snag a box that's underneath.
-- **What does a game log hold?** It's taken as the box's position after each move.
-- **How long a run over slopes has to be practical?** Each move starts from the last exact position,
-  so fractions grow, and 40,000 moves over 4,000 slopes take over a minute. Starting each move from
-  the log's position would keep them short, but would no longer show a slow drift.
+- **Should `--audit` pass every log that agrees without it?** It doesn't, as it's been specified. A
+  replay starts from the last logged position, so that position's error counts again. A log that's
+  0.1 ahead and then 0.1 behind agrees at `--tolerance 0.1`, but has a bad move. So rule 6 is taken
+  to be about a run without `--audit`, and an audit needs twice the log's rounding as its tolerance.
 
 ## Rules that must always hold
 1. My box never passes through a solid wall, or ends up in one, at any speed.
 2. A seam between two aligned segments never stops a slide: cutting a segment in two doesn't change
    where my box goes.
 3. A one-way platform blocks only a box that arrives from its solid side, and a box that meets
-   its solid face never falls through.
+   its solid face, or lands on a ramp's top, never falls through.
 4. My box stops at the earliest contact and no sooner, and loses only its motion into the surface.
 5. Every time and position is exact. Nothing is rounded, however long the run.
-6. The move that's flagged is the first at which my log disagrees, and a log that agrees isn't
-   flagged.
+6. Without `--audit`, the move that's flagged is the first at which my log disagrees, and a log that
+   agrees isn't flagged.
+7. If an audit finds no bad move, every move's logged position is within the tolerance of its end on
+   one unbroken legal path. My game can't creep through a wall or platform unnoticed, however small
+   its steps.
+8. Whatever my log holds, a replay never starts with a wall inside the box, or passes through one.
+9. An exact log has no bad move at any tolerance. At tolerance 0, the first bad move is the one
+   that's flagged without `--audit`.
 
 ## Other rules
+- "What remains" after a contact is the bent motion. So a box that slides down into a shallow valley
+  runs on up the far side, and a fast one can follow a curve until it heads against its move.
+- A platform's low end stops a box only if the platform is steep and the box is heading into its
+  face. So `box 0 1.9 2 4` enters `platform 4 2 14 7` on `move 4 0`, and can then fall through.
 - A scene's lines can come in any order, and every segment is there for every move.
 - A line ends at LF or CR LF. A lone CR is a space, and doesn't end a comment.
 - A scene is refused, with nothing printed, if it has no box or two, a box with no area, a segment
@@ -43,4 +43,8 @@
 - A log disagrees if it has too few or too many positions, or has NaN or an infinity. Those can be
   written as `nan`, `nan(…)`, `inf` or `infinity` in any case, as `∞`, or as in `1.#INF`, with a sign.
 - A `#` between `1.` and a capital letter is part of its word, and starts no comment.
-- The run goes on after a disagreement, from the exact position, and later ones aren't flagged.
+- Without `--audit`, the run goes on after a disagreement, from the exact position, and later ones
+  aren't flagged.
+- In an audit, a move that follows a missing position is unchecked even if its own is missing too.
+  So a log that stops early has at most one `no position` for all the moves that it lacks.
+- With a log of floats, an audit's time grows in step with the moves. Long exact runs may be slow.
