@@ -84,8 +84,9 @@ These hold for every level, box and speed, from the numbers that were read to th
 to be printed. A move's path is the straight lines that join its start, its contacts and its end.
 - **The box never passes through a wall.** No point of any wall is ever inside the box on its path,
   and the box keeps its size.
-- **It never falls through a platform.** If it touches one from wholly on the solid side, it doesn't
-  go on into it along that line of its path. It can still go round the end, and enter from there.
+- **It never falls through a platform.** If it touches one from wholly on the solid side, or lands
+  on a ramp's top, it doesn't go on into it along that line of its path. A seam in a ramp isn't a
+  top. The box can still go round an end, and enter from there.
 - **A platform blocks only motion from its solid side toward its open one, or a landing.** A landing
   is a fall from wholly above a platform that's solid from above, or the same upside down. On a
   ramp's top, it can come from behind the ramp's line. A platform is listed only if the box is right

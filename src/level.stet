@@ -127,6 +127,15 @@ spec fn Segment.continues(self, other: Segment, side: Side) -> Bool {
     and @reach_along(x, y) > other.reach_along(x, y)
 }
 
+// Says that the segment is tilted and solid from above, that no platform carries on from its upper
+// end, and that the side is the one over that end. The same goes upside down.
+pub spec fn is_ramp_top(level: [Segment], segment: Segment, side: Side) -> Bool {
+  segment.from.y != segment.to.y
+    and ((side is :above and segment.from.x < segment.to.x)
+      or (side is :below and segment.from.x > segment.to.x))
+    and not any other in level { other.continues(segment, side) }
+}
+
 // A wall is solid on every side. A platform is on its front, and at a tip that isn't a seam. A tip
 // pushes sideways only against a step that the front would stop too.
 pub spec fn has_solid_side(level: [Segment], segment: Segment, side: Side, step: Offset) -> Bool {

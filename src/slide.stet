@@ -11,7 +11,7 @@ import ./level { Segment, Side, goes_into }
 import ./progress { fuel, has_time, is_on_grid, is_sliding }
 import ./seam { glides }
 import ./sweep { Hit, Surface, are_blockers }
-import ./touch { holds_from_front, touches }
+import ./touch { holds_from, is_landing_side, touches }
 
 part proofs/slide
 
@@ -30,7 +30,11 @@ spec fn is_clear_line(level: [Segment], from: Body, to: Body) -> Bool {
   to.place().has_size_of(from.place()) and every segment in level {
     match segment.kind {
       :wall => never_cuts(segment, from.place(), to.place())
-      :platform => holds_from_front(segment, from.place(), to.place())
+      :platform => every side: Side {
+        if is_landing_side(level, segment, side) {
+          holds_from(side, segment, from.place(), to.place())
+        }
+      }
     }
   }
 }

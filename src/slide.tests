@@ -104,6 +104,15 @@ test "the top of a one-way ramp holds the box" {
     == "1/2 (2, 4) [(0, 1), (0, 1)] (2, 4)"
 }
 
+test "a box that lands on a ramp's top never falls through, whichever way it's heading" {
+  ramp = each("platform -9 -1 0 0", "platform -1 -9 0 0", "platform 0 0 4 -4", "platform 0 0 1 -9")
+  across = each(-6..=6)
+
+  // It lands halfway through the move, and is wide enough to stay over the top.
+  outcome = outcome_of("-10 2 20 1", "{across} -4", ramp)
+  expect "{outcome.end.position()}" == "({across - 10}, 0)"
+}
+
 test "a tip pushes sideways only if its platform is steep" {
   expect path("0 0 2 4", "3 0", each("platform 4 2 14 3", "platform 4 2 14 12")) == "(3, 0)"
   expect path("0 0 2 4", "3 0", "platform 5 0 4 3") == "2/3 (2, 0) [(-1, 0)] (2, 0)"

@@ -6,7 +6,7 @@ import ./clearance {
 }
 import ./fraction { Ratio, one }
 import ./geometry { Body, Offset, Place }
-import ./level { Segment, Side, has_solid_side }
+import ./level { Segment, Side, has_solid_side, is_ramp_top }
 
 part proofs/touch
 
@@ -40,16 +40,21 @@ pub spec fn would_cut(segment: Segment, box: Place, step: Offset) -> Bool {
   }
 }
 
-// Says that a box that goes straight from `start` to `end`, and touches the segment from wholly in
-// front of it, doesn't go on into it.
-pub spec fn holds_from_front(segment: Segment, start: Place, end: Place) -> Bool {
+// Says that a box can land on this side, which is the segment's front or the top of a ramp.
+pub spec fn is_landing_side(level: [Segment], segment: Segment, side: Side) -> Bool {
+  side is :front or is_ramp_top(level, segment, side)
+}
+
+// Says that a box that goes straight from `start` to `end`, and touches the segment from wholly on
+// that side of it, doesn't go on into it.
+pub spec fn holds_from(side: Side, segment: Segment, start: Place, end: Place) -> Bool {
   opaque
   every landing: Ratio {
     every later: Ratio {
       box = between(start, end, landing)
       if landing.is_up_to(later)
           and later.is_up_to(one())
-          and margin(segment, :front, box) >= 0
+          and margin(segment, side, box) >= 0
           and touches(segment, box) {
         not cuts(segment, between(start, end, later))
       }

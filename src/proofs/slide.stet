@@ -22,8 +22,14 @@ proof fn line_is_clear(level: [Segment], from: Body, step: Offset, until: Ratio,
     clearance.leg_is_clear(wall, from, step, until, to)
   }
 
-  prove every segment in level { holds_from_front(segment, from.place(), to.place()) } by {
-    touch.front_holds(level, segment, from, step, until, to)
+  prove every segment in level {
+    every side: Side {
+      if is_landing_side(level, segment, side) {
+        holds_from(side, segment, from.place(), to.place())
+      }
+    }
+  } by {
+    touch.landing_holds(level, segment, side, from, step, until, to)
   }
 }
 

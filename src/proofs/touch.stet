@@ -214,10 +214,29 @@ proof fn line_falls(start: Int, rate: Int, first: Ratio, second: Ratio) {
   claim rate < 0 and first.is_below(second)
 }
 
-// To get from against a segment's front to across it, the box has to ignore a block.
+// A box that's standing on a ramp's top isn't against its back too.
+proof fn top_is_not_back(level: [Segment], segment: Segment, side: Side, box: Place) {
+  require is_ramp_top(level, segment, side), is_box(box), margin(segment, side, box) == 0
+  require margin(segment, :left, box) <= 0, margin(segment, :right, box) <= 0
+  claim margin(segment, :back, box) < 0
+
+  x = segment.normal_x(:back)
+  y = segment.normal_y(:back)
+  top = if (side is :above) == (segment.to.y > segment.from.y) { segment.to } else { segment.from }
+  across = (if x < 0 { box.x + box.width } else { box.x }) - top.x * box.scale
+  up = (if y < 0 { box.y + box.height } else { box.y }) - top.y * box.scale
+  prove segment.reach_along(x, y) == x * top.x + y * top.y
+  prove margin(segment, :back, box) == x * across + y * up by { unfold margin }
+  prove if x < 0 { across >= 0 } else { across <= 0 } by { unfold margin }
+  prove if y < 0 { up > 0 } else { y > 0 and up < 0 } by { unfold margin }
+  prove x * across <= 0 and y * up < 0
+}
+
+// To get from against a segment's front or top to across it, the box has to ignore a block.
 proof fn sinking_is_blocked(
   level: [Segment],
   segment: Segment,
+  landing_side: Side,
   body: Body,
   step: Offset,
   first: Ratio,
@@ -225,37 +244,45 @@ proof fn sinking_is_blocked(
 ) {
   spec landed = body.place().after(step, first)
 
-  require level.has(segment), first.is_up_to(second), second.bottom > 0
-  require has_no_gap(segment, landed), margin(segment, :front, landed) == 0
+  require level.has(segment), is_landing_side(level, segment, landing_side)
+  require first.is_up_to(second), second.bottom > 0
+  require has_no_gap(segment, landed), margin(segment, landing_side, landed) == 0
   require not is_apart(segment, body.place().after(step, second))
 
   claim is_blocked(level, landed, step) and first.is_below(second)
 
-  margin_falls(segment, :front, body, step, first, second)
+  margin_falls(segment, landing_side, body, step, first, second)
   prove every side: Side { is_shut(side, segment, landed, step) } by {
     if margin(segment, side, landed) == 0 { margin_falls(segment, side, body, step, first, second) }
   }
 
-  prove blocks(level, segment, :front, landed, step)
+  if margin(segment, :front, landed) == 0 {
+    prove blocks(level, segment, :front, landed, step)
+  } else {
+    top_is_not_back(level, segment, landing_side, landed)
+    prove blocks(level, segment, landing_side, landed, step)
+  }
 }
 
-pub proof fn front_holds(
+pub proof fn landing_holds(
   level: [Segment],
   segment: Segment,
+  side: Side,
   start: Body,
   step: Offset,
   until: Ratio,
   end: Body,
 ) {
-  require level.has(segment), is_free_before(level, start, step, until), until.is_up_to(one())
+  require level.has(segment), is_landing_side(level, segment, side)
+  require is_free_before(level, start, step, until), until.is_up_to(one())
   require end.place().is_same(start.place().after(step, until))
-  claim holds_from_front(segment, start.place(), end.place())
+  claim holds_from(side, segment, start.place(), end.place())
 
   prove every landing: Ratio {
     every later: Ratio {
       if landing.is_up_to(later)
           and later.is_up_to(one())
-          and margin(segment, :front, between(start.place(), end.place(), landing)) >= 0
+          and margin(segment, side, between(start.place(), end.place(), landing)) >= 0
           and touches(segment, between(start.place(), end.place(), landing)) {
         not cuts(segment, between(start.place(), end.place(), later))
       }
@@ -269,7 +296,7 @@ pub proof fn front_holds(
     cuts_unless_apart(segment, between(start.place(), end.place(), later))
     if not is_apart(segment, start.place().after(step, second)) {
       parts_keep_order(until, later, one())
-      sinking_is_blocked(level, segment, start, step, first, second)
+      sinking_is_blocked(level, segment, side, start, step, first, second)
       fraction.order_carries(first, second, until)
       fraction.order_carries(first, until, one())
     }
