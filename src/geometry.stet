@@ -249,6 +249,10 @@ fn Body.reduced(self) -> Body {
 // segment is.
 pub data Area { left: Int, right: Int, bottom: Int, top: Int }
 
+pub fn Area.misses(self, other: Area) -> Bool {
+  @right < other.left or @left > other.right or @top < other.bottom or @bottom > other.top
+}
+
 // Says that no Int below `low` or above `high` is strictly inside this range, which is over
 // `scale`.
 spec fn covers(low: Int, high: Int, start: Int, size: Int, scale: Int) -> Bool {

@@ -2,6 +2,7 @@
 import big { Integer }
 import ./clearance { heading }
 import ./geometry { Area, Offset, Vector }
+import ./tree { Tree }
 
 pub data Point { x: Int, y: Int }
 
@@ -12,6 +13,16 @@ pub type Kind = wall | platform
 
 // `line` is where the scene declares it.
 pub data Segment { kind: Kind, from: Point, to: Point, line: Int } where from != to
+
+pub type Level { pub readonly segments: List<Segment>, tree: Tree }
+
+pub fn Level.new(segments: [Segment]) -> Level { Level { segments, tree: Tree(segments) } }
+
+// Returns the segments that aren't outside the area. They're in the scene's order, since that
+// settles a tie between two slides.
+pub fn Level.near(self, area: Area) -> List<Segment> {
+  @tree.near(area).sorted_by(segment => segment.line)
+}
 
 // Where a box can be in relation to a segment. A box that doesn't overlap the segment is wholly on
 // at least one of these sides. `front` is to the left of someone who walks from `from` to `to`, if
@@ -148,8 +159,8 @@ pub spec fn has_solid_side(level: [Segment], segment: Segment, side: Side, step:
 }
 
 // Returns true if the segment, which is one of the level's, stops a step from that side.
-pub fn is_solid(level: [Segment], segment: Segment, side: Side, step: Offset) -> Bool {
-  claim result == has_solid_side(level, segment, side, step)
+pub fn is_solid(level: Level, segment: Segment, side: Side, step: Offset) -> Bool {
+  claim result == has_solid_side(level.segments, segment, side, step)
   claim if segment.kind is :wall or side is :front { result }
   claim if segment.kind is :platform and result { segment.faces_front(side) }
 
@@ -161,7 +172,8 @@ pub fn is_solid(level: [Segment], segment: Segment, side: Side, step: Offset) ->
   // A tip that another platform carries on from is only a seam. If it were solid, it would snag a
   // box that's partway through the other.
   tip = segment.solid_tip(side) else return false
-  not level.any(other => other.carries_on(segment, tip, side))
+  at_tip = Area { left: tip.x, right: tip.x, bottom: tip.y, top: tip.y }
+  not level.near(at_tip).any(other => other.carries_on(segment, tip, side))
 }
 
 // A tilted platform has an end that sticks out toward its solid side, such as the top of a ramp.

@@ -1,16 +1,16 @@
 // Reads a scene: a level, a box, and the moves that it attempts.
 import ./clearance { is_outside_walls }
 import ./geometry { Body, Offset }
-import ./level { Kind, Point, Segment }
+import ./level { Kind, Level, Point, Segment }
 import ./lines { BadLine, Line }
 import ./sweep
 
 pub type Scene {
-  pub readonly level: List<Segment>,
+  pub readonly level: Level,
   pub readonly body: Body,
   pub readonly moves: List<Offset>,
 }
-  claim is_outside_walls(@level, @body)
+  claim is_outside_walls(@level.segments, @body)
 
 pub data NoBox {}
 
@@ -33,7 +33,7 @@ pub fn parse(text: Str) -> Scene {
     fail BadLine { number: wall.line, message: "the box starts with this wall inside it" }
   }
 
-  Scene { level: segments, body, moves }
+  Scene { level: Level(segments), body, moves }
 }
 
 fn parse_segment(line: Line, kind: Kind) -> Segment {

@@ -7,7 +7,7 @@ import ./clearance {
 import ./course { Bump, Leg, are_contacts, beats, has_line, is_course, is_in_line_order, leg_after }
 import ./fraction { Fraction, Ratio, one }
 import ./geometry { Body, Offset, Place, Vector }
-import ./level { Segment, Side, goes_into }
+import ./level { Level, Segment, Side, goes_into }
 import ./progress { fuel, has_time, is_on_grid, is_sliding }
 import ./seam { glides }
 import ./sweep { Hit, Surface, are_blockers }
@@ -78,30 +78,34 @@ spec fn are_in_time_order(contacts: [Contact]) -> Bool {
 
 // The loop needs no limit, and one would stop a fast box partway round a curve. progress.stet says
 // why it ends.
-pub fn move(level: [Segment], start: Body, attempt: Offset) -> Outcome {
-  proved require is_outside_walls(level, start)
+pub fn move(level: Level, start: Body, attempt: Offset) -> Outcome {
+  proved require is_outside_walls(level.segments, start)
   claim terminates
 
   // The box goes on until it's blocked and no further, and then takes the best slide.
-  claim is_course(level, start, attempt, result)
+  claim is_course(level.segments, start, attempt, result)
 
   // These say what must never happen, without that rule.
-  claim is_clear_path(level, start, result.contacts, result.end)
-  claim is_outside_walls(level, result.end)
+  claim is_clear_path(level.segments, start, result.contacts, result.end)
+  claim is_outside_walls(level.segments, result.end)
   claim every contact in result.contacts { contact.is_a_touch() }
   claim are_in_time_order(result.contacts)
-  claim if every segment in level { lets_pass(segment, start, attempt) } {
+  claim if every segment in level.segments { lets_pass(segment, start, attempt) } {
     result.contacts.is_empty() and result.end.place().is_same(start.place().after(attempt, one()))
   }
 
   all = fraction.whole(1)
   var contacts = List<Contact>(), body = start, step = attempt, time_left = all
   while sweep.first_hit(level, body, step) is some(hit) {
-    invariant is_outside_walls(level, body)  // Each leg starts clear, since the last ended clear.
-    invariant is_clear_so_far(level, start, contacts, body)
+    // Each leg starts clear, since the last ended clear.
+    invariant is_outside_walls(level.segments, body)
+    invariant is_clear_so_far(level.segments, start, contacts, body)
     invariant is_leg(leg_after(start, attempt, contacts), body, step, time_left)
-    invariant is_under_way(level, start, attempt, contacts)  // Each contact so far keeps the rules.
-    invariant contacts.is_empty() or any segment in level { not lets_pass(segment, start, attempt) }
+
+    // Each contact so far keeps the rules.
+    invariant is_under_way(level.segments, start, attempt, contacts)
+    invariant contacts.is_empty()
+      or any segment in level.segments { not lets_pass(segment, start, attempt) }
     decreases (max(2 - contacts.size, 0), fuel(start.place(), step))
 
     spec before = body
@@ -109,8 +113,8 @@ pub fn move(level: [Segment], start: Body, attempt: Offset) -> Outcome {
     unused = all.minus(hit.time)
     time_left = time_left.times(unused).reduced()
     body = body.moved(step, hit.time)
-    proof line_is_clear(level, before, step, hit.time.ratio(), body)
-    proof hit_is_reached(level, before, step, hit, body)
+    proof line_is_clear(level.segments, before, step, hit.time.ratio(), body)
+    proof hit_is_reached(level.segments, before, step, hit, body)
     turn = deflect(level, body, step, unused, hit.surfaces)
     step = turn.step
     contacts.push(Contact {
@@ -120,11 +124,18 @@ pub fn move(level: [Segment], start: Body, attempt: Offset) -> Outcome {
       remaining: step,
     })
 
-    proof one_more_contact(level, start, attempt, earlier, contacts[earlier.size], hit.time.ratio())
+    proof one_more_contact(
+      level.segments,
+      start,
+      attempt,
+      earlier,
+      contacts[earlier.size],
+      hit.time.ratio(),
+    )
   }
 
   end = body.moved(step, all)
-  proof line_is_clear(level, body, step, one(), end)
+  proof line_is_clear(level.segments, body, step, one(), end)
   Outcome { contacts, end }
 }
 
@@ -133,22 +144,22 @@ data Deflection { step: Offset, surfaces: List<Surface> }
 // Tries a slide along each surface that was hit, and keeps the best that goes into nothing. If
 // there's none, the box stops. Taking the surfaces one after another would let the hidden side of a
 // tile snag the box, and would never get out of a wedge.
-fn deflect(
-  level: [Segment],
-  body: Body,
-  step: Offset,
-  unused: Fraction,
-  hit: [Surface],
-) -> Deflection {
-  spec bump = Bump { level, box: body.place(), step, wanted: step.motion().times(unused.ratio()) }
-  proved require are_blockers(hit, level, body.place(), step), not hit.is_empty()
+fn deflect(level: Level, body: Body, step: Offset, unused: Fraction, hit: [Surface]) -> Deflection {
+  spec bump = Bump {
+    level: level.segments,
+    box: body.place(),
+    step,
+    wanted: step.motion().times(unused.ratio()),
+  }
+
+  proved require are_blockers(hit, level.segments, body.place(), step), not hit.is_empty()
   claim bump.has_best_slide(result.step) and glides(bump, result.step)
   claim bump.is_listed_in(result.surfaces, result.step)
 
   wanted = step.times(unused)
   normals = distinct_normals(hit)
   var best = Offset.zero(), in_the_way = List<Surface>()
-  proof clearance.nothing_blocks_rest(level, body.place(), best)
+  proof clearance.nothing_blocks_rest(level.segments, body.place(), best)
   for index, normal in normals {
     invariant has_tried(bump, normals[..index], best, in_the_way)
 

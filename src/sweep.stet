@@ -10,7 +10,7 @@ import ./clearance {
 }
 import ./fraction { Fraction, Ratio, one }
 import ./geometry { Area, Body, Offset, Place, Vector }
-import ./level { Segment, Side, is_solid }
+import ./level { Level, Segment, Side, is_solid }
 import ./touch
 
 part proofs/sweep
@@ -248,25 +248,25 @@ pub spec fn are_blockers(surfaces: [Surface], level: [Segment], box: Place, step
 }
 
 // Returns when, and with which solid sides, one of the level's segments blocks the step.
-fn hit_on(level: [Segment], segment: Segment, body: Body, step: Offset) -> Hit? {
-  claim if result is some(hit) and level.has(segment) {
+fn hit_on(level: Level, segment: Segment, body: Body, step: Offset) -> Hit? {
+  claim if result is some(hit) and level.segments.has(segment) {
     hit.time.ratio().is_up_to(one())
-      and hit.is_justified(level, body, step)
-      and hit.is_real(level, body, step)
+      and hit.is_justified(level.segments, body, step)
+      and hit.is_real(level.segments, body, step)
   }
 
   claim is_respected(segment, body, step, free_time(result))
-  claim accounts_for(result, level, segment, body, step)
+  claim accounts_for(result, level.segments, segment, body, step)
 
   found = try impact(segment, body, step)
   solid_sides = found.sides.filter(side => is_solid(level, segment, side, step))
-  proof blocks_only_then(level, segment, body, step, found.time.ratio())
+  proof blocks_only_then(level.segments, segment, body, step, found.time.ratio())
   if solid_sides.is_empty() { return none }
 
   surfaces = solid_sides.map(side => Surface { segment, side })
   prove every side in solid_sides { surfaces.has(Surface { segment, side }) }
   prove every side: Side {
-    if blocks(level, segment, side, body.place().after(step, found.time.ratio()), step) {
+    if blocks(level.segments, segment, side, body.place().after(step, found.time.ratio()), step) {
       solid_sides.has(side)
     }
   }
@@ -274,39 +274,40 @@ fn hit_on(level: [Segment], segment: Segment, body: Body, step: Offset) -> Hit? 
   Hit { time: found.time, surfaces }
 }
 
-pub fn first_hit(level: [Segment], body: Body, step: Offset) -> Hit? {
+pub fn first_hit(level: Level, body: Body, step: Offset) -> Hit? {
   claim if result is some(hit) {
-    hit.time.ratio().is_up_to(one()) and hit.is_justified(level, body, step)
+    hit.time.ratio().is_up_to(one()) and hit.is_justified(level.segments, body, step)
   }
 
-  claim every wall in level { is_respected(wall, body, step, free_time(result)) }
+  claim every wall in level.segments { is_respected(wall, body, step, free_time(result)) }
 
   // The hit is at the first moment that anything blocks the step, and has all that does so then.
   claim if result is some(hit) {
-    is_free_before(level, body, step, hit.time.ratio())
-      and are_blockers(hit.surfaces, level, body.place().after(step, hit.time.ratio()), step)
+    is_free_before(level.segments, body, step, hit.time.ratio())
+      and are_blockers(
+        hit.surfaces,
+        level.segments,
+        body.place().after(step, hit.time.ratio()),
+        step,
+      )
   } else {
-    is_free(level, body, step)
+    is_free(level.segments, body, step)
   }
 
   area = body.swept_area(step)
+  nearby = level.near(area)
   var first: Hit? = none
-  for index, segment in level {
+  for index, segment in nearby {
     invariant free_time(first).is_up_to(one())
-    invariant every wall in level[..index] { is_respected(wall, body, step, free_time(first)) }
+    invariant every wall in nearby[..index] { is_respected(wall, body, step, free_time(first)) }
 
     // The hit so far has only surfaces that block the step, and none so far blocks it sooner.
     invariant if first is some(hit) {
-      hit.is_justified(level, body, step) and hit.is_real(level, body, step)
+      hit.is_justified(level.segments, body, step) and hit.is_real(level.segments, body, step)
     }
 
-    invariant every earlier in level[..index] { accounts_for(first, level, earlier, body, step) }
-
-    // This spares most segments the exact arithmetic.
-    if segment.is_outside(area) {
-      proof outside_stays_apart(segment, body, step, area)
-      proof outside_never_blocks(first, level, segment, body, step, area)
-      continue
+    invariant every earlier in nearby[..index] {
+      accounts_for(first, level.segments, earlier, body, step)
     }
 
     found = hit_on(level, segment, body, step) else continue
@@ -314,29 +315,29 @@ pub fn first_hit(level: [Segment], body: Body, step: Offset) -> Hit? {
     spec next = found
     if edit first is some(hit) and found.time.compare(hit.time) >= 0 {
       if found.time.compare(hit.time) == 0 {
-        proof tie_is_real(level, body, step, hit, found)
+        proof tie_is_real(level.segments, body, step, hit, found)
         hit.surfaces.append(found.surfaces)
       }
     } else {
       first = found
     }
 
-    proof earlier_hit_is_kept(level, index, body, step, before, next, first)
+    proof earlier_hit_is_kept(level.segments, index, body, step, before, next, first)
   }
 
-  proof all_accounted_for(first, level, body, step)
+  proof all_accounted_for(first, level.segments, body, step)
   first
 }
 
 // Returns the surfaces that block the step before the box has gone anywhere.
-pub fn blockers(level: [Segment], body: Body, step: Offset) -> List<Surface> {
-  claim are_blockers(result, level, body.place(), step)
+pub fn blockers(level: Level, body: Body, step: Offset) -> List<Surface> {
+  claim are_blockers(result, level.segments, body.place(), step)
 
   first = first_hit(level, body, step)
   if first is some(hit) and hit.time.top.is_zero() {
     proof blockers_in_same_place(
       hit.surfaces,
-      level,
+      level.segments,
       body.place().after(step, hit.time.ratio()),
       body.place(),
       step,
@@ -344,6 +345,6 @@ pub fn blockers(level: [Segment], body: Body, step: Offset) -> List<Surface> {
     return hit.surfaces
   }
 
-  proof free_at_start(level, body, step, free_time(first))
+  proof free_at_start(level.segments, body, step, free_time(first))
   []
 }
