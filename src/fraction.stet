@@ -49,6 +49,8 @@ pub fn Fraction.compare(self, other: Fraction) -> Int {
 
 pub fn Fraction.abs(self) -> Fraction { Fraction { top: @top.abs(), bottom: @bottom } }
 
+pub fn Fraction.negated(self) -> Fraction { Fraction { top: @top.neg(), bottom: @bottom } }
+
 // Returns true if this is no further from 0 than `distance`.
 pub fn Fraction.is_within(self, distance: Fraction) -> Bool {
   claim result == @ratio().is_within(distance.ratio())

@@ -17,6 +17,8 @@ pub fn Vector.plus(self, other: Vector) -> Vector {
   Vector { x: @x.add(other.x), y: @y.add(other.y) }
 }
 
+pub fn Vector.negated(self) -> Vector { Vector { x: @x.neg(), y: @y.neg() } }
+
 pub fn Vector.times(self, factor: Integer) -> Vector {
   Vector { x: @x.mul(factor), y: @y.mul(factor) }
 }
@@ -115,6 +117,13 @@ pub fn Offset.times(self, factor: Fraction) -> Offset {
   Offset { vector: @vector.times(factor.top), scale: @scale.mul(factor.bottom) }
 }
 
+pub fn Offset.minus(self, other: Offset) -> Offset {
+  Offset {
+    vector: @vector.times(other.scale).plus(other.vector.times(@scale).negated()),
+    scale: @scale.mul(other.scale),
+  }
+}
+
 // Removes the part of this motion that's along `normal`.
 pub fn Offset.without(self, normal: Vector) -> Offset {
   claim result.motion().is_slide_of(@motion(), normal.x.value(), normal.y.value())
@@ -130,7 +139,7 @@ pub fn Offset.without(self, normal: Vector) -> Offset {
   lowest
 }
 
-fn Offset.reduced(self) -> Offset {
+pub fn Offset.reduced(self) -> Offset {
   claim result.motion().is_same(@motion())
 
   factor = @vector.factor_shared_with(@scale)
