@@ -223,6 +223,11 @@ pub fn Body.position(self) -> Offset {
   Offset { vector: @corner, scale: @scale }
 }
 
+// Returns a box of the same size at `position`.
+pub fn Body.at(self, position: Offset) -> Body {
+  Body(position, Offset { vector: @size, scale: @scale })
+}
+
 // Returns the corner that's least far along `direction`, times the scale.
 pub fn Body.rearmost_corner(self, direction: Vector) -> Vector {
   Vector {

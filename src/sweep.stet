@@ -47,7 +47,7 @@ fn gap_on(side: Side, segment: Segment, body: Body, step: Offset) -> Gap {
 }
 
 // This is 0 or more if the box is wholly on that side of the segment.
-fn margin_on(side: Side, segment: Segment, body: Body) -> Integer {
+pub fn margin_on(side: Side, segment: Segment, body: Body) -> Integer {
   claim result.value() == margin(segment, side, body.place())
 
   normal = segment.normal(side)
@@ -81,6 +81,16 @@ pub fn overlaps(segment: Segment, body: Body) -> Bool {
 
   proof touch.cuts_unless_apart(segment, body.place())
   all_gaps(segment, body, Offset.zero()).all(gap => not gap.is_open())
+}
+
+pub type Obstacles = walls | segments
+
+// Returns the first of the level's walls, or of all its segments, that's inside the box.
+pub fn first_inside(level: Level, body: Body, obstacles: Obstacles) -> Segment? {
+  nearby = level.near(body.swept_area(Offset.zero()))
+  nearby.first_where(
+    segment => (obstacles is :segments or segment.kind is :wall) and overlaps(segment, body)
+  )
 }
 
 // `sides` has the one that the box comes from, or two if an end pokes at the box's corner.

@@ -1,0 +1,65 @@
+// Chooses where an audit goes on from, once it has only the game's word for where the box is.
+import ./fraction { Fraction }
+import ./geometry { Body, Offset }
+import ./level { Level, Segment, Side }
+import ./region { HalfPlane, Region }
+import ./sweep
+
+// Returns the nearest box within the tolerance that has no segment inside it, or failing that, no
+// wall.
+pub fn near(level: Level, logged: Body, tolerance: Fraction) -> Body? {
+  nearest_clear(level, logged, tolerance, :segments)
+    else nearest_clear(level, logged, tolerance, :walls)
+}
+
+// Shifts from the logged position that are still to be searched, and the shortest of them.
+data Part { shifts: Region, shortest: Offset }
+
+// Tries the shortest shift that's left. If that puts a segment inside the box, its part is split
+// into the pieces that are on each side of that segment. So only the segments that are in the way
+// are looked at, however large the tolerance is.
+fn nearest_clear(
+  level: Level,
+  logged: Body,
+  tolerance: Fraction,
+  obstacles: sweep.Obstacles,
+) -> Body? {
+  var parts = Heap<Part>()
+  parts.push(Part { shifts: Region.square(tolerance), shortest: Offset.zero() }, comes_first)
+  while parts.pop(comes_first) is some(tried) {
+    body = logged.moved(tried.shortest, fraction.whole(1))
+    segment = sweep.first_inside(level, body, obstacles) else return body
+    var rest = tried.shifts
+    for side in Side.all {
+      clear = shifts_to_side(side, segment, logged)
+      shifts = rest.clipped(clear)
+
+      // No piece has the shift of 0, which was tried first, so its shortest is on an edge.
+      if shifts.nearest_edge_point() is some(shortest) {
+        parts.push(Part { shifts, shortest }, comes_first)
+      }
+
+      rest = rest.clipped(clear.flipped())
+    }
+  }
+
+  none
+}
+
+// Returns the shifts that put the box wholly on that side of the segment.
+fn shifts_to_side(side: Side, segment: Segment, body: Body) -> HalfPlane {
+  HalfPlane {
+    normal: segment.normal(side),
+    least: Fraction { top: sweep.margin_on(side, segment, body).neg(), bottom: body.scale },
+  }
+}
+
+fn comes_first(first: Part, second: Part) -> Bool {
+  a = first.shortest
+  b = second.shortest
+  by_length = a.length_squared().compare(b.length_squared())
+  if by_length != 0 { return by_length < 0 }
+
+  by_height = a.y().compare(b.y())
+  if by_height != 0 { by_height > 0 } else { a.x().compare(b.x()) < 0 }
+}

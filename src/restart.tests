@@ -1,0 +1,54 @@
+import ./scene
+
+// Returns where a 2 by 2 box restarts from a logged position.
+fn restart(logged: Str, tolerance: Str, segments: Str) -> Text {
+  given = scene.parse("box 1e30 0 2 2\nmove {logged}\n{segments}")
+  body = given.body.at(given.moves[0])
+  found = near(given.level, body, fraction.parse(tolerance) else panic("it's a number"))
+  "{found?.position() else return "nowhere"}"
+}
+
+test "a box that's clear, or only touching, stays where it was logged" {
+  expect restart("1/3 0", each("0", "5"), "wall -9 0 9 0") == "(1/3, 0)"
+}
+
+test "a box is lifted straight out of a floor or a slope, seams and all" {
+  floor = each("wall -9 0 9 0", "platform -9 0 1 0\nplatform 1 0 9 0")
+  expect restart("0 -0.1", each("0.1", "9"), floor) == "(0, 0)"
+  expect restart("4 2.95", "0.1", "platform 0 0 20 10") == "(199/50, 299/100)"
+}
+
+test "the tolerance is a square, so its edge can hold the nearest position" {
+  expect restart("4 2.95", "0.035", "wall 0 0 20 10") == "(397/100, 597/200)"
+  expect restart("4 2.95", "1/30", "wall 0 0 20 10") == "(119/30, 179/60)"
+  expect restart("4 2.95", "0.033", "wall 0 0 20 10") == "nowhere"
+}
+
+test "a corner, or a gap of the box's own size, has just one nearest position" {
+  expect restart("-0.1 -0.2", "1", "wall 0 0 9 0\nwall 0 0 0 9") == "(0, 0)"
+  cell = "wall -9 0 9 0\nwall -9 2 9 2\nwall 0 -9 0 9\nwall 2 -9 2 9"
+  expect restart("0.3 0.4", "0.5", cell) == "(0, 0)"
+}
+
+test "a tie goes to greater y, and then to lesser x" {
+  expect restart("0 -1", "1", "wall -9 0 9 0") == "(0, 0)"
+  expect restart("-1 0", "1", "wall 0 -9 0 9") == "(-2, 0)"
+  expect restart("-1 -1", "1", "wall -9 0 9 0\nwall 0 -9 0 9") == "(-2, 0)"
+}
+
+test "a platform is left inside the box only if it has to be" {
+  level = "wall 0 -9 0 9\nplatform -9 0 9 0"
+  expect restart("-0.1 -0.5", "0.5", level) == "(0, 0)"
+  expect restart("-0.1 -0.5", "0.4", level) == "(0, -1/2)"
+  expect restart("-0.1 -0.5", "0.09", level) == "nowhere"
+}
+
+test "a wide tolerance finds the way out of a thicket" {
+  var grid = ""
+  for line in -10..=10 {
+    grid.add("wall {line} -10 {line} 10\nwall -10 {line} 10 {line}\n")
+  }
+
+  expect restart("-0.5 -1.25", "1e9", grid) == "(10, -5/4)"
+  expect restart("-0.5 -1.25", "10.4", grid) == "nowhere"
+}
