@@ -54,6 +54,16 @@ pub fn Region.clipped(self, half: HalfPlane) -> Region {
   Region { corners }
 }
 
+// Returns true if some point of the region is within `distance` of the origin on each axis.
+pub fn Region.comes_within(self, distance: Fraction) -> Bool {
+  var inside = copy self
+  for normal in [vector(1, 0), vector(-1, 0), vector(0, 1), vector(0, -1)] {
+    inside = inside.clipped(HalfPlane { normal, least: distance.negated() })
+  }
+
+  not inside.is_empty()
+}
+
 // Returns where the line between two points crosses an edge that they're on opposite sides of.
 fn crossing(a: Offset, a_depth: Integer, b: Offset, b_depth: Integer) -> Offset {
   Offset {
