@@ -7,7 +7,7 @@ import ./lines { Line }
 // file's, so it mustn't stop the moves before it from being checked.
 data Entry { line: Int, as_written: Text, position: Offset? }
 
-pub type GameLog { entries: List<Entry>, tolerance: Fraction }
+pub type GameLog { entries: List<Entry>, pub readonly tolerance: Fraction }
 
 pub fn parse(text: Str, tolerance: Fraction) -> GameLog {
   GameLog { entries: lines.split(text).map(line => parse_entry(line)), tolerance }
@@ -38,6 +38,9 @@ fn is_nan_or_infinity(word: Str) -> Bool {
 }
 
 pub spec fn GameLog.size(self) -> Int { @entries.size }
+
+// Returns the position after the move at `index`, unless it's missing or isn't finite.
+pub fn GameLog.position(self, index: Size) -> Offset? { @entries.get(index)?.position }
 
 // Says that the log has a position at `index`, which is within the tolerance on both axes.
 pub spec fn GameLog.agrees(self, index: Int, position: Offset) -> Bool {

@@ -1,4 +1,4 @@
-// slide [SCENE] [--log FILE] [--tolerance DISTANCE] [--decimals N]
+// slide [SCENE] [--log FILE] [--audit] [--tolerance DISTANCE] [--decimals N]
 //
 // Reads the files and chooses the exit code. No other module uses a port.
 import cli
@@ -7,20 +7,24 @@ import system
 import ./fraction
 import ./game_log { GameLog }
 import ./lines { BadLine }
-import ./report { Notation, Verdict }
+import ./report { Notation }
 import ./scene { NoBox, Scene }
 
 // Moves a box through a level, and prints each contact exactly.
 data Options {
   scene: cli.File?,  // the level, the box and its moves (standard input if it's left out)
   log: cli.File?,    // a game's positions to check, with a line X Y for each move
+  audit: Bool,       // replay each move from where the game was, and list only the bad ones
   tolerance: Text?,  // how far off the log may be on each axis (0 if it's left out)
   decimals: u8?,     // print numbers rounded to N places, in place of fractions
-} where tolerance is none or log is not none, "--tolerance needs --log"
+}
+  where tolerance is none or log is not none, "--tolerance needs --log",
+    not audit or log is not none, "--audit needs --log"
 
 Options is cli.Cli {
   scene as "SCENE",
   log as "--log FILE",
+  audit as "--audit",
   tolerance as "--tolerance DISTANCE",
   decimals as "--decimals N"
 }
@@ -58,16 +62,24 @@ fn read_log(options: Options) -> GameLog? {
   game_log.parse(text, tolerance) catch bad { fail bad_line(file.text(), bad) }
 }
 
-fn run(options: Options) -> Verdict {
+// Returns true if the log is at fault.
+fn run(options: Options) -> Bool {
   log = read_log(options)
   given = read_scene(options.scene)
   notation: Notation = if options.decimals is some(places) { :decimals(places) } else { :exact }
-  var verdict: Verdict = :no_log
-  io.with_stdout(print => { verdict = report.play(given, log, notation, print) }) catch e {
+  var is_flagged = false
+  io.with_stdout(print => {
+    is_flagged = if options.audit and log is some(audited) {
+      tally = report.list_bad_moves(given, audited, notation, print)
+      tally.bad > 0 or tally.extra_line is not none
+    } else {
+      report.play(given, log, notation, print) is :disagrees_at(_) | :goes_on(_)
+    }
+  }) catch e {
     fail Failure.output_lost("the output is incomplete: {e.text()}")
   }
 
-  verdict
+  is_flagged
 }
 
 fn report_error(exit_code: u8, message: Str) -> u8 {
@@ -76,15 +88,12 @@ fn report_error(exit_code: u8, message: Str) -> u8 {
 
 fn main() -> u8 {
   options = cli.read<Options>("slide") catch e { return cli.report(e) }
-  verdict = run(options) catch failure {
+  is_flagged = run(options) catch failure {
     return match failure {
       :bad_input(message) => report_error(2, message)
       :output_lost(message) => report_error(3, message)
     }
   }
 
-  match verdict {
-    :no_log | :agrees => 0
-    :disagrees_at(_) | :goes_on(_) => 1
-  }
+  if is_flagged { 1 } else { 0 }
 }

@@ -1,10 +1,11 @@
 // Plays a scene's moves, and words what happens.
+import ./audit { Tally }
 import ./clearance { is_outside_walls }
 import ./fraction { Fraction }
 import ./game_log { GameLog }
 import ./geometry { Body, Offset }
 import ./scene { Scene }
-import ./slide { Contact }
+import ./slide { Contact, Outcome }
 
 // How numbers are printed. The moves and the log's check are exact either way.
 pub type Notation = exact | decimals(places: u8)
@@ -64,8 +65,7 @@ pub fn play<E>(
     outcome = slide.move(scene.level, body, step)
     body = outcome.end
     print("move {index + 1} by {notation.pair(step)}\n")
-    for contact in outcome.contacts { print("  {notation.contact(contact)}\n") }
-    print("  ends at {notation.pair(body.position())}\n")
+    notation.print_path(outcome, print)
     if verdict is :agrees and log?.disagreement(index, body.position()) is some(difference) {
       print("  LOG DISAGREES: {difference}\n")
       verdict = :disagrees_at(index + 1)
@@ -87,6 +87,31 @@ fn summary(verdict: Verdict) -> Text {
     :disagrees_at(move) => "the log first disagrees at move {move}\n"
     :goes_on(line) => "the log first disagrees at its line {line}, which is after the last move\n"
   }
+}
+
+// Passes `print` each bad move of an audit, and then the counts.
+pub fn list_bad_moves<E>(
+  scene: Scene,
+  log: GameLog,
+  notation: Notation,
+  print: fn([u8]) fails E,
+) -> Tally {
+  tally = audit.run(scene, log, (index, replay) => {
+    mistake = replay.mistake else return
+    start = notation.pair(replay.start.position())
+    print("move {index + 1} by {notation.pair(scene.moves[index])} from {start}\n")
+    notation.print_path(replay.outcome, print)
+    print("  LOG DISAGREES ({mistake.fault}): {mistake.difference}\n")
+  })
+
+  if tally.extra_line is some(line) { print("the log goes on at its line {line}\n") }
+  print("{tally.good} good, {tally.bad} bad, {tally.unchecked} unchecked\n")
+  tally
+}
+
+fn Notation.print_path<E>(self, outcome: Outcome, print: fn([u8]) fails E) {
+  for contact in outcome.contacts { print("  {@contact(contact)}\n") }
+  print("  ends at {@pair(outcome.end.position())}\n")
 }
 
 fn Notation.number(self, number: Fraction) -> Text {
