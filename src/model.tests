@@ -9,7 +9,7 @@ pub fn number(top: Int, bottom: Int = 1) -> Ratio {
   ratio(Integer.from_int(top), Integer.from_int(bottom))
 }
 
-fn ratio(top: Integer, bottom: Integer) -> Ratio {
+pub fn ratio(top: Integer, bottom: Integer) -> Ratio {
   factor = top.magnitude.gcd(bottom.magnitude).to_integer().mul_int(bottom.sign())
   Ratio { top: quotient(top, factor), bottom: quotient(bottom, factor) }
 }
@@ -18,17 +18,17 @@ fn quotient(a: Integer, b: Integer) -> Integer {
   (a.div_rem_floor(b) else panic("divided by 0")).quotient
 }
 
-fn Ratio.add(self, b: Ratio) -> Ratio {
+pub fn Ratio.add(self, b: Ratio) -> Ratio {
   ratio(@top.mul(b.bottom).add(b.top.mul(@bottom)), @bottom.mul(b.bottom))
 }
 
-fn Ratio.sub(self, b: Ratio) -> Ratio { @add(Ratio { ..b, top: b.top.neg() }) }
+pub fn Ratio.sub(self, b: Ratio) -> Ratio { @add(Ratio { ..b, top: b.top.neg() }) }
 
-fn Ratio.mul(self, b: Ratio) -> Ratio { ratio(@top.mul(b.top), @bottom.mul(b.bottom)) }
+pub fn Ratio.mul(self, b: Ratio) -> Ratio { ratio(@top.mul(b.top), @bottom.mul(b.bottom)) }
 
-fn Ratio.div(self, b: Ratio) -> Ratio { ratio(@top.mul(b.bottom), @bottom.mul(b.top)) }
+pub fn Ratio.div(self, b: Ratio) -> Ratio { ratio(@top.mul(b.bottom), @bottom.mul(b.top)) }
 
-fn Ratio.is_below(self, b: Ratio) -> Bool { @top.mul(b.bottom).compare(b.top.mul(@bottom)) < 0 }
+pub fn Ratio.is_below(self, b: Ratio) -> Bool { @top.mul(b.bottom).compare(b.top.mul(@bottom)) < 0 }
 
 pub Ratio is Shown {
   fn text(self) -> Text {
@@ -40,15 +40,15 @@ pub data Pair { x: Ratio, y: Ratio }
 
 pub fn pair(x: Int, y: Int) -> Pair { Pair { x: number(x), y: number(y) } }
 
-fn Pair.add(self, b: Pair) -> Pair { Pair { x: @x.add(b.x), y: @y.add(b.y) } }
+pub fn Pair.add(self, b: Pair) -> Pair { Pair { x: @x.add(b.x), y: @y.add(b.y) } }
 
-fn Pair.sub(self, b: Pair) -> Pair { Pair { x: @x.sub(b.x), y: @y.sub(b.y) } }
+pub fn Pair.sub(self, b: Pair) -> Pair { Pair { x: @x.sub(b.x), y: @y.sub(b.y) } }
 
-fn Pair.mul(self, k: Ratio) -> Pair { Pair { x: @x.mul(k), y: @y.mul(k) } }
+pub fn Pair.mul(self, k: Ratio) -> Pair { Pair { x: @x.mul(k), y: @y.mul(k) } }
 
-fn Pair.dot(self, b: Pair) -> Ratio { @x.mul(b.x).add(@y.mul(b.y)) }
+pub fn Pair.dot(self, b: Pair) -> Ratio { @x.mul(b.x).add(@y.mul(b.y)) }
 
-fn Pair.turned_left(self) -> Pair { Pair { x: number(0).sub(@y), y: @x } }
+pub fn Pair.turned_left(self) -> Pair { Pair { x: number(0).sub(@y), y: @x } }
 
 // Returns the shortest whole vector that points the same way as this one, which has to be whole.
 fn Pair.shortest(self) -> Pair {
@@ -62,13 +62,13 @@ pub Pair is Shown {
 
 pub data Stick { a: Pair, b: Pair, is_one_way: Bool }
 
-fn Stick.facing(self) -> Pair { @b.sub(@a).turned_left() }
+pub fn Stick.facing(self) -> Pair { @b.sub(@a).turned_left() }
 
 pub data Rectangle { low: Pair, size: Pair }
 
 fn Rectangle.shifted(self, by: Pair) -> Rectangle { Rectangle { ..self, low: @low.add(by) } }
 
-fn Rectangle.corners(self) -> List<Pair> {
+pub fn Rectangle.corners(self) -> List<Pair> {
   high = @low.add(@size)
   [@low, high, Pair { x: @low.x, y: high.y }, Pair { x: high.x, y: @low.y }]
 }

@@ -4,10 +4,10 @@ import ./model { Event, Holder, Pair, Rectangle, Stick, number, pair }
 import ./scene
 import ./slide { Contact }
 
-data World { sticks: List<Stick>, box: Rectangle, moves: List<Pair> }
+pub data World { sticks: List<Stick>, box: Rectangle, moves: List<Pair> }
 
 // A straight run of `count` equal pieces.
-data Run { x: Int, y: Int, dx: Int, dy: Int, count: Int, is_one_way: Bool }
+pub data Run { x: Int, y: Int, dx: Int, dy: Int, count: Int, is_one_way: Bool }
 
 fn Run.stick(self, first: Int, last: Int) -> Stick {
   Stick {
@@ -17,13 +17,13 @@ fn Run.stick(self, first: Int, last: Int) -> Stick {
   }
 }
 
-fn Run.whole(self) -> Stick { @stick(0, @count) }
+pub fn Run.whole(self) -> Stick { @stick(0, @count) }
 
 fn Run.pieces(self) -> List<Stick> { List.filled_by(@count, piece => @stick(piece, piece + 1)) }
 
 fn within_range(edit rng: random.Rng, limit: Int) -> Int { rng.below(2 * limit + 1) - limit }
 
-fn random_runs(edit rng: random.Rng) -> List<Run> {
+pub fn random_runs(edit rng: random.Rng) -> List<Run> {
   var runs = List<Run>()
   for _ in 0..=rng.below(7) {
     run = Run {
@@ -42,21 +42,21 @@ fn random_runs(edit rng: random.Rng) -> List<Run> {
 }
 
 // Most are whole, since those make the most ties.
-fn random_pair(edit rng: random.Rng, low: Int, high: Int) -> Pair {
+pub fn random_pair(edit rng: random.Rng, low: Int, high: Int) -> Pair {
   bottom = [1, 1, 1, 2, 3][rng.below(5)]
   x = low + rng.below(high - low + 1)
   y = low + rng.below(high - low + 1)
   Pair { x: number(x, bottom), y: number(y, bottom) }
 }
 
-fn random_world(edit rng: random.Rng, sticks: [Stick]) -> World {
+pub fn random_world(edit rng: random.Rng, sticks: [Stick]) -> World {
   box = Rectangle { low: random_pair(edit rng, -4, 4), size: random_pair(edit rng, 1, 3) }
   var moves = List<Pair>()
   for speed in [4, 4, 2, 2, 4, 6, 1000] { moves.push(random_pair(edit rng, -speed, speed)) }
   World { sticks, box, moves }
 }
 
-fn World.text(self) -> Text {
+pub fn World.text(self) -> Text {
   var text = "box {@box.low.x} {@box.low.y} {@box.size.x} {@box.size.y}\n"
   for stick in @sticks {
     kind = if stick.is_one_way { "platform" } else { "wall" }
@@ -69,7 +69,7 @@ fn World.text(self) -> Text {
 
 fn refusal() -> List<Event> { [Event { numbers: "starts in a wall" }] }
 
-const first_stick_line = 2
+pub const first_stick_line = 2
 
 fn World.by_program(self) -> List<Event> {
   given = scene.parse(@text()) catch _ { return refusal() }

@@ -1,0 +1,176 @@
+// Audits of random worlds, with the logs of games that make all kinds of mistakes.
+import random
+import ./audit_model { Push, Route }
+import ./fraction { Fraction }
+import ./game_log
+import ./model { Pair, Ratio, Rectangle, number, pair }
+import ./report
+import ./scene
+import ./worlds { World, first_stick_line, random_pair, random_runs, random_world }
+
+fn exact(ratio: Ratio) -> Fraction { Fraction { top: ratio.top, bottom: ratio.bottom } }
+
+fn offset(point: Pair) -> Offset { Offset(exact(point.x), exact(point.y)) }
+
+fn plain(point: Offset) -> Pair {
+  Pair { x: model.ratio(point.vector.x, point.scale), y: model.ratio(point.vector.y, point.scale) }
+}
+
+// This uses the program's own `move`, which worlds.tests compares with a model.
+fn route(given: Scene, from: Pair, step: Pair) -> Route {
+  outcome = slide.move(given.level, given.body.at(offset(from)), offset(step))
+  var points: List<Pair> = [from], pushes = List<Push>()
+  for contact in outcome.contacts {
+    at = plain(contact.body.position())
+    points.push(at)
+    for surface in contact.surfaces {
+      facing = plain(Offset { ..Offset.zero(), vector: surface.normal() })
+      pushes.push(Push { stick: surface.segment.line - first_stick_line, facing, at })
+    }
+  }
+
+  Route { points: points + [plain(outcome.end.position())], pushes }
+}
+
+fn Route.end(self) -> Pair { @points[@points.size - 1] }
+
+// Returns a world whose box doesn't start in a wall.
+fn playable_world(edit rng: random.Rng) -> (World, Scene) {
+  loop {
+    runs = random_runs(edit rng)
+    world = random_world(edit rng, runs.map(run => run.whole()))
+    given = scene.parse(world.text()) catch _ { continue }
+    return (world, given)
+  }
+}
+
+fn random_tolerance(edit rng: random.Rng) -> Ratio { number([0, 1, 1, 2, 4, 10][rng.below(6)], 4) }
+
+// What a game logs for a move that should have taken that route.
+fn random_position(edit rng: random.Rng, right: Route, step: Pair, tolerance: Ratio) -> Pair? {
+  rounding = random_pair(edit rng, -1, 1).mul(tolerance)
+  match rng.below(12) {
+    0 => none
+    1 => right.points[0].add(step)
+    2 => right.points[0].add(right.points[1]).mul(number(1, 2)).add(rounding)
+    3 => right.end().add(rounding.mul(number(5, 4)))
+    4..=6 => random_pair(edit rng, -4, 4)
+    else => right.end().add(rounding)
+  }
+}
+
+fn log_of(positions: [Pair?], tolerance: Ratio) -> GameLog {
+  lines = positions.map(position => if position is some(at) { "{at.x} {at.y}" } else { "nan 0" })
+  game_log.parse(lines.join("\n"), exact(tolerance)) catch _ { panic("it's a log") }
+}
+
+fn check_against_model(edit rng: random.Rng) {
+  (world, given) = playable_world(edit rng)
+  tolerance = random_tolerance(edit rng)
+  var start: Pair? = world.box.low, positions = List<Pair?>(), expected = List<Text>()
+  for index, step in world.moves {
+    right = route(given, start else world.box.low, step)
+    logged = random_position(edit rng, right, step, tolerance)
+    positions.push(logged)
+    box = logged.map(low => Rectangle { ..world.box, low })
+    if start is some(from) {
+      if logged is some(at) and audit_model.is_within(at, right.end(), tolerance) {
+        expected.push("{index} {from} good")
+        start = route(given, right.end(), at.sub(right.end())).end()
+        continue
+      }
+
+      kind = box.map(game => audit_model.fault(world.sticks, right, game, tolerance))
+      expected.push("{index} {from} {kind else "no position"}")
+    }
+
+    start = if box is some(game) {
+      audit_model.restart(world.sticks, game, tolerance)
+    } else {
+      none
+    }
+  }
+
+  var found = List<Text>()
+  tally = run(given, log_of(positions, tolerance), (index, replayed) => {
+    start_box = Rectangle { ..world.box, low: plain(replayed.start.position()) }
+    expect world.sticks.all(stick => stick.is_one_way or not model.cuts(stick, start_box))
+    kind = replayed.mistake.map(mistake => "{mistake.fault}") else "good"
+    found.push("{index} {replayed.start.position()} {kind}")
+  })
+
+  if found != expected {
+    panic("{world.text()}at {tolerance} gave {found}\nbut should give {expected}")
+  }
+
+  good = expected.count(line => line.ends_with("good"))
+  unchecked = world.moves.size - expected.size
+  expect tally == Tally { good, bad: expected.size - good, unchecked, extra_line: none }
+}
+
+test "each replay's start and fault match the model's" {
+  set_time_limit(120s)
+  var rng = random.new(each(0..4))
+  for _ in 0..150 { check_against_model(edit rng) }
+}
+
+test "audits from any seed match the model" (seed: Int) {
+  set_time_limit(120s)
+  var rng = random.new(seed)
+  check_against_model(edit rng)
+}
+
+fn exact_log(world: World, given: Scene) -> List<Pair?> {
+  var at = world.box.low, positions = List<Pair?>()
+  for step in world.moves {
+    at = route(given, at, step).end()
+    positions.push(at)
+  }
+
+  positions
+}
+
+fn first_bad_move(given: Scene, log: GameLog) -> Int? {
+  var first: Int? = none
+  _ = run(given, log, (index, replayed) => {
+    if first is none and replayed.mistake is not none { first = index + 1 }
+  })
+
+  first
+}
+
+test "an exact log has no bad move at any tolerance" (seed: Int) {
+  set_time_limit(120s)
+  var rng = random.new(seed)
+  (world, given) = playable_world(edit rng)
+  expect first_bad_move(given, log_of(exact_log(world, given), random_tolerance(edit rng))) is none
+}
+
+test "at tolerance 0, the first bad move is the one that a plain run flags" (seed: Int) {
+  set_time_limit(120s)
+  var rng = random.new(seed)
+  (world, given) = playable_world(edit rng)
+  var positions = exact_log(world, given)
+  for edit position in positions {
+    if rng.below(20) == 0 { position = none }
+    if rng.below(8) == 0 {
+      position = position.map(at => at.add(random_pair(edit rng, -1, 1)))
+    }
+  }
+
+  positions.truncate(rng.below(20))
+  log = log_of(positions, number(0))
+  verdict = report.play(given, log, :exact, _ => {})
+  flagged: Int? = if verdict is :disagrees_at(move) { move } else { none }
+  expect first_bad_move(given, log) == flagged
+}
+
+test "a game can't creep through a wall, a platform or a ramp's top, however small its steps" {
+  floor = each("wall -9 0 9 0", "platform -9 0 1 0\nplatform 1 0 9 0", "platform -4 -5 1 0")
+  steps = each(1, 3, 100)  // It sinks by the whole tolerance in this many moves.
+  given =
+    scene.parse("{floor}\nbox 0 0 2 2\n" + each("move 0 -1\n", "move 0 0\n").repeat(steps + 1))
+  positions: List<Pair?> =
+    List.filled_by(steps + 1, move => pair(0, -move - 1).mul(number(1, 10 * steps)))
+  expect first_bad_move(given, log_of(positions, number(1, 10))) == steps + 1
+}

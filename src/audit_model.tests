@@ -1,0 +1,129 @@
+// A slow model of an audit's rules, written from their words. It has no regions and no search. It
+// lists every point at which an answer could be, and tries each.
+import ./model { Pair, Ratio, Rectangle, Stick, cuts, number, pair }
+
+pub fn is_within(a: Pair, b: Pair, tolerance: Ratio) -> Bool {
+  [a.x.sub(b.x), b.x.sub(a.x), a.y.sub(b.y), b.y.sub(a.y)].all(gap => not tolerance.is_below(gap))
+}
+
+fn square(center: Pair, tolerance: Ratio) -> List<Pair> {
+  reach = Pair { x: tolerance, y: tolerance }
+  Rectangle { low: center.sub(reach), size: reach.add(reach) }.corners()
+}
+
+// The points whose dot product with `normal` is `level`.
+data Edge { normal: Pair, level: Ratio }
+
+// Lists the lines on which a corner of the box is level with an end of a stick, or is on its line.
+// The tolerance's own edges are there too, and those that miss its square aren't.
+fn edges(sticks: [Stick], box: Rectangle, tolerance: Ratio) -> List<Edge> {
+  limits = square(box.low, tolerance)
+  var found = List<Edge>()
+  for normal in [pair(1, 0), pair(0, 1)] {
+    for limit in limits { found.push_unique(Edge { normal, level: limit.dot(normal) }) }
+  }
+
+  for stick in sticks {
+    for normal in [pair(1, 0), pair(0, 1), stick.facing()] {
+      for corner in box.corners() {
+        for end in [stick.a, stick.b] {
+          found.push_unique(Edge { normal, level: end.sub(corner).add(box.low).dot(normal) })
+        }
+      }
+    }
+  }
+
+  found.filter(
+    edge => limits.any(limit => not limit.dot(edge.normal).is_below(edge.level))
+      and limits.any(limit => not edge.level.is_below(limit.dot(edge.normal)))
+  )
+}
+
+fn is_better(a: Pair, b: Pair, logged: Pair) -> Bool {
+  a_distance = a.sub(logged).dot(a.sub(logged))
+  b_distance = b.sub(logged).dot(b.sub(logged))
+  if a_distance != b_distance { return a_distance.is_below(b_distance) }
+  if a.y != b.y { b.y.is_below(a.y) } else { a.x.is_below(b.x) }
+}
+
+// The nearest clear position is the box's own, or the nearest on an edge, or where two cross.
+fn nearest_clear(sticks: [Stick], box: Rectangle, tolerance: Ratio) -> Pair? {
+  if not sticks.any(stick => cuts(stick, box)) { return box.low }
+
+  all = edges(sticks, box, tolerance)
+  var points = List<Pair>()
+  for index, edge in all {
+    gap = edge.level.sub(box.low.dot(edge.normal))
+    foot = box.low.add(edge.normal.mul(gap.div(edge.normal.dot(edge.normal))))
+    points.push(foot)
+    along = edge.normal.turned_left()
+    for other in all[..index] {
+      rate = along.dot(other.normal)
+      if rate == number(0) { continue }
+      points.push(foot.add(along.mul(other.level.sub(foot.dot(other.normal)).div(rate))))
+    }
+  }
+
+  var best: Pair? = none
+  for point in points {
+    if not is_within(point, box.low, tolerance) { continue }
+    if best is some(other) and not is_better(point, other, box.low) { continue }
+    if not sticks.any(stick => cuts(stick, Rectangle { ..box, low: point })) { best = point }
+  }
+
+  best
+}
+
+pub fn restart(sticks: [Stick], box: Rectangle, tolerance: Ratio) -> Pair? {
+  nearest_clear(sticks, box, tolerance)
+    else nearest_clear(sticks.filter(stick => not stick.is_one_way), box, tolerance)
+}
+
+// If any of a line is within the tolerance, then an end is, or a point on the tolerance's edge.
+fn comes_near(from: Pair, to: Pair, logged: Pair, tolerance: Ratio) -> Bool {
+  run = to.sub(from)
+  var times: List<Ratio> = [number(0), number(1)]
+  for axis in [pair(1, 0), pair(0, 1)] {
+    if run.dot(axis) == number(0) { continue }
+    times.append(
+      square(logged, tolerance).map(limit => limit.sub(from).dot(axis).div(run.dot(axis)))
+    )
+  }
+
+  times.any(
+    time => not time.is_below(number(0))
+      and not number(1).is_below(time)
+      and is_within(from.add(run.mul(time)), logged, tolerance)
+  )
+}
+
+// A stick that a contact lists, by its place in the level, and where the box was then.
+pub data Push { stick: Int, facing: Pair, at: Pair }
+
+// `points` has the start, each contact and the end. `pushes` is in order of time, and then of
+// stick.
+pub data Route { points: List<Pair>, pushes: List<Push> }
+
+// Names the fault of a move that left the game's box at `box`. The sticks start on line 2.
+pub fn fault(sticks: [Stick], route: Route, box: Rectangle, tolerance: Ratio) -> Text {
+  if nearest_clear(sticks.filter(stick => not stick.is_one_way), box, tolerance) is none {
+    wall =
+      sticks.find_where(stick => not stick.is_one_way and cuts(stick, box)) else panic("no wall")
+    return "inside wall {wall + 2}"
+  }
+
+  for index in 1..route.points.size {
+    if comes_near(route.points[index - 1], route.points[index], box.low, tolerance) {
+      return "stopped short"
+    }
+  }
+
+  for push in route.pushes {
+    if square(box.low, tolerance)
+        .all(limit => limit.sub(push.at).dot(push.facing).is_below(number(0))) {
+      return "past {if sticks[push.stick].is_one_way { "platform" } else { "wall" }} {push.stick + 2}"
+    }
+  }
+
+  "off course"
+}
