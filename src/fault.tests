@@ -30,6 +30,11 @@ test "on a slope, the tolerance's corner is what has to be behind" {
   expect fault("-8 -4.51", "1", slope) == "past wall 1"
 }
 
+test "of the segments that one contact lists, the one that the box is behind is named" {
+  expect fault("20 5", "0", "platform -9 0 20 0\nwall 8 -9 8 9\nbox 6 0 2 2\nmove 9 -3")
+    == "past wall 2"
+}
+
 test "the earliest contact is named, and then the lowest segment" {
   expect fault("20 -20", "0", "wall 8 -9 8 9\nplatform -9 0 20 0\nbox 0 1 2 2\nmove 9 -3")
     == "past platform 2"

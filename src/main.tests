@@ -397,6 +397,26 @@ test "audit: an extra position is enough to exit with 1, even with no moves" wit
   })
 }
 
+test "audit: a damaged log is audited or refused, and never crashes the tool" (
+  position: u16,
+  new_byte: u8?,
+) with scenarios {
+  level = "wall -9 0 9 1\nplatform 0 3 4 5\nbox 1/2 6 1 1.5\n" + "move 2 -9\n".repeat(4)
+  var log = copy "1e19 -9e99\n1.5 0.55\n-1 0.4\n3 4.45\n".bytes
+  index = Int(position) % log.size
+  if new_byte is some(byte) { log[index] = byte } else { log.truncate(index) }
+  with_tool(() => {
+    write_file("log", log)
+    result = run_command("--log log --audit --tolerance 0.1", input: level)
+    if result.exit_code == 2 {
+      expect result.stdout == "" and result.stderr.starts_with("slide: ")
+    } else {
+      expect result.exit_code == 1 and result.stderr == ""
+      expect result.stdout.ends_with(" unchecked\n")
+    }
+  })
+}
+
 test "audit: it needs a log, and refuses what a plain run does" with scenarios {
   with_tool(() => {
     result = run_command("--audit", input: "box 0 0 1 1\nmove 1 0\n")
