@@ -51,9 +51,19 @@ pub spec fn GameLog.agrees(self, index: Int, position: Offset) -> Bool {
     and logged.y_ratio().minus(position.y_ratio()).is_within(@tolerance.ratio())
 }
 
+// Says that the log has just that position at `index`, and that its tolerance isn't below 0.
+pub spec fn GameLog.is_exact(self, index: Int, position: Offset) -> Bool {
+  @tolerance.ratio().top >= 0
+    and @entries.get(index) is some(entry)
+    and entry.position is some(logged)
+    and logged.motion().is_same(position.motion())
+}
+
 // Says how the log differs from the true `position` after the move at `index`, if it does.
 pub fn GameLog.disagreement(self, index: Size, position: Offset) -> Text? {
   claim (result is none) == @agrees(index, position)
+  claim if @is_exact(index, position) { result is none }
+  claim if @tolerance.top.is_zero() and result is none { @is_exact(index, position) }
 
   entry = @entries.get(index) else return "it has no position for this move"
   found = "its line {entry.line} has {entry.as_written}"

@@ -225,6 +225,8 @@ pub fn Body.position(self) -> Offset {
 
 // Returns a box of the same size at `position`.
 pub fn Body.at(self, position: Offset) -> Body {
+  claim result.place().corner().is_same(position.motion()) and result.place().has_size_of(@place())
+
   Body(position, Offset { vector: @size, scale: @scale })
 }
 

@@ -4,6 +4,8 @@ import ./clearance { heading }
 import ./geometry { Area, Offset, Vector }
 import ./tree { Tree }
 
+part proofs/level
+
 pub data Point { x: Int, y: Int }
 
 pub fn Point.vector(self) -> Vector { geometry.vector(@x, @y) }
@@ -15,12 +17,17 @@ pub type Kind = wall | platform
 pub data Segment { kind: Kind, from: Point, to: Point, line: Int } where from != to
 
 pub type Level { pub readonly segments: List<Segment>, tree: Tree }
+  claim @tree.is_bounded()
+  claim every segment: Segment { @tree.has(segment) == @segments.has(segment) }
 
 pub fn Level.new(segments: [Segment]) -> Level { Level { segments, tree: Tree(segments) } }
 
 // Returns the segments that aren't outside the area. They're in the scene's order, since that
 // settles a tie between two slides.
 pub fn Level.near(self, area: Area) -> List<Segment> {
+  claim every segment in result { @segments.has(segment) }
+  claim every segment in @segments { segment.is_outside(area) or result.has(segment) }
+
   @tree.near(area).sorted_by(segment => segment.line)
 }
 
@@ -89,6 +96,13 @@ pub fn Segment.is_outside(self, area: Area) -> Bool {
     or min(@from.x, @to.x) > area.right
     or max(@from.y, @to.y) < area.bottom
     or min(@from.y, @to.y) > area.top
+}
+
+pub spec fn Segment.is_within(self, area: Area) -> Bool {
+  area.left <= min(@from.x, @to.x)
+    and max(@from.x, @to.x) <= area.right
+    and area.bottom <= min(@from.y, @to.y)
+    and max(@from.y, @to.y) <= area.top
 }
 
 // Says that a push into that side is at less than a right angle to a push from the front.
@@ -173,6 +187,12 @@ pub fn is_solid(level: Level, segment: Segment, side: Side, step: Offset) -> Boo
   // box that's partway through the other.
   tip = segment.solid_tip(side) else return false
   at_tip = Area { left: tip.x, right: tip.x, bottom: tip.y, top: tip.y }
+  prove every other in level.segments {
+    if other.continues(segment, side) { not other.is_outside(at_tip) }
+  } by {
+    tip_is_covered(other, segment, side)
+  }
+
   not level.near(at_tip).any(other => other.carries_on(segment, tip, side))
 }
 

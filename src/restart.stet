@@ -1,5 +1,6 @@
 // Chooses where an audit goes on from, once it has only the game's word for where the box is.
-import ./fraction { Fraction }
+import ./clearance { is_outside_walls }
+import ./fraction { Fraction, one }
 import ./geometry { Body, Offset }
 import ./level { Level, Segment, Side }
 import ./region { HalfPlane, Region }
@@ -8,6 +9,10 @@ import ./sweep
 // Returns the nearest box within the tolerance that has no segment inside it, or failing that, no
 // wall.
 pub fn near(level: Level, logged: Body, tolerance: Fraction) -> Body? {
+  claim if result is some(body) {
+    is_outside_walls(level.segments, body) and body.place().has_size_of(logged.place())
+  }
+
   nearest_clear(level, logged, tolerance, :segments)
     else nearest_clear(level, logged, tolerance, :walls)
 }
@@ -24,10 +29,15 @@ fn nearest_clear(
   tolerance: Fraction,
   obstacles: sweep.Obstacles,
 ) -> Body? {
+  claim if result is some(body) {
+    is_outside_walls(level.segments, body) and body.place().has_size_of(logged.place())
+  }
+
   var parts = Heap<Part>()
   parts.push(Part { shifts: Region.square(tolerance), shortest: Offset.zero() }, comes_first)
   while parts.pop(comes_first) is some(tried) {
     body = logged.moved(tried.shortest, fraction.whole(1))
+    proof geometry.size_is_kept(logged.place(), tried.shortest, one(), body.place())
     segment = sweep.first_inside(level, body, obstacles) else return body
     var rest = tried.shifts
     for side in Side.all {

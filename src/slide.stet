@@ -41,7 +41,7 @@ spec fn is_clear_line(level: [Segment], from: Body, to: Body) -> Bool {
 
 // Says that no wall cuts the box, and that it sinks into no platform, on its way from `start`,
 // through each contact, to `end`.
-spec fn is_clear_path(level: [Segment], start: Body, contacts: [Contact], end: Body) -> Bool {
+pub spec fn is_clear_path(level: [Segment], start: Body, contacts: [Contact], end: Body) -> Bool {
   last = contacts.last() else return is_clear_line(level, start, end)
   is_clear_path(level, start, contacts[..contacts.size - 1], last.body)
     and is_clear_line(level, last.body, end)
@@ -88,6 +88,7 @@ pub fn move(level: Level, start: Body, attempt: Offset) -> Outcome {
   // These say what must never happen, without that rule.
   claim is_clear_path(level.segments, start, result.contacts, result.end)
   claim is_outside_walls(level.segments, result.end)
+  claim result.end.place().has_size_of(start.place())
   claim every contact in result.contacts { contact.is_a_touch() }
   claim are_in_time_order(result.contacts)
   claim if every segment in level.segments { lets_pass(segment, start, attempt) } {
@@ -136,6 +137,7 @@ pub fn move(level: Level, start: Body, attempt: Offset) -> Outcome {
 
   end = body.moved(step, all)
   proof line_is_clear(level.segments, body, step, one(), end)
+  proof geometry.same_motion(end.place().size(), body.place().size(), start.place().size())
   Outcome { contacts, end }
 }
 

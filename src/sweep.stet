@@ -6,7 +6,7 @@
 import big { Integer }
 import ./clearance {
   blocks, is_blocked, is_free, is_free_before, arrives_from, heading, is_against, is_apart, is_shut,
-  comes_from_solid_side, margin, runs_into, skims, stays_apart,
+  comes_from_solid_side, is_outside_walls, margin, runs_into, skims, stays_apart,
 }
 import ./fraction { Fraction, Ratio, one }
 import ./geometry { Area, Body, Offset, Place, Vector }
@@ -87,7 +87,16 @@ pub type Obstacles = walls | segments
 
 // Returns the first of the level's walls, or of all its segments, that's inside the box.
 pub fn first_inside(level: Level, body: Body, obstacles: Obstacles) -> Segment? {
-  nearby = level.near(body.swept_area(Offset.zero()))
+  claim if result is none { is_outside_walls(level.segments, body) }
+
+  area = body.swept_area(Offset.zero())
+  nearby = level.near(area)
+  prove every segment in level.segments {
+    if segment.is_outside(area) { is_apart(segment, body.place()) }
+  } by {
+    covered_is_on_side(segment, area, body.place())
+  }
+
   nearby.first_where(
     segment => (obstacles is :segments or segment.kind is :wall) and overlaps(segment, body)
   )
@@ -332,9 +341,10 @@ pub fn first_hit(level: Level, body: Body, step: Offset) -> Hit? {
       first = found
     }
 
-    proof earlier_hit_is_kept(level.segments, index, body, step, before, next, first)
+    proof earlier_hit_is_kept(level.segments, nearby, index, body, step, before, next, first)
   }
 
+  proof far_ones_are_missed(first, level.segments, nearby, body, step, area)
   proof all_accounted_for(first, level.segments, body, step)
   first
 }

@@ -5,10 +5,24 @@ import ./level { Segment }
 // A branch has children, and a leaf has segments.
 pub type Tree { bounds: Area, children: List<Tree>, segments: List<Segment> }
 
+pub spec fn Tree.has(self, segment: Segment) -> Bool {
+  @segments.has(segment) or any child in @children { child.has(segment) }
+}
+
+// Says that the bounds of each part of the tree cover all that it has.
+pub spec fn Tree.is_bounded(self) -> Bool {
+  (every segment: Segment {
+    if @has(segment) { segment.is_within(@bounds) }
+  }) and every child in @children { child.is_bounded() }
+}
+
 const leaf_size = 8
 
 // Halves the segments along the longer axis, until each leaf has only a few.
 pub fn Tree.new(take segments: List<Segment>) -> Tree {
+  claim result.is_bounded()
+  claim every segment: Segment { result.has(segment) == (old segments).has(segment) }
+
   bounds = bounds_of(segments)
   if segments.size <= leaf_size { return Tree { bounds, children: [], segments } }
 
@@ -19,6 +33,8 @@ pub fn Tree.new(take segments: List<Segment>) -> Tree {
 }
 
 fn bounds_of(segments: [Segment]) -> Area {
+  claim every segment in segments { segment.is_within(result) }
+
   var left = Int.max_value(), right = Int.min_value(), bottom = left, top = right
   for segment in segments {
     left = min(left, min(segment.from.x, segment.to.x))
@@ -32,9 +48,25 @@ fn bounds_of(segments: [Segment]) -> Area {
 
 // Returns the segments that aren't outside the area, in no particular order.
 pub fn Tree.near(self, area: Area) -> List<Segment> {
+  proved require @is_bounded()
+  claim terminates
+  claim every segment: Segment {
+    result.has(segment) == (@has(segment) and not segment.is_outside(area))
+  }
+
   if @bounds.misses(area) { return [] }
 
   var found = @segments.filter(segment => not segment.is_outside(area))
-  for child in @children { found.append(child.near(area)) }
+  for index, child in @children {
+    invariant every segment: Segment {
+      found.has(segment)
+        == (not segment.is_outside(area)
+          and (@segments.has(segment)
+            or any earlier in @children[..index] { earlier.has(segment) }))
+    }
+
+    found.append(child.near(area))
+  }
+
   found
 }

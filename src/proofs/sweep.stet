@@ -295,6 +295,34 @@ proof fn outside_never_blocks(
   }
 }
 
+// What's known of the nearby segments holds for the whole level, as the rest are outside the area.
+proof fn far_ones_are_missed(
+  first: Hit?,
+  level: [Segment],
+  nearby: [Segment],
+  body: Body,
+  step: Offset,
+  area: Area,
+) {
+  require area.covers(body.place()), area.covers(body.place().after(step, one()))
+  require every segment in level { segment.is_outside(area) or nearby.has(segment) }
+  require free_time(first).is_up_to(one())
+  require every segment in nearby {
+    is_respected(segment, body, step, free_time(first))
+      and accounts_for(first, level, segment, body, step)
+  }
+
+  claim every segment in level {
+    is_respected(segment, body, step, free_time(first))
+      and accounts_for(first, level, segment, body, step)
+  } by {
+    if segment.is_outside(area) {
+      outside_stays_apart(segment, body, step, area)
+      outside_never_blocks(first, level, segment, body, step, area)
+    }
+  }
+}
+
 // Says that this is earlier than `other`, or is at the same time and has all its surfaces.
 spec fn Hit.stands_for(self, other: Hit) -> Bool {
   not other.time.ratio().is_below(@time.ratio())
@@ -331,6 +359,7 @@ proof fn still_accounts_for(
 
 proof fn earlier_hit_is_kept(
   level: [Segment],
+  nearby: [Segment],
   index: Int,
   body: Body,
   step: Offset,
@@ -338,20 +367,20 @@ proof fn earlier_hit_is_kept(
   found: Hit,
   after: Hit?,
 ) {
-  require 0 <= index < level.size
-  require every earlier in level[..index] { accounts_for(before, level, earlier, body, step) }
-  require accounts_for(found, level, level[index], body, step)
+  require 0 <= index < nearby.size
+  require every earlier in nearby[..index] { accounts_for(before, level, earlier, body, step) }
+  require accounts_for(found, level, nearby[index], body, step)
   require after is some(hit)
     and hit.stands_for(found)
     and if before is some(other) { hit.stands_for(other) } else { true }
-  claim every earlier in level[..index + 1] { accounts_for(after, level, earlier, body, step) }
+  claim every earlier in nearby[..index + 1] { accounts_for(after, level, earlier, body, step) }
 
   if after is some(hit) {
-    prove every earlier in level[..index] { accounts_for(hit, level, earlier, body, step) } by {
+    prove every earlier in nearby[..index] { accounts_for(hit, level, earlier, body, step) } by {
       still_accounts_for(before, hit, level, earlier, body, step)
     }
 
-    still_accounts_for(found, hit, level, level[index], body, step)
+    still_accounts_for(found, hit, level, nearby[index], body, step)
   }
 }
 
