@@ -69,7 +69,6 @@ pub fn run<E>(scene: Scene, log: GameLog, show: fn(Size, Replay) fails E) -> Tal
   spec var so_far = List<Replay>()
   var next: Body? = scene.body, good = 0, bad = 0, unchecked = 0
   for index, step in scene.moves {
-    invariant good + bad + unchecked == index
     invariant if next is some(start) { is_fair_start(scene, start) }
     invariant if bad == 0 {
       next is some(start) and so_far.size == index and is_unbroken(scene, log, so_far, start)

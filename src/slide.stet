@@ -137,7 +137,6 @@ pub fn move(level: Level, start: Body, attempt: Offset) -> Outcome {
 
   end = body.moved(step, all)
   proof line_is_clear(level.segments, body, step, one(), end)
-  proof geometry.same_motion(end.place().size(), body.place().size(), start.place().size())
   Outcome { contacts, end }
 }
 

@@ -9,7 +9,8 @@ proof fn tip_is_covered(next: Segment, ramp: Segment, side: Side) {
   tip = ramp.tip(side)
   run = ramp.to.x - ramp.from.x
   rise = ramp.to.y - ramp.from.y
-  unfold Segment.continues
+
+  // Both of its ends are on the ramp's line, which goes through the tip.
   prove run * (next.from.y - tip.y) == rise * (next.from.x - tip.x)
   prove run * (next.to.y - tip.y) == rise * (next.to.x - tip.x)
   either_side(

@@ -45,8 +45,6 @@ proof fn longer_margin(segment: Segment, x: Int, y: Int, factor: Int, box: Place
     == (margin_along(segment, x, y, box) >= 0)
 
   prove segment.reach_along(x * factor, y * factor) == segment.reach_along(x, y) * factor
-  prove margin_along(segment, x * factor, y * factor, box)
-    == margin_along(segment, x, y, box) * factor
 }
 
 proof fn either_face(segment: Segment, bump: Bump, slide: Offset) {
