@@ -56,11 +56,54 @@ or `35e-1`, and are read exactly.
 | Option | Meaning |
 |-|-|
 | `--log FILE` | Checks a game's log, which has a line `X Y` for the position after each move. |
+| `--audit` | Replays each move from where the game was, and lists only the bad ones. It needs `--log`. |
 | `--tolerance DISTANCE` | Lets the log be this far off on each axis. It's 0 by default, so give one if your game uses floats. |
 | `--decimals N` | Prints numbers rounded to N places. The work is still exact. |
 
 The exit code is 0, or 1 if the log disagrees, 2 for bad input and 3 if output was lost. A closed
 pipe, as with `| head`, ends it quietly with 141.
+
+## Auditing a log
+A game's rounding piles up against the exact run, and one bug hides all that follow it. So `--audit`
+replays each move from where the game was. A move is **good** if its logged position is within the
+tolerance of its replay's end, on each axis, and otherwise **bad**.
+
+    $ tmp/main examples/ramp.txt --log examples/ramp.log --audit
+    move 4 by (0, -1000000) from (86/5, 68/5)
+      t=7/1250000 at (86/5, 8) hits platform 4 facing (0, 1), with (0, 0) left
+      ends at (86/5, 8)
+      LOG DISAGREES (past platform 4): its line 4 has (17.2, 1.6), which is off by about (0, -6.4)
+    3 good, 1 bad, 0 unchecked
+
+The exit code is 1 if a move is bad, or if the log has extra positions. Then
+`the log goes on at its line L` names the first.
+
+**Where a replay starts.** The first starts at the scene's box.
+- After a good move, the box makes one unprinted ordinary move, from the replay's end to the logged
+  position, and starts wherever that ends. So rounding never sinks it into a floor.
+- After any other move, it starts at the position that's nearest the logged one, is within the
+  tolerance of it, and has no segment inside the box, or failing that, no wall. Nearest is by
+  straight-line distance, and ties go to greater y and then lesser x.
+- If there's none, or the logged position is missing or isn't finite, the next move is
+  **unchecked**. It's neither replayed nor listed.
+
+**What went wrong.** A bad move gets the first of these that fits.
+
+| Kind | The logged position |
+|-|-|
+| `no position` | Is missing or isn't finite. |
+| `inside wall N` | Has some wall inside the box, as does every position within the tolerance. N is the lowest that's inside at the logged one. |
+| `stopped short` | Is within the tolerance of a point on the replay's path, including its start. |
+| `past wall N`, `past platform N` | Is strictly behind a contact, along the facing of a segment that it lists, as is every position within the tolerance. The earliest contact is taken, and then the lowest N. |
+| `off course` | Is anywhere else. |
+
+A move's start and its end are both rounded, so allow twice the log's rounding as the tolerance, and
+a little more on slopes. An error that's within the tolerance in each move isn't noticed as it adds
+up, unless it takes the box through a wall or a platform.
+
+An audit of a log of floats keeps its fractions short, so its time grows in step with the moves.
+100,000 moves over 10,000 slopes take about 5 seconds. A restart is slower if the tolerance is wide
+enough to span a thicket of segments, and takes 4 seconds to find its way out of 10,000.
 
 ## How the box moves
 - A contact is motion into a surface. Touching one, or moving along it, isn't a contact.
@@ -74,7 +117,7 @@ pipe, as with `| head`, ends it quietly with 141.
   solid side, and the box is crossing the platform's line from that side.
 
 Each change of slope can lengthen the fractions, and long ones are slow. 100,000 moves over 10,000
-flat segments take about 4 seconds. 10,000 moves over 1,000 random slopes take 3, and end with
+flat segments take about 2 seconds. 10,000 moves over 1,000 random slopes take 3, and end with
 thousands of digits. A move of a billion units that laps a round room of 64 walls takes 11. Twice
 as long a run over slopes takes about six times as long, even with `--decimals`, and a move prints
 nothing until it has ended.
@@ -104,13 +147,23 @@ to be printed. A move's path is the straight lines that join its start, its cont
   than the contact before. It lists just the segments that hold the box, once each and in order, and
   each `facing` is a direction in which that segment pushes.
 - **Every move comes to an end.** That sets no useful limit on how long it takes.
-- **The verdict on a log is right.** The moves are made in order, each from where the last ended.
-  The verdict names the first whose position is missing, isn't finite or is beyond the tolerance.
-  The log agrees if there's no such move and it has no extra position.
+- **The verdict on a log is right,** without `--audit`. The moves are made in order, each from where
+  the last ended. The verdict names the first whose position is missing, isn't finite or is beyond
+  the tolerance. The log agrees if there's no such move and it has no extra position.
+- **A game can't creep through anything unnoticed.** If an audit has no bad move, there's one path
+  from the scene's box that's made of the scene's moves, in order, with at most one more ordinary
+  move after each. Each of the scene's moves ends within the tolerance of its logged position.
+- **A replay never starts with a wall inside the box, or passes through one,** whatever the log
+  holds, and the box keeps its size. After a bad or unchecked move, that's because each position is
+  checked before it's used.
+- **A replayed move is good just if its logged position is within the tolerance of its end.** An
+  exact position is good at any tolerance, and the next replay starts right there. At tolerance 0,
+  no other is good.
 
 The claims are on `move` in src/slide.stet, `first_hit` in src/sweep.stet, `block_is_real` in
-src/touch.stet and `play` in src/report.stet. They rely on the big-number library's claims. Its
-common divisors aren't proved, so each division by one is checked at run time to leave no remainder.
+src/touch.stet, `play` in src/report.stet, and `run` and `replay` in src/audit.stet. They rely on
+the big-number library's claims. Its common divisors aren't proved, so each division by one is
+checked at run time to leave no remainder.
 The proofs don't rule out a crash, such as from that check or from running out of memory.
 
 ## What's only tested
@@ -120,6 +173,11 @@ The proofs don't rule out a crash, such as from that check or from running out o
 - That the proved rules are the ones that were meant, such as which tips are solid. Random crowded
   levels are compared with a slow model that shares no code, down to each contact's segments and
   facings. `stet test --for 5m` tries new ones.
+- That an audit's unprinted move heads for the logged position, that a restart is the nearest clear
+  position within the tolerance, which moves are unchecked, and each bad move's kind. Random audits
+  are compared with a slow model that tries every candidate.
+- That over a whole run, an exact log has no bad move, and that at tolerance 0 the first bad move is
+  the one flagged without `--audit`. Just the step from one move to the next is proved.
 - Which `facing` is given when a segment's end pushes the box's corner in two directions.
 - Reading the files and their numbers, and printing the report, in lowest terms or rounded. That
   includes where the flag is printed, the log's line numbers and the exit code.
