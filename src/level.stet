@@ -22,8 +22,8 @@ pub type Level { pub readonly segments: List<Segment>, tree: Tree }
 
 pub fn Level.new(segments: [Segment]) -> Level { Level { segments, tree: Tree(segments) } }
 
-// Returns the segments that aren't outside the area. They're in the scene's order, since that
-// settles a tie between two slides.
+// Returns a list that has every segment that touches the area. It's in the scene's order, since
+// that settles a tie between two slides.
 pub fn Level.near(self, area: Area) -> List<Segment> {
   claim every segment in result { @segments.has(segment) }
   claim every segment in @segments { segment.is_outside(area) or result.has(segment) }

@@ -32,8 +32,44 @@ test "the segments near an area are those that a scan of the whole level finds, 
       top: max(a.y, b.y),
     }
 
-    expect level.near(area) == segments.filter(segment => not segment.is_outside(area))
+    found = level.near(area)
+    expect found == segments.filter(
+      segment => is_touching(segment, area)
+        or (is_vast(segment) and not segment.is_outside(area) and found.has(segment))
+    )
   }
+}
+
+test "of many long slopes whose rectangles overlap, just those that touch an area are near it" {
+  size = each(1000, 1 << 61)
+  level = Level(List.filled_by(200, line => Segment {
+    kind: :wall,
+    from: Point { x: -size, y: line - size },
+    to: Point { x: size, y: line + size },
+    line,
+  }))
+
+  expect level.near(Area { left: 0, right: 1, bottom: 50, top: 51 }).map(segment => segment.line)
+    == [49, 50, 51]
+}
+
+fn is_touching(segment: Segment, area: Area) -> Bool {
+  normal = segment.normal(:front)
+  sides = [
+    geometry.vector(area.left, area.bottom),
+    geometry.vector(area.left, area.top),
+    geometry.vector(area.right, area.bottom),
+    geometry.vector(area.right, area.top),
+  ].map(corner => normal.dot(corner).compare(normal.dot(segment.from.vector())))
+
+  not segment.is_outside(area) and sides.any(side => side <= 0) and sides.any(side => side >= 0)
+}
+
+// Such a segment's band is a little off its line.
+fn is_vast(segment: Segment) -> Bool {
+  run = i128(segment.to.x) - segment.from.x
+  rise = i128(segment.to.y) - segment.from.y
+  max(run.abs(), rise.abs()) > 1 << 62
 }
 
 fn random_point(edit rng: random.Rng, coordinates: [Int]) -> Point {

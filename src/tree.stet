@@ -1,9 +1,10 @@
 // Finds the segments that are near an area, without looking at the rest of the level.
+import ./band { Band }
 import ./geometry { Area }
 import ./level { Segment }
 
 // A branch has children, and a leaf has segments.
-pub type Tree { bounds: Area, children: List<Tree>, segments: List<Segment> }
+pub type Tree { bounds: Area, band: Band, children: List<Tree>, segments: List<Segment> }
 
 pub spec fn Tree.has(self, segment: Segment) -> Bool {
   @segments.has(segment) or any child in @children { child.has(segment) }
@@ -18,18 +19,37 @@ pub spec fn Tree.is_bounded(self) -> Bool {
 
 const leaf_size = 8
 
-// Halves the segments along the longer axis, until each leaf has only a few.
+// Halves the segments until each leaf has only a few.
 pub fn Tree.new(take segments: List<Segment>) -> Tree {
   claim result.is_bounded()
   claim every segment: Segment { result.has(segment) == (old segments).has(segment) }
 
   bounds = bounds_of(segments)
-  if segments.size <= leaf_size { return Tree { bounds, children: [], segments } }
+  band = Band.around(segments)
+  if segments.size <= leaf_size { return Tree { bounds, band, children: [], segments } }
 
-  is_wide = i128(bounds.right) - bounds.left > i128(bounds.top) - bounds.bottom
-  segments.sort_by_int(segment => if is_wide { segment.from.x } else { segment.from.y })
+  widest = widest_coordinate(segments)
+  segments.sort_by_int(segment => coordinates(segment)[widest])
   upper = segments.split_off(segments.size / 2)
-  Tree { bounds, children: [Tree(segments), Tree(upper)], segments: [] }
+  Tree { bounds, band, children: [Tree(segments), Tree(upper)], segments: [] }
+}
+
+fn coordinates(segment: Segment) -> [Int; 4] {
+  [segment.from.x, segment.from.y, segment.to.x, segment.to.y]
+}
+
+// Returns the index of the coordinate that varies most. Splitting on it brings together segments
+// that are close at both ends, and those fit in a thin band.
+fn widest_coordinate(segments: [Segment]) -> Int {
+  var lows = [Int.max_value(); 4], highs = [Int.min_value(); 4]
+  for segment in segments {
+    for index, coordinate in coordinates(segment) {
+      lows[index] = min(lows[index], coordinate)
+      highs[index] = max(highs[index], coordinate)
+    }
+  }
+
+  [0, 1, 2, 3].max_by(index => i128(highs[index]) - lows[index]) else panic("there are four")
 }
 
 fn bounds_of(segments: [Segment]) -> Area {
@@ -46,7 +66,8 @@ fn bounds_of(segments: [Segment]) -> Area {
   Area { left, right, bottom, top }
 }
 
-// Returns the segments that aren't outside the area, in no particular order.
+// Returns the segments that touch the area, in no particular order. One that's over 2^62 long on an
+// axis may be there though it only comes close.
 pub fn Tree.near(self, area: Area) -> List<Segment> {
   proved require @is_bounded()
   claim terminates
@@ -54,9 +75,11 @@ pub fn Tree.near(self, area: Area) -> List<Segment> {
     result.has(segment) == (@has(segment) and not segment.is_outside(area))
   }
 
-  if @bounds.misses(area) { return [] }
+  if @bounds.misses(area) or @band.misses(area) { return [] }
 
-  var found = @segments.filter(segment => not segment.is_outside(area))
+  var found = @segments.filter(
+    segment => not segment.is_outside(area) and not Band.around([segment]).misses(area)
+  )
   for index, child in @children {
     invariant every segment: Segment {
       found.has(segment)

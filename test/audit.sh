@@ -38,3 +38,18 @@ test "$code" = 1
 test "$(grep -c '(inside wall' out)" = 6666
 test "$(grep -c '(past platform' out)" = 3334
 test "$(tail -n 1 out)" = "80000 good, 13334 bad, 6666 unchecked"
+
+# Here the slopes are long, so the box is in the rectangle of every one. It slides down one.
+awk 'BEGIN {
+  for (i = 0; i < 10000; i++) print "wall", 0, i * 50, 1000000, i * 50 + 1000000 + i % 7
+  x = 500000; y = 745002  # This is on slope 4900, which is at 45 degrees.
+  print "box", x, y, 2, 2
+  for (k = 0; k < 100000; k++) {
+    dx = k % 11 / 7
+    printf "move %.17g -2\n", dx
+    x += (dx - 2) / 2; y += (dx - 2) / 2
+    printf "%.17g %.17g\n", x, y > "long.log"
+  }
+}' > long
+"$PROGRAM" long --log long.log --audit --tolerance 1e-6 > out
+test "$(cat out)" = "100000 good, 0 bad, 0 unchecked"

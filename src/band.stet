@@ -1,0 +1,43 @@
+// A strip at any angle that holds some segments. A long slope's rectangle is mostly empty, and can
+// cover much of a level, but its band is thin.
+import ./geometry { Area }
+import ./level { Segment }
+
+// This is small enough for a dot product with any point to fit in an i128.
+type Factor = Int where -(1 << 62) <= it <= 1 << 62
+
+// The points whose dot product with (x, y) is from `low` to `high`.
+pub data Band { x: Factor, y: Factor, low: i128, high: i128 }
+
+fn Band.level_of(self, x: Int, y: Int) -> i128 { i128(@x) * x + i128(@y) * y }
+
+// Returns the thinnest band that holds all of the segments, and runs along the first.
+pub fn Band.around(segments: [Segment]) -> Band {
+  first = segments.first() else return Band { x: 0, y: 0, low: 0, high: 0 }
+  run = i128(first.to.x) - first.from.x
+  rise = i128(first.to.y) - first.from.y
+
+  // A band at any angle is right, and one that's a little off is only wider.
+  shrink: i128 = if max(run.abs(), rise.abs()) <= 1 << 62 { 1 } else { 4 }
+  var band = Band {
+    x: Factor(-rise / shrink),
+    y: Factor(run / shrink),
+    low: i128.max_value(),
+    high: i128.min_value(),
+  }
+
+  for segment in segments {
+    at_from = band.level_of(segment.from.x, segment.from.y)
+    at_to = band.level_of(segment.to.x, segment.to.y)
+    band.low = min(band.low, min(at_from, at_to))
+    band.high = max(band.high, max(at_from, at_to))
+  }
+
+  band
+}
+
+pub fn Band.misses(self, area: Area) -> Bool {
+  (low_x, high_x) = if @x < 0 { (area.right, area.left) } else { (area.left, area.right) }
+  (low_y, high_y) = if @y < 0 { (area.top, area.bottom) } else { (area.bottom, area.top) }
+  @level_of(low_x, low_y) > @high or @level_of(high_x, high_y) < @low
+}
