@@ -2,6 +2,7 @@
 // cover much of a level, but its band is thin.
 import ./geometry { Area }
 import ./level { Segment }
+import ./touch { touches }
 
 // This is small enough for a dot product with any point to fit in an i128.
 type Factor = Int where -(1 << 62) <= it <= 1 << 62
@@ -11,8 +12,16 @@ pub data Band { x: Factor, y: Factor, low: i128, high: i128 }
 
 fn Band.level_of(self, x: Int, y: Int) -> i128 { i128(@x) * x + i128(@y) * y }
 
+pub spec fn Band.holds(self, segment: Segment) -> Bool {
+  opaque
+  @low <= @x * segment.from.x + @y * segment.from.y <= @high
+    and @low <= @x * segment.to.x + @y * segment.to.y <= @high
+}
+
 // Returns the thinnest band that holds all of the segments, and runs along the first.
 pub fn Band.around(segments: [Segment]) -> Band {
+  claim every segment in segments { result.holds(segment) }
+
   first = segments.first() else return Band { x: 0, y: 0, low: 0, high: 0 }
   run = i128(first.to.x) - first.from.x
   rise = i128(first.to.y) - first.from.y
@@ -37,6 +46,13 @@ pub fn Band.around(segments: [Segment]) -> Band {
 }
 
 pub fn Band.misses(self, area: Area) -> Bool {
+  claim every segment: Segment {
+    if result and @holds(segment) { not touches(segment, area.place()) }
+  } by {
+    touch.gap_is_a_miss(segment, @x, @y, area.place())
+    touch.gap_is_a_miss(segment, -@x, -@y, area.place())
+  }
+
   (low_x, high_x) = if @x < 0 { (area.right, area.left) } else { (area.left, area.right) }
   (low_y, high_y) = if @y < 0 { (area.top, area.bottom) } else { (area.bottom, area.top) }
   @level_of(low_x, low_y) > @high or @level_of(high_x, high_y) < @low

@@ -265,13 +265,17 @@ fn Body.reduced(self) -> Body {
 // segment is.
 pub data Area { left: Int, right: Int, bottom: Int, top: Int }
 
+pub spec fn Area.place(self) -> Place {
+  Place { x: @left, y: @bottom, width: @right - @left, height: @top - @bottom, scale: 1 }
+}
+
 pub fn Area.misses(self, other: Area) -> Bool {
   @right < other.left or @left > other.right or @top < other.bottom or @bottom > other.top
 }
 
 // Says that no Int below `low` or above `high` is strictly inside this range, which is over
 // `scale`.
-spec fn covers(low: Int, high: Int, start: Int, size: Int, scale: Int) -> Bool {
+pub spec fn covers(low: Int, high: Int, start: Int, size: Int, scale: Int) -> Bool {
   (low == Int.min_value() or low * scale <= start)
     and (high == Int.max_value() or start + size <= high * scale)
 }

@@ -1,7 +1,9 @@
 // The segments of a level, and the directions in which they can push a box.
 import big { Integer }
 import ./clearance { heading }
+import ./fraction { Ratio, one }
 import ./geometry { Area, Offset, Vector }
+import ./touch { touches }
 import ./tree { Tree }
 
 part proofs/level
@@ -26,7 +28,9 @@ pub fn Level.new(segments: [Segment]) -> Level { Level { segments, tree: Tree(se
 // that settles a tie between two slides.
 pub fn Level.near(self, area: Area) -> List<Segment> {
   claim every segment in result { @segments.has(segment) }
-  claim every segment in @segments { segment.is_outside(area) or result.has(segment) }
+  claim every segment in @segments {
+    if touches(segment, area.place()) { result.has(segment) }
+  }
 
   @tree.near(area).sorted_by(segment => segment.line)
 }
@@ -188,9 +192,9 @@ pub fn is_solid(level: Level, segment: Segment, side: Side, step: Offset) -> Boo
   tip = segment.solid_tip(side) else return false
   at_tip = Area { left: tip.x, right: tip.x, bottom: tip.y, top: tip.y }
   prove every other in level.segments {
-    if other.continues(segment, side) { not other.is_outside(at_tip) }
+    if other.continues(segment, side) { touches(other, at_tip.place()) }
   } by {
-    tip_is_covered(other, segment, side)
+    tip_is_covered(other, segment, side, at_tip)
   }
 
   not level.near(at_tip).any(other => other.carries_on(segment, tip, side))

@@ -92,9 +92,9 @@ pub fn first_inside(level: Level, body: Body, obstacles: Obstacles) -> Segment? 
   area = body.swept_area(Offset.zero())
   nearby = level.near(area)
   prove every segment in level.segments {
-    if segment.is_outside(area) { is_apart(segment, body.place()) }
+    if not touch.touches(segment, area.place()) { is_apart(segment, body.place()) }
   } by {
-    covered_is_on_side(segment, area, body.place())
+    touch.covered_has_gap(segment, area, body.place())
   }
 
   nearby.first_where(

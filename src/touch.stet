@@ -5,13 +5,13 @@ import ./clearance {
   margin, margin_along, runs_into,
 }
 import ./fraction { Ratio, one }
-import ./geometry { Body, Offset, Place }
+import ./geometry { Area, Body, Offset, Place }
 import ./level { Segment, Side, has_solid_side, is_ramp_top }
 
 part proofs/touch
 
 // Says that the point at the fraction `along` of the segment is in the box or on its edge.
-spec fn is_on(segment: Segment, along: Ratio, box: Place) -> Bool {
+pub spec fn is_on(segment: Segment, along: Ratio, box: Place) -> Bool {
   x = (segment.from.x * (along.bottom - along.top) + segment.to.x * along.top) * box.scale
   y = (segment.from.y * (along.bottom - along.top) + segment.to.y * along.top) * box.scale
   box.x * along.bottom <= x <= (box.x + box.width) * along.bottom

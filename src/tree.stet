@@ -2,6 +2,7 @@
 import ./band { Band }
 import ./geometry { Area }
 import ./level { Segment }
+import ./touch { touches }
 
 // A branch has children, and a leaf has segments.
 pub type Tree { bounds: Area, band: Band, children: List<Tree>, segments: List<Segment> }
@@ -10,10 +11,10 @@ pub spec fn Tree.has(self, segment: Segment) -> Bool {
   @segments.has(segment) or any child in @children { child.has(segment) }
 }
 
-// Says that the bounds of each part of the tree cover all that it has.
+// Says that the bounds and the band of each part of the tree cover all that it has.
 pub spec fn Tree.is_bounded(self) -> Bool {
   (every segment: Segment {
-    if @has(segment) { segment.is_within(@bounds) }
+    if @has(segment) { segment.is_within(@bounds) and @band.holds(segment) }
   }) and every child in @children { child.is_bounded() }
 }
 
@@ -71,25 +72,39 @@ fn bounds_of(segments: [Segment]) -> Area {
 pub fn Tree.near(self, area: Area) -> List<Segment> {
   proved require @is_bounded()
   claim terminates
+  claim every segment in result { @has(segment) }
   claim every segment: Segment {
-    result.has(segment) == (@has(segment) and not segment.is_outside(area))
+    if @has(segment) and touches(segment, area.place()) { result.has(segment) }
+  }
+
+  prove every segment: Segment {
+    if segment.is_outside(area) { not touches(segment, area.place()) }
+  } by {
+    touch.outside_is_a_miss(segment, area)
   }
 
   if @bounds.misses(area) or @band.misses(area) { return [] }
 
-  var found = @segments.filter(
-    segment => not segment.is_outside(area) and not Band.around([segment]).misses(area)
-  )
+  var found = @segments.filter(segment => may_touch(segment, area))
   for index, child in @children {
+    invariant every segment in found { @has(segment) }
     invariant every segment: Segment {
-      found.has(segment)
-        == (not segment.is_outside(area)
+      if touches(segment, area.place())
           and (@segments.has(segment)
-            or any earlier in @children[..index] { earlier.has(segment) }))
+            or any earlier in @children[..index] { earlier.has(segment) }) {
+        found.has(segment)
+      }
     }
 
     found.append(child.near(area))
   }
 
   found
+}
+
+fn may_touch(segment: Segment, area: Area) -> Bool {
+  claim if touches(segment, area.place()) { result }
+
+  proof touch.outside_is_a_miss(segment, area)
+  not segment.is_outside(area) and not Band.around([segment]).misses(area)
 }

@@ -45,31 +45,6 @@ proof fn next_gap_takes_over(
   }
 }
 
-proof fn outside_stays_apart(segment: Segment, body: Body, step: Offset, area: Area) {
-  require segment.is_outside(area),
-    area.covers(body.place()),
-    area.covers(body.place().after(step, one()))
-  claim stays_apart(segment, body, step, one())
-
-  side = side_of(segment, area)
-  covered_is_on_side(segment, area, body.place())
-  clearance.side_holds(segment, side, body, step, one())
-}
-
-spec fn side_of(segment: Segment, area: Area) -> Side {
-  if max(segment.from.x, segment.to.x) < area.left { return :right }
-  if min(segment.from.x, segment.to.x) > area.right { return :left }
-  if max(segment.from.y, segment.to.y) < area.bottom { :above } else { :below }
-}
-
-proof fn covered_is_on_side(segment: Segment, area: Area, box: Place) {
-  require segment.is_outside(area), area.covers(box), box.scale > 0
-  claim margin(segment, side_of(segment, area), box) > 0
-
-  unfold margin
-  scaling_keeps_order(max(segment.from.x, segment.to.x), area.left, box.scale)
-}
-
 spec fn Gap.closing_ratio(self) -> Ratio { Ratio { top: @size.value(), bottom: -@rate.value() } }
 
 // Says that if this gap is closing, it has closed by the time that `last` does.
@@ -265,6 +240,74 @@ proof fn blocks_only_then(
   }
 }
 
+// An area that covers the box at both ends of a step covers it all the way.
+proof fn covered_all_along(area: Area, body: Body, step: Offset, time: Ratio) {
+  require area.covers(body.place()), area.covers(body.place().after(step, one()))
+  require time.is_up_to(one())
+  claim area.covers(body.place().after(step, time))
+
+  box = body.place()
+  scale = step.scale.value()
+  range_is_covered(
+    area.left,
+    area.right,
+    box.x,
+    box.width,
+    box.scale,
+    step.vector.x.value(),
+    scale,
+    time,
+  )
+  range_is_covered(
+    area.bottom,
+    area.top,
+    box.y,
+    box.height,
+    box.scale,
+    step.vector.y.value(),
+    scale,
+    time,
+  )
+}
+
+proof fn range_is_covered(
+  low: Int,
+  high: Int,
+  start: Int,
+  size: Int,
+  scale: Int,
+  step: Int,
+  step_scale: Int,
+  time: Ratio,
+) {
+  spec factor = step_scale * time.bottom
+
+  require step_scale > 0, time.is_up_to(one()), geometry.covers(low, high, start, size, scale)
+  require geometry.covers(
+    low,
+    high,
+    start * step_scale + step * scale,
+    size * step_scale,
+    scale * step_scale,
+  )
+
+  claim geometry.covers(
+    low,
+    high,
+    start * factor + step * (scale * time.top),
+    size * factor,
+    scale * factor,
+  )
+
+  if low != Int.min_value() {
+    clearance.line_stays_up((start - low * scale) * step_scale, step * scale, time, one())
+  }
+
+  if high != Int.max_value() {
+    clearance.line_stays_up((high * scale - start - size) * step_scale, -step * scale, time, one())
+  }
+}
+
 proof fn outside_never_blocks(
   first: Hit?,
   level: [Segment],
@@ -273,25 +316,20 @@ proof fn outside_never_blocks(
   step: Offset,
   area: Area,
 ) {
-  require segment.is_outside(area),
+  require not touch.touches(segment, area.place()),
     area.covers(body.place()),
     area.covers(body.place().after(step, one()))
+  claim stays_apart(segment, body, step, one())
   claim accounts_for(first, level, segment, body, step)
 
-  side = side_of(segment, area)
-  covered_is_on_side(segment, area, body.place())
-  clearance.margin_after(segment, side, body.place(), step, one())
   prove every time: Ratio {
-    if time.is_up_to(one()) { not runs_into(segment, body.place().after(step, time), step) }
+    if time.is_up_to(one()) {
+      is_apart(segment, body.place().after(step, time))
+        and not runs_into(segment, body.place().after(step, time), step)
+    }
   } by {
-    clearance.margin_after(segment, side, body.place(), step, time)
-    clearance.line_stays_up(
-      margin(segment, side, body.place()) * step.scale.value() - 1,
-      heading(segment, side, step) * body.scale.value(),
-      time,
-      one(),
-    )
-    prove not is_shut(side, segment, body.place().after(step, time), step)
+    covered_all_along(area, body, step, time)
+    touch.covered_has_gap(segment, area, body.place().after(step, time))
   }
 }
 
@@ -305,7 +343,10 @@ proof fn far_ones_are_missed(
   area: Area,
 ) {
   require area.covers(body.place()), area.covers(body.place().after(step, one()))
-  require every segment in level { segment.is_outside(area) or nearby.has(segment) }
+  require every segment in level {
+    if touch.touches(segment, area.place()) { nearby.has(segment) }
+  }
+
   require free_time(first).is_up_to(one())
   require every segment in nearby {
     is_respected(segment, body, step, free_time(first))
@@ -316,8 +357,7 @@ proof fn far_ones_are_missed(
     is_respected(segment, body, step, free_time(first))
       and accounts_for(first, level, segment, body, step)
   } by {
-    if segment.is_outside(area) {
-      outside_stays_apart(segment, body, step, area)
+    if not touch.touches(segment, area.place()) {
       outside_never_blocks(first, level, segment, body, step, area)
     }
   }

@@ -163,6 +163,70 @@ pub proof fn no_gap_if_touching(segment: Segment, box: Place) {
   }
 }
 
+// A gap in any direction will do, and not only on one of the six sides.
+pub proof fn gap_is_a_miss(segment: Segment, x: Int, y: Int, box: Place) {
+  require box.scale > 0
+  claim if touches(segment, box) { margin_along(segment, x, y, box) <= 0 }
+
+  prove every along: Ratio {
+    if along.is_up_to(one()) and is_on(segment, along, box) {
+      margin_along(segment, x, y, box) <= 0
+    }
+  } by {
+    no_gap_along(segment, x, y, along, box)
+  }
+}
+
+pub proof fn outside_is_a_miss(segment: Segment, area: Area) {
+  claim if segment.is_outside(area) { not touches(segment, area.place()) }
+
+  gap_is_a_miss(segment, 1, 0, area.place())
+  gap_is_a_miss(segment, -1, 0, area.place())
+  gap_is_a_miss(segment, 0, 1, area.place())
+  gap_is_a_miss(segment, 0, -1, area.place())
+}
+
+// A segment that misses an area has a gap from any box that the area covers.
+pub proof fn covered_has_gap(segment: Segment, area: Area, box: Place) {
+  require not touches(segment, area.place()), area.covers(box), is_box(box)
+  claim not has_no_gap(segment, box)
+
+  prove every along: Ratio {
+    if along.is_up_to(one()) and is_on(segment, along, box) { is_on(segment, along, area.place()) }
+  } by {
+    is_in_range(
+      segment.from.x, segment.to.x, along, area.left, area.right, box.x, box.width, box.scale,
+    )
+    is_in_range(
+      segment.from.y, segment.to.y, along, area.bottom, area.top, box.y, box.height, box.scale,
+    )
+  }
+
+  prove not touches(segment, box)
+
+  if has_no_gap(segment, box) { touches_if_no_gap(segment, box) }
+}
+
+// An area's edge may have been cut back to the range of an Int, but a segment is in that range.
+proof fn is_in_range(
+  from: Int,
+  to: Int,
+  along: Ratio,
+  low: Int,
+  high: Int,
+  start: Int,
+  size: Int,
+  scale: Int,
+) {
+  spec point = from * (along.bottom - along.top) + to * along.top
+
+  require along.is_up_to(one()), scale > 0, geometry.covers(low, high, start, size, scale)
+  require Int.min_value() <= min(from, to), max(from, to) <= Int.max_value()
+  require start * along.bottom <= point * scale <= (start + size) * along.bottom
+
+  claim low * along.bottom <= point <= high * along.bottom
+}
+
 proof fn no_gap_along(segment: Segment, x: Int, y: Int, along: Ratio, box: Place) {
   require is_on(segment, along, box), along.is_up_to(one()), box.scale > 0
   claim margin_along(segment, x, y, box) <= 0
