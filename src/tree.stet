@@ -86,18 +86,7 @@ pub fn Tree.near(self, area: Area) -> List<Segment> {
   if @bounds.misses(area) or @band.misses(area) { return [] }
 
   var found = @segments.filter(segment => may_touch(segment, area))
-  for index, child in @children {
-    invariant every segment in found { @has(segment) }
-    invariant every segment: Segment {
-      if touches(segment, area.place())
-          and (@segments.has(segment)
-            or any earlier in @children[..index] { earlier.has(segment) }) {
-        found.has(segment)
-      }
-    }
-
-    found.append(child.near(area))
-  }
+  for child in @children { found.append(child.near(area)) }
 
   found
 }

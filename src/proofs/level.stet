@@ -14,8 +14,7 @@ proof fn tip_is_covered(next: Segment, ramp: Segment, side: Side, at_tip: Area) 
 
   // Both of its ends are on the ramp's line, which goes through the tip.
   prove run * (next.from.y - tip.y) == rise * (next.from.x - tip.x)
-  prove run * (next.to.y - tip.y) == rise * (next.to.x - tip.x)
-  along = through_origin(next.from.x - tip.x, next.to.x - tip.x)
+    and run * (next.to.y - tip.y) == rise * (next.to.x - tip.x)
   either_side(
     run,
     rise,
@@ -24,7 +23,6 @@ proof fn tip_is_covered(next: Segment, ramp: Segment, side: Side, at_tip: Area) 
     next.to.x - tip.x,
     next.to.y - tip.y,
   )
-  prove along.is_up_to(one()) and touch.is_on(next, along, at_tip.place())
 }
 
 // The fraction of the way from x1 to x2 at which 0 is.

@@ -298,14 +298,6 @@ proof fn range_is_covered(
     size * factor,
     scale * factor,
   )
-
-  if low != Int.min_value() {
-    clearance.line_stays_up((start - low * scale) * step_scale, step * scale, time, one())
-  }
-
-  if high != Int.max_value() {
-    clearance.line_stays_up((high * scale - start - size) * step_scale, -step * scale, time, one())
-  }
 }
 
 proof fn outside_never_blocks(

@@ -202,8 +202,6 @@ pub proof fn covered_has_gap(segment: Segment, area: Area, box: Place) {
     )
   }
 
-  prove not touches(segment, box)
-
   if has_no_gap(segment, box) { touches_if_no_gap(segment, box) }
 }
 
@@ -289,10 +287,9 @@ proof fn top_is_not_back(level: [Segment], segment: Segment, side: Side, box: Pl
   top = if (side is :above) == (segment.to.y > segment.from.y) { segment.to } else { segment.from }
   across = (if x < 0 { box.x + box.width } else { box.x }) - top.x * box.scale
   up = (if y < 0 { box.y + box.height } else { box.y }) - top.y * box.scale
-  prove segment.reach_along(x, y) == x * top.x + y * top.y
 
   // The margin runs from the top to the box's rearmost corner, and neither axis adds to it.
-  prove margin(segment, :back, box) == x * across + y * up by { unfold margin }
+  prove margin(segment, :back, box) == x * across + y * up
   prove if x < 0 { across >= 0 } else { across <= 0 }
   prove if y < 0 { up > 0 } else { y > 0 and up < 0 }
   prove x * across <= 0 and y * up < 0
