@@ -102,8 +102,10 @@ a little more on slopes. An error that's within the tolerance in each move isn't
 up, unless it takes the box through a wall or a platform.
 
 An audit of a log of floats keeps its fractions short, so its time grows in step with the moves.
-100,000 moves over 10,000 slopes take about 5 seconds. A restart is slower if the tolerance is wide
-enough to span a thicket of segments, and takes 4 seconds to find its way out of 10,000.
+100,000 moves over 10,000 slopes take about 3 seconds, or 15 if the slopes all cross the level at
+random. A move is slower if there are many segments in the rectangle that it sweeps. A restart is
+slower if the tolerance is wide enough to span a thicket of segments, and takes 4 seconds to find
+its way out of 10,000.
 
 ## How the box moves
 - A contact is motion into a surface. Touching one, or moving along it, isn't a contact.
