@@ -1,10 +1,10 @@
 # Notes
 
 ## Open questions about the spec
-- **Should `--audit` pass every log that agrees without it?** It doesn't, as it's been specified. A
-  replay starts from the last logged position, so that position's error counts again. A log that's
-  0.1 ahead and then 0.1 behind agrees at `--tolerance 0.1`, but has a bad move. So rule 6 is taken
-  to be about a run without `--audit`, and an audit needs twice the log's rounding as its tolerance.
+- **What should a resize do if there's no room for it?** Standing up under a low wall would break
+  rule 1, widening on a one-way ramp would break rule 3, and rule 10 forbids a push. So such a resize
+  is blocked: the box keeps its whole size, the resize's line says so, and the run goes on with no
+  change to the exit code. It isn't tried again when there's room. An audit blocks it silently.
 
 ## Rules that must always hold
 1. My box never passes through a solid wall, or ends up in one, at any speed.
@@ -22,16 +22,26 @@
 8. Whatever my log holds, a replay never starts with a wall inside the box, or passes through one.
 9. An exact log has no bad move at any tolerance. At tolerance 0, the first bad move is the one
    that's flagged without `--audit`.
+10. A resize never changes my box's position.
+11. A scene with no resize gives just the report that it did before there were resizes, as fast.
 
 ## Other rules
 - "What remains" after a contact is the bent motion. So a box that slides down into a shallow valley
   runs on up the far side, and a fast one can follow a curve until it heads against its move.
 - A platform's low end stops a box only if the platform is steep and the box is heading into its
   face. So `box 0 1.9 2 4` enters `platform 4 2 14 7` on `move 4 0`, and can then fall through.
-- A scene's lines can come in any order, and every segment is there for every move.
+- Moves and resizes happen in the order written. A scene's other lines can come anywhere, and every
+  segment is there for every move and resize.
+- A resize isn't a move. It has no number and no position in the log, and an audit doesn't print it.
+- A resize shrinks the box first, and then grows its width and height together, at steady rates. A
+  platform blocks it only if that goes into its solid face or a ramp's top, and not a sideways tip.
+- If several segments block a resize, the one on the lowest line is named.
+- An audit finds the next replay's start at the last move's size, and then makes any resizes. If
+  there's no such start, nothing can block them, and so they all take effect.
 - A line ends at LF or CR LF. A lone CR is a space, and doesn't end a comment.
-- A scene is refused, with nothing printed, if it has no box or two, a box with no area, a segment
-  with no length, or a box that starts with a wall inside it. The box may start across a platform.
+- A scene is refused, with nothing printed, if it has no box or two, a box or a resize with no
+  area, a segment with no length, or a box that starts with a wall inside it. The box may start
+  across a platform.
 - An exponent is from -999 to 999, and `--decimals` from 0 to 255. A half rounds to the even digit.
 - A box that reaches a surface just as its move ends has a contact, at t=1.
 - A box that meets the very end of a segment's face with its corner has hit that face.
