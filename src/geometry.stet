@@ -150,12 +150,14 @@ pub Offset is Shown {
   fn text(self) -> Text { "({@x()}, {@y()})" }
 }
 
+// A box's width and height.
+pub type Extent = Offset where it.vector.x.sign() > 0 and it.vector.y.sign() > 0
+
 // The moving box. `corner` is the one with the least x and y.
 pub data Body { corner: Vector, size: Vector, scale: Positive }
   where size.x.sign() > 0, size.y.sign() > 0
 
-pub fn Body.new(corner: Offset, size: Offset) -> Body {
-  require size.vector.x.sign() > 0, size.vector.y.sign() > 0
+pub fn Body.new(corner: Offset, size: Extent) -> Body {
   claim result.place().corner().is_same(corner.motion())
   claim result.place().size().is_same(size.motion())
 
@@ -223,11 +225,17 @@ pub fn Body.position(self) -> Offset {
   Offset { vector: @corner, scale: @scale }
 }
 
+pub fn Body.extent(self) -> Extent {
+  claim result.motion() == @place().size()
+
+  Offset { vector: @size, scale: @scale }
+}
+
 // Returns a box of the same size at `position`.
 pub fn Body.at(self, position: Offset) -> Body {
   claim result.place().corner().is_same(position.motion()) and result.place().has_size_of(@place())
 
-  Body(position, Offset { vector: @size, scale: @scale })
+  Body(position, @extent())
 }
 
 // Returns the corner that's least far along `direction`, times the scale.
