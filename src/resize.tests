@@ -29,3 +29,38 @@ test "a roll fits a gap that's too low for its old height" {
 test "the lowest line that blocks a resize is named" {
   expect resized("0 0 2 2", "9 9", "wall 0 0 9 0\nwall 0 8 9 8\nwall 0 3 9 3") == "(2, 2) by 4"
 }
+
+test "a box can't grow into a platform's solid face, seams and all" {
+  ramp = each("platform 0 0 20 10", "platform 0 0 4 2\nplatform 4 2 20 10")
+  expect resized("2 2 2 2", "3 2", ramp).starts_with("(2, 2) by ")
+  expect resized("2 2 2 2", "2 9", ramp) == "(2, 9)"
+  expect resized("0 0 2 2", "2 4", "platform 9 3 -9 3") == "(2, 2) by 3"
+  expect resized("0 0 2 2", "2 3", "platform 9 3 -9 3") == "(2, 3)"
+  expect resized("0 0 2 2", "4 1", "platform 3 -9 3 9") == "(2, 2) by 3"
+}
+
+test "a box can't grow into the top of a ramp that's upside down, but a seam isn't a top" {
+  expect resized("0 0 4 2", "4 4", "platform 6 7 2 3") == "(4, 2) by 3"
+  expect resized("0 0 4 2", "4 4", "platform 6 7 2 3\nplatform 2 3 0 1") == "(4, 4)"
+}
+
+test "a box grows through a platform from its open side, or if it's partway through" {
+  expect resized("0 0 2 2", "2 4", "platform -9 3 9 3") == "(2, 4)"
+  expect resized("0 0 2 2", "4 2", "platform 3 9 3 -9") == "(4, 2)"
+  expect resized("0 0 2 2", "9 9", "platform 3 1 -9 1\nplatform 20 1 3 1") == "(9, 9)"
+}
+
+test "a box grows over a platform's end" {
+  expect resized("0 1.9 2 4", "6 4", "platform 4 2 14 7") == "(6, 4)"
+  expect resized("0 0 2 4", "6 4", "platform 4 2 5 9") == "(6, 4)"
+}
+
+test "width and height grow together, and a corner that meets a face's very end has hit it" {
+  expect resized("0 0 2 2", "6 6", "platform 9 4 3 4") == "(2, 2) by 3"
+  expect resized("0 0 2 2", "6 6", "platform 9 4 4 4") == "(2, 2) by 3"
+  expect resized("0 0 2 2", "6 6", "platform 9 4 5 4") == "(6, 6)"
+}
+
+test "a box that shrinks out of a platform on its solid side can't grow back into it" {
+  expect resized("0 0 2 4", "5 2", "platform 9 -4 0 5") == "(2, 4) by 3"
+}
