@@ -3,10 +3,11 @@ import ./clearance { is_outside_walls }
 import ./course { is_course }
 import ./fault { Fault }
 import ./game_log { GameLog }
-import ./geometry { Body, Offset }
+import ./geometry { Body, Extent, Offset }
 import ./level { Level }
+import ./resize
 import ./restart
-import ./scene { Scene }
+import ./scene { Scene, move_count }
 import ./slide { Outcome, is_clear_path }
 import ./sweep
 
@@ -14,15 +15,25 @@ import ./sweep
 pub data Mistake { fault: Fault, difference: Text }
 
 // `mistake` is none if the move is good. `next` is where the next replay starts, if it can.
-pub data Replay { start: Body, outcome: Outcome, mistake: Mistake?, next: Body? }
+pub data Replay { start: Body, step: Offset, outcome: Outcome, mistake: Mistake?, next: Body? }
 
 // `extra_line` is that of the log's first position that has no move.
 pub data Tally { good: Size, bad: Size, unchecked: Size, extra_line: Int? }
 
-// Says that the box is the scene's own size, and has no wall inside it.
-spec fn is_fair_start(scene: Scene, body: Body) -> Bool {
+// Between two moves, an audit always knows the box's size, but may not know where it is.
+type Known = placed(Body) | lost(size: Extent)
+
+spec fn Known.size(self) -> Offset {
+  match self {
+    :placed(body) => Offset { vector: body.size, scale: body.scale }
+    :lost(size) => size
+  }
+}
+
+// Says that the box is that size, and has no wall inside it.
+spec fn is_fair_start(level: Level, size: Offset, body: Body) -> Bool {
   opaque
-  is_outside_walls(scene.level.segments, body) and body.place().has_size_of(scene.body.place())
+  is_outside_walls(level.segments, body) and body.place().size().is_same(size.motion())
 }
 
 // Says that the outcome is that of an ordinary move, and goes through no wall or platform.
@@ -40,69 +51,97 @@ spec fn is_joined(level: Level, from: Body, to: Body) -> Bool {
   }
 }
 
-// Says that these are the scene's first moves, on one legal path from its box to `end`, and that
-// each ends within the tolerance of its logged position.
-spec fn is_unbroken(scene: Scene, log: GameLog, replays: [Replay], end: Body) -> Bool {
-  last = replays.last() else return end == scene.body
-  index = replays.size - 1
-  is_unbroken(scene, log, replays[..index], last.start)
-    and scene.moves.get(index) is some(step)
-    and is_legal(scene.level, last.start, step, last.outcome)
-    and log.agrees(index, last.outcome.end.position())
-    and is_joined(scene.level, last.outcome.end, end)
+// Says that the scene's action at `index` legally takes the box from the one place to the other,
+// and that if it's a move, it ends within the tolerance of its logged position.
+spec fn is_carried_out(scene: Scene, log: GameLog, index: Int, from: Body, to: Body) -> Bool {
+  opaque
+  action = scene.actions.get(index) else return false
+  match action {
+    :resize(size) => to == resize.attempt(scene.level, from, size).end
+    :move(step) => any outcome: Outcome {
+      is_legal(scene.level, from, step, outcome)
+        and log.agrees(move_count(scene.actions[..index]), outcome.end.position())
+        and is_joined(scene.level, outcome.end, to)
+    }
+  }
+}
+
+// Says that the scene's first actions take its box through these places, on one legal path.
+spec fn is_unbroken(scene: Scene, log: GameLog, places: [Body]) -> Bool {
+  places.first() == scene.body and every index in 1..places.size {
+    is_carried_out(scene, log, index - 1, places[index - 1], places[index])
+  }
+}
+
+// The size that the last resize so far has left, or else the scene's own.
+spec fn latest_size(scene: Scene) -> Offset {
+  (after_resize.calls.last()?.result else Known.placed(scene.body)).size()
 }
 
 // Passes each replay to `show` as it goes, along with its move's index.
 pub fn run<E>(scene: Scene, log: GameLog, show: fn(Size, Replay) fails E) -> Tally {
   claim if succeeds {
-    result.good + result.bad + result.unchecked == scene.moves.size
+    result.good + result.bad + result.unchecked == move_count(scene.actions)
   }
 
   claim if succeeds and result.bad == 0 {
-    any replays: List<Replay> {
-      any end: Body {
-        replays.size == scene.moves.size and is_unbroken(scene, log, replays, end)
+    any places: List<Body> {
+      places.size == scene.actions.size + 1 and is_unbroken(scene, log, places)
+    }
+  }
+
+  // Whatever the log holds, no replay starts with a wall inside the box, or with a size that a
+  // resize didn't give it.
+  claim before replay(level, start, _, _, _) {
+    level == scene.level and is_fair_start(level, latest_size(scene), start)
+  } except [show]
+
+  level = scene.level
+  var known: Known = :placed(scene.body), good = 0, bad = 0, unchecked = 0
+  for action in scene.actions {
+    index = good + bad + unchecked
+    known = match (action, known) {
+      (:resize(size), _) => after_resize(level, known, size)
+      (:move(step), :placed(start)) => {
+        replayed = replay(level, start, step, log, index)
+        if replayed.mistake is none { good += 1 } else { bad += 1 }
+        show(index, replayed)
+        if replayed.next is some(next) { :placed(next) } else { :lost(start.extent()) }
+      }
+      (:move(_), :lost(size)) => {
+        unchecked += 1
+        if after_unchecked(level, size, log, index) is some(next) {
+          :placed(next)
+        } else {
+          :lost(size)
+        }
       }
     }
   }
 
-  spec var so_far = List<Replay>()
-  var next: Body? = scene.body, good = 0, bad = 0, unchecked = 0
-  for index, step in scene.moves {
-    invariant if next is some(start) { is_fair_start(scene, start) }
-    invariant if bad == 0 {
-      next is some(start) and so_far.size == index and is_unbroken(scene, log, so_far, start)
-    }
-
-    if next is some(start) {
-      replayed = replay(scene, start, step, log, index)
-      if replayed.mistake is none { good += 1 } else { bad += 1 }
-      spec so_far = so_far + [replayed]
-      show(index, replayed)
-      next = replayed.next
-    } else {
-      unchecked += 1
-      next = after_unchecked(scene, log, index)
-    }
-  }
-
-  Tally { good, bad, unchecked, extra_line: log.extra_line(scene.moves.size) }
+  Tally { good, bad, unchecked, extra_line: log.extra_line(good + bad + unchecked) }
 }
 
-fn after_unchecked(scene: Scene, log: GameLog, index: Size) -> Body? {
-  claim if result is some(next) { is_fair_start(scene, next) }
+// Nothing can block a resize while the box's position isn't known.
+fn after_resize(level: Level, known: Known, size: Extent) -> Known {
+  proved require if known is :placed(body) { is_outside_walls(level.segments, body) }
 
-  restart.near(scene.level, scene.body.at(try log.position(index)), log.tolerance)
+  if known is :placed(body) { :placed(resize.attempt(level, body, size).end) } else { :lost(size) }
 }
 
-fn replay(scene: Scene, start: Body, step: Offset, log: GameLog, index: Size) -> Replay {
-  // Whatever the log holds, no replay starts with a wall inside the box, or with a smaller box.
-  proved require is_fair_start(scene, start)
-  claim result.start == start and is_legal(scene.level, start, step, result.outcome)
+fn after_unchecked(level: Level, size: Extent, log: GameLog, index: Size) -> Body? {
+  claim if result is some(next) { is_fair_start(level, size, next) }
+
+  restart.near(level, Body(try log.position(index), size), log.tolerance)
+}
+
+fn replay(level: Level, start: Body, step: Offset, log: GameLog, index: Size) -> Replay {
+  proved require is_outside_walls(level.segments, start)
+  claim result.start == start and is_legal(level, start, step, result.outcome)
   claim (result.mistake is none) == log.agrees(index, result.outcome.end.position())
-  claim if result.next is some(next) { is_fair_start(scene, next) }
+  claim if result.next is some(next) { is_fair_start(level, start.extent(), next) }
   claim if result.mistake is none {
-    result.next is some(next) and is_joined(scene.level, result.outcome.end, next)
+    result.next is some(next) and is_joined(level, result.outcome.end, next)
   }
 
   // An exact position is good, and the next replay goes on from there as a plain run would.
@@ -114,21 +153,27 @@ fn replay(scene: Scene, start: Body, step: Offset, log: GameLog, index: Size) ->
     log.is_exact(index, result.outcome.end.position())
   }
 
-  level = scene.level
   outcome = slide.move(level, start, step)
   difference = log.disagreement(index, outcome.end.position()) else {
     logged = log.position(index) else panic("a log that agrees has a position")
-    return Replay { start, outcome, mistake: none, next: catch_up(level, outcome.end, logged) }
+    return Replay {
+      start,
+      step,
+      outcome,
+      mistake: none,
+      next: catch_up(level, outcome.end, logged),
+    }
   }
 
   logged = log.position(index) else return Replay {
     start,
+    step,
     outcome,
     mistake: Mistake { fault: :no_position, difference },
     next: none,
   }
 
-  logged_body = scene.body.at(logged)
+  logged_body = start.at(logged)
   next = restart.near(level, logged_body, log.tolerance)
   found: Fault = if next is none {
     :inside(sweep.first_inside(level, logged_body, :walls) else panic("a clear box can restart"))
@@ -136,7 +181,7 @@ fn replay(scene: Scene, start: Body, step: Offset, log: GameLog, index: Size) ->
     fault.against_path(start, outcome, logged, log.tolerance)
   }
 
-  Replay { start, outcome, mistake: Mistake { fault: found, difference }, next }
+  Replay { start, step, outcome, mistake: Mistake { fault: found, difference }, next }
 }
 
 // The box is moved to the logged position, and not put there. Otherwise a game could creep through

@@ -1,4 +1,5 @@
 import ./scene
+import ./worlds { moves_of }
 
 fn number(text: Str) -> Fraction { fraction.parse(text) else panic("it's a number") }
 
@@ -7,8 +8,8 @@ const corner = "platform -9 0 20 0\nwall 8 -9 8 9\nbox 0 1 2 2\nmove 9 -3"
 
 fn fault(logged: Str, tolerance: Str = "0", level: Str = corner) -> Text {
   given = scene.parse("{level}\nmove {logged}")
-  outcome = slide.move(given.level, given.body, given.moves[0])
-  "{against_path(given.body, outcome, given.moves[1], number(tolerance))}"
+  outcome = slide.move(given.level, given.body, moves_of(given)[0])
+  "{against_path(given.body, outcome, moves_of(given)[1], number(tolerance))}"
 }
 
 test "a box that's anywhere on the path, including its start, stopped short" {

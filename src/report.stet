@@ -1,9 +1,10 @@
-// Plays a scene's moves, and words what happens.
+// Plays a scene's moves and resizes, and words what happens.
 import ./audit { Tally }
 import ./clearance { is_outside_walls }
 import ./fraction { Fraction }
 import ./game_log { GameLog }
-import ./geometry { Body, Offset }
+import ./geometry { Body, Extent, Offset }
+import ./resize { Resized }
 import ./scene { Scene }
 import ./slide { Contact, Outcome }
 
@@ -34,6 +35,18 @@ spec fn ends(start: Body) -> [Body] {
   slide.move.calls.map(call => if call.result is some(outcome) { outcome.end } else { start })
 }
 
+// How many of the scene's actions have been carried out so far.
+spec fn done() -> Int { slide.move.calls.size + resize.attempt.calls.size }
+
+// Where the last of those left the box.
+spec fn latest(scene: Scene) -> Body {
+  if scene.actions.get(done() - 1) is some(:resize(_)) {
+    resize.attempt.calls.last()?.result?.end else scene.body
+  } else {
+    ends(scene.body).last() else scene.body
+  }
+}
+
 // Passes the report to `print` as it goes, so that a long one needn't be kept in memory.
 pub fn play<E>(
   scene: Scene,
@@ -41,40 +54,57 @@ pub fn play<E>(
   notation: Notation,
   print: fn([u8]) fails E,
 ) -> Verdict {
-  // The scene's moves are made in order, each from where the last one ended.
+  // The scene's moves and resizes are made in order, each from where the last one left the box.
   claim before slide.move(level, from, step) {
     level == scene.level
-      and scene.moves.get(ends(scene.body).size) == step
-      and from == (ends(scene.body).last() else scene.body)
+      and scene.actions.get(done()) == some(:move(step))
+      and from == latest(scene)
+  } except [print]
+
+  claim before resize.attempt(level, from, size) {
+    level == scene.level
+      and scene.actions.get(done()) == some(:resize(size))
+      and from == latest(scene)
   } except [print]
 
   claim if succeeds {
-    ends(scene.body).size == scene.moves.size and result.is_right(log, ends(scene.body))
+    done() == scene.actions.size and result.is_right(log, ends(scene.body))
   } except [print]
 
-  var body = scene.body, verdict: Verdict = if log is none { :no_log } else { :agrees }
+  var body = scene.body
+  var moves: Size = 0
+  var verdict: Verdict = if log is none { :no_log } else { :agrees }
   print("start at {notation.pair(body.position())}\n")
-  for index, step in scene.moves {
-    invariant ends(scene.body).size == index and body == (ends(scene.body).last() else scene.body)
+  for index, action in scene.actions {
+    invariant done() == index and ends(scene.body).size == moves and body == latest(scene)
     invariant if verdict is :agrees {
-      log is some(given) and agrees_for(given, ends(scene.body), index)
+      log is some(given) and agrees_for(given, ends(scene.body), moves)
     } else {
       verdict is not :goes_on(_) and verdict.is_right(log, ends(scene.body))
     }
 
-    outcome = slide.move(scene.level, body, step)
-    body = outcome.end
-    print("move {index + 1} by {notation.pair(step)}\n")
-    notation.print_path(outcome, print)
-    if verdict is :agrees and log?.disagreement(index, body.position()) is some(difference) {
-      print("  LOG DISAGREES: {difference}\n")
-      verdict = :disagrees_at(index + 1)
+    match action {
+      :resize(size) => {
+        resized = resize.attempt(scene.level, body, size)
+        body = resized.end
+        print("{notation.resize(size, resized)}\n")
+      }
+      :move(step) => {
+        outcome = slide.move(scene.level, body, step)
+        body = outcome.end
+        moves += 1
+        print("move {moves} by {notation.pair(step)}\n")
+        notation.print_path(outcome, print)
+        if verdict is :agrees
+            and log?.disagreement(moves - 1, body.position()) is some(difference) {
+          print("  LOG DISAGREES: {difference}\n")
+          verdict = :disagrees_at(moves)
+        }
+      }
     }
   }
 
-  if verdict is :agrees and log?.extra_line(scene.moves.size) is some(line) {
-    verdict = :goes_on(line)
-  }
+  if verdict is :agrees and log?.extra_line(moves) is some(line) { verdict = :goes_on(line) }
 
   print(summary(verdict))
   verdict
@@ -99,7 +129,7 @@ pub fn list_bad_moves<E>(
   tally = audit.run(scene, log, (index, replay) => {
     mistake = replay.mistake else return
     start = notation.pair(replay.start.position())
-    print("move {index + 1} by {notation.pair(scene.moves[index])} from {start}\n")
+    print("move {index + 1} by {notation.pair(replay.step)} from {start}\n")
     notation.print_path(replay.outcome, print)
     print("  LOG DISAGREES ({mistake.fault}): {mistake.difference}\n")
   })
@@ -122,6 +152,13 @@ fn Notation.number(self, number: Fraction) -> Text {
 }
 
 fn Notation.pair(self, pair: Offset) -> Text { "({@number(pair.x())}, {@number(pair.y())})" }
+
+fn Notation.resize(self, size: Extent, resized: Resized) -> Text {
+  wanted = "resize to {@pair(size)} at {@pair(resized.end.position())}"
+  blocker = resized.blocker else return wanted
+  kept = @pair(resized.end.extent())
+  "{wanted} is blocked by {blocker.kind.name} {blocker.line}, so the size stays {kept}"
+}
 
 fn Notation.contact(self, contact: Contact) -> Text {
   surfaces = contact.surfaces.map(surface => {

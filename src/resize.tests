@@ -2,8 +2,9 @@ import ./scene
 
 // Returns the size that the box ends with, and the line of what blocked it. Segments start on 3.
 fn resized(box: Str, size: Str, segments: Str) -> Text {
-  given = scene.parse("box {box}\nmove {size}\n{segments}")
-  outcome = attempt(given.level, given.body, given.moves[0])
+  given = scene.parse("box {box}\nresize {size}\n{segments}")
+  [:resize(wanted)] = given.actions else panic("it has one resize")
+  outcome = attempt(given.level, given.body, wanted)
   expect "{outcome.end.position()}" == "{given.body.position()}"
   blocker = outcome.blocker else return "{outcome.end.extent()}"
   "{outcome.end.extent()} by {blocker.line}"

@@ -1,9 +1,10 @@
 import ./scene
+import ./worlds { moves_of }
 
 // Returns where a 2 by 2 box restarts from a logged position.
 fn restart(logged: Str, tolerance: Str, segments: Str) -> Text {
   given = scene.parse("box 1e30 0 2 2\nmove {logged}\n{segments}")
-  body = given.body.at(given.moves[0])
+  body = given.body.at(moves_of(given)[0])
   found = near(given.level, body, fraction.parse(tolerance) else panic("it's a number"))
   "{found?.position() else return "nowhere"}"
 }

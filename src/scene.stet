@@ -1,29 +1,34 @@
-// Reads a scene: a level, a box, and the moves that it attempts.
+// Reads a scene: a level, a box, and the moves and resizes that it attempts.
 import ./clearance { is_outside_walls }
-import ./geometry { Body, Offset }
+import ./geometry { Body, Extent, Offset }
 import ./level { Kind, Level, Point, Segment }
 import ./lines { BadLine, Line }
 import ./sweep
 
+pub type Action = move(step: Offset) | resize(size: Extent)
+
+pub spec fn move_count(actions: [Action]) -> Int { actions.count(action => action is :move(_)) }
+
 pub type Scene {
   pub readonly level: Level,
   pub readonly body: Body,
-  pub readonly moves: List<Offset>,
+  pub readonly actions: List<Action>,
 }
   claim is_outside_walls(@level.segments, @body)
 
 pub data NoBox {}
 
 pub fn parse(text: Str) -> Scene {
-  var segments = List<Segment>(), box: Body? = none, moves = List<Offset>()
+  var segments = List<Segment>(), box: Body? = none, actions = List<Action>()
   for line in lines.split(text) {
     match line.words[0] {
       "wall" => segments.push(parse_segment(line, :wall))
       "platform" => segments.push(parse_segment(line, :platform))
       "box" if box is none => box = parse_box(line)
       "box" => fail line.problem("there's already a box")
-      "move" => moves.push(parse_move(line))
-      else => fail line.problem("expected wall, platform, box or move")
+      "move" => actions.push(:move(parse_move(line)))
+      "resize" => actions.push(:resize(parse_resize(line)))
+      else => fail line.problem("expected wall, platform, box, move or resize")
     }
   }
 
@@ -33,7 +38,7 @@ pub fn parse(text: Str) -> Scene {
     fail BadLine { number: wall.line, message: "the box starts with this wall inside it" }
   }
 
-  Scene { level: Level(segments), body, moves }
+  Scene { level: Level(segments), body, actions }
 }
 
 fn parse_segment(line: Line, kind: Kind) -> Segment {
@@ -52,12 +57,17 @@ fn parse_coordinate(line: Line, word: Str) -> Int {
 fn parse_box(line: Line) -> Body {
   [_, x, y, width, height] = line.words else fail line.problem("expected box X Y WIDTH HEIGHT")
   corner = Offset(line.fraction(x), line.fraction(y))
-  size = Offset(line.fraction(width), line.fraction(height))
-  if size.vector.x.sign() <= 0 or size.vector.y.sign() <= 0 {
-    fail line.problem("the box's width and height have to be above 0")
-  }
+  Body(corner, parse_size(line, width, height))
+}
 
-  Body(corner, size)
+fn parse_resize(line: Line) -> Extent {
+  [_, width, height] = line.words else fail line.problem("expected resize WIDTH HEIGHT")
+  parse_size(line, width, height)
+}
+
+fn parse_size(line: Line, width: Str, height: Str) -> Extent {
+  Extent.of(Offset(line.fraction(width), line.fraction(height)))
+    else fail line.problem("the box's width and height have to be above 0")
 }
 
 fn parse_move(line: Line) -> Offset {

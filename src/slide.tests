@@ -1,8 +1,9 @@
 import ./scene
+import ./worlds { moves_of }
 
 fn outcome_of(box: Str, step: Str, segments: Str) -> Outcome {
   given = scene.parse("box {box}\nmove {step}\n{segments}")
-  move(given.level, given.body, given.moves[0])
+  move(given.level, given.body, moves_of(given)[0])
 }
 
 // Lists each contact's time, position and normals, and then the final position.

@@ -1,9 +1,10 @@
 import ./scene
+import ./worlds { moves_of }
 
 // Describes the first hit of a scene's first move. Its segments start on line 3.
 fn hit(box: Str, move: Str, segments: Str) -> Text {
   given = scene.parse("box {box}\nmove {move}\n{segments}")
-  found = first_hit(given.level, given.body, given.moves[0]) else return "nothing"
+  found = first_hit(given.level, given.body, moves_of(given)[0]) else return "nothing"
   surfaces = found.surfaces.map(surface => "{surface.segment.line} {surface.side.name}")
   "{found.time}: {surfaces.join(", ")}"
 }

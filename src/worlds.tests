@@ -1,7 +1,8 @@
 // Random worlds, which are small and crowded so that corners often meet exactly.
 import random
+import ./geometry { Offset }
 import ./model { Event, Holder, Pair, Rectangle, Stick, number, pair }
-import ./scene
+import ./scene { Scene }
 import ./slide { Contact }
 
 pub data World { sticks: List<Stick>, box: Rectangle, moves: List<Pair> }
@@ -67,6 +68,10 @@ pub fn World.text(self) -> Text {
   text
 }
 
+pub fn moves_of(given: Scene) -> List<Offset> {
+  given.actions.filter_map(action => if action is :move(step) { step } else { none })
+}
+
 fn refusal() -> List<Event> { [Event { numbers: "starts in a wall" }] }
 
 pub const first_stick_line = 2
@@ -74,7 +79,7 @@ pub const first_stick_line = 2
 fn World.by_program(self) -> List<Event> {
   given = scene.parse(@text()) catch _ { return refusal() }
   var events = List<Event>(), body = given.body
-  for step in given.moves {
+  for step in moves_of(given) {
     outcome = slide.move(given.level, body, step)
     body = outcome.end
     for contact in outcome.contacts {
