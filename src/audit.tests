@@ -17,8 +17,8 @@ fn plain(point: Offset) -> Pair {
 }
 
 // This uses the program's own `move`, which worlds.tests compares with a model.
-fn route(given: Scene, from: Pair, step: Pair) -> Route {
-  outcome = slide.move(given.level, given.body.at(offset(from)), offset(step))
+fn route(given: Scene, from: Pair, size: Pair, step: Pair) -> Route {
+  outcome = slide.move(given.level, Body(offset(from), offset(size)), offset(step))
   var points: List<Pair> = [from], pushes = List<Push>()
   for contact in outcome.contacts {
     at = plain(contact.body.position())
@@ -64,19 +64,36 @@ fn log_of(positions: [Pair?], tolerance: Ratio) -> GameLog {
   game_log.parse(lines.join("\n"), exact(tolerance)) catch _ { panic("it's a log") }
 }
 
+fn size_after(world: World, low: Pair, size: Pair, wanted: Pair) -> Pair {
+  var box = Rectangle { low, size }
+  _ = model.resize(world.sticks, edit box, wanted)
+  box.size
+}
+
 fn check_against_model(edit rng: random.Rng) {
   (world, given) = playable_world(edit rng)
   tolerance = random_tolerance(edit rng)
   var start: Pair? = world.box.low, positions = List<Pair?>(), expected = List<Text>()
-  for index, step in world.moves {
-    right = route(given, start else world.box.low, step)
+  var size = world.box.size, sizes = List<Pair>()
+  for deed in world.deeds {
+    step = match deed {
+      :move(step) => step
+      :resize(wanted) => {
+        size = if start is some(low) { size_after(world, low, size, wanted) } else { wanted }
+        continue
+      }
+    }
+
+    index = positions.size
+    sizes.push(size)
+    right = route(given, start else world.box.low, size, step)
     logged = random_position(edit rng, right, step, tolerance)
     positions.push(logged)
-    box = logged.map(low => Rectangle { ..world.box, low })
+    box = logged.map(low => Rectangle { low, size })
     if start is some(from) {
       if logged is some(at) and audit_model.is_within(at, right.end(), tolerance) {
         expected.push("{index} {from} good")
-        start = route(given, right.end(), at.sub(right.end())).end()
+        start = route(given, right.end(), size, at.sub(right.end())).end()
         continue
       }
 
@@ -93,7 +110,8 @@ fn check_against_model(edit rng: random.Rng) {
 
   var found = List<Text>()
   tally = run(given, log_of(positions, tolerance), (index, replayed) => {
-    start_box = Rectangle { ..world.box, low: plain(replayed.start.position()) }
+    start_box = Rectangle { low: plain(replayed.start.position()), size: sizes[index] }
+    expect plain(replayed.start.extent()) == start_box.size
     expect world.sticks.all(stick => stick.is_one_way or not model.cuts(stick, start_box))
     kind = replayed.mistake.map(mistake => "{mistake.fault}") else "good"
     found.push("{index} {replayed.start.position()} {kind}")
@@ -104,7 +122,7 @@ fn check_against_model(edit rng: random.Rng) {
   }
 
   good = expected.count(line => line.ends_with("good"))
-  unchecked = world.moves.size - expected.size
+  unchecked = positions.size - expected.size
   expect tally == Tally { good, bad: expected.size - good, unchecked, extra_line: none }
 }
 
@@ -121,10 +139,15 @@ test "audits from any seed match the model" (seed: Int) {
 }
 
 fn exact_log(world: World, given: Scene) -> List<Pair?> {
-  var at = world.box.low, positions = List<Pair?>()
-  for step in world.moves {
-    at = route(given, at, step).end()
-    positions.push(at)
+  var at = world.box.low, size = world.box.size, positions = List<Pair?>()
+  for deed in world.deeds {
+    match deed {
+      :move(step) => {
+        at = route(given, at, size, step).end()
+        positions.push(at)
+      }
+      :resize(wanted) => size = size_after(world, at, size, wanted)
+    }
   }
 
   positions

@@ -208,8 +208,9 @@ fn best_slide(sticks: [Stick], box: Rectangle, wanted: Pair) -> Pair {
 // A stick that a contact lists, by its place in the level.
 pub data Holder { stick: Int, facing: Text }
 
-// A contact's time, position and remaining motion, or the position in which a move ends.
-pub data Event { numbers: Text, holders: List<Holder> = [] }
+// A contact's time, position and remaining motion, or the position in which a move ends, or the box
+// after a resize. `blocker` is the stick that blocked a resize.
+pub data Event { numbers: Text, holders: List<Holder> = [], blocker: Int? = none }
 
 // Lists the sticks that stop one of the motions that were `tried`, and that `slide` doesn't pass
 // beside. A platform pushes only as the seamless one that it's a part of does.
@@ -257,4 +258,47 @@ pub fn move(level: [Stick], edit box: Rectangle, attempt: Pair) -> List<Event> {
 
   box = box.shifted(step)
   contacts
+}
+
+fn lesser(a: Ratio, b: Ratio) -> Ratio {
+  if a.is_below(b) { a } else { b }
+}
+
+// Returns the box as it is just before its growth takes in the stick, unless it's there already.
+fn last_before_cut(stick: Stick, box: Rectangle, growth: Pair) -> Rectangle? {
+  if cuts(stick, box) { return none }
+
+  rates = Rectangle { low: pair(0, 0), size: growth }.corners()
+  var times: List<Ratio> = [number(0)]
+  for across in [pair(1, 0), pair(0, 1), stick.facing()] {
+    for index, corner in box.corners() {
+      rate = rates[index].dot(across)
+      if rate.top.is_zero() { continue }
+      times.extend([stick.a, stick.b].map(end => end.sub(corner).dot(across).div(rate)))
+    }
+  }
+
+  times.retain(time => time.top.sign() >= 0)
+  times.sort_with((a, b) => a.is_below(b))
+  times
+    .map(time => Rectangle { ..box, size: box.size.add(growth.mul(time)) })
+    .filter(grown => not cuts(stick, grown))
+    .last()
+}
+
+// Resizes the box, or else returns the first stick that's in the way, by its place in the level.
+pub fn resize(level: [Stick], edit box: Rectangle, size: Pair) -> Int? {
+  seamless = without_seams(level)
+  least = Pair { x: lesser(box.size.x, size.x), y: lesser(box.size.y, size.y) }
+  for index, stick in level {
+    if not cuts(stick, Rectangle { ..box, size }) { continue }
+    if not stick.is_one_way { return index }
+    touching =
+      last_before_cut(stick, Rectangle { ..box, size: least }, size.sub(least)) else continue
+    whole = seamless.first_where(other => joined(other, stick) == other) else stick
+    if not pushes(whole, touching, pair(0, 0)).is_empty() { return index }
+  }
+
+  box.size = size
+  none
 }

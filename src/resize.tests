@@ -1,4 +1,5 @@
 import ./scene
+import ./slide
 
 // Returns the size that the box ends with, and the line of what blocked it. Segments start on 3.
 fn resized(box: Str, size: Str, segments: Str) -> Text {
@@ -64,4 +65,21 @@ test "width and height grow together, and a corner that meets a face's very end 
 
 test "a box that shrinks out of a platform on its solid side can't grow back into it" {
   expect resized("0 0 2 4", "5 2", "platform 9 -4 0 5") == "(2, 4) by 3"
+}
+
+test "a box that has run into a platform's face never gets past it by resizing" {
+  (x, y) = each((1, 0), (2, 1), (1, 1), (1, 3), (0, 1), (-1, 2), (-3, 1))
+  turn = each(1, -1)
+  (run, rise) = (x * turn * 99, y * turn * 99)
+  given = scene.parse("""
+    platform {-run} {-rise} {run} {rise}
+    box {-rise} {run} 2 2
+    move {2 * rise} {-2 * run}
+    resize {each(1, 2, 5)} {each(1, 2, 5)}
+    """)
+
+  [:move(step), :resize(size)] = given.actions else panic("it has those two")
+  landed = slide.move(given.level, given.body, step).end
+  end = attempt(given.level, landed, size).end
+  expect not slide.move(given.level, end, step).contacts.is_empty()
 }

@@ -2,10 +2,13 @@
 import random
 import ./geometry { Offset }
 import ./model { Event, Holder, Pair, Rectangle, Stick, number, pair }
+import ./resize
 import ./scene { Scene }
 import ./slide { Contact }
 
-pub data World { sticks: List<Stick>, box: Rectangle, moves: List<Pair> }
+pub type Deed = move(step: Pair) | resize(size: Pair)
+
+pub data World { sticks: List<Stick>, box: Rectangle, deeds: List<Deed> }
 
 // A straight run of `count` equal pieces.
 pub data Run { x: Int, y: Int, dx: Int, dy: Int, count: Int, is_one_way: Bool }
@@ -52,9 +55,13 @@ pub fn random_pair(edit rng: random.Rng, low: Int, high: Int) -> Pair {
 
 pub fn random_world(edit rng: random.Rng, sticks: [Stick]) -> World {
   box = Rectangle { low: random_pair(edit rng, -4, 4), size: random_pair(edit rng, 1, 3) }
-  var moves = List<Pair>()
-  for speed in [4, 4, 2, 2, 4, 6, 1000] { moves.push(random_pair(edit rng, -speed, speed)) }
-  World { sticks, box, moves }
+  var deeds = List<Deed>()
+  for speed in [4, 4, 2, 2, 4, 6, 1000] { deeds.push(:move(random_pair(edit rng, -speed, speed))) }
+  for _ in 0..rng.below(5) {
+    deeds.insert(rng.below(deeds.size + 1), :resize(random_pair(edit rng, 1, 5)))
+  }
+
+  World { sticks, box, deeds }
 }
 
 pub fn World.text(self) -> Text {
@@ -64,7 +71,13 @@ pub fn World.text(self) -> Text {
     text.add("{kind} {stick.a.x} {stick.a.y} {stick.b.x} {stick.b.y}\n")
   }
 
-  for step in @moves { text.add("move {step.x} {step.y}\n") }
+  for deed in @deeds {
+    text.add(match deed {
+      :move(step) => "move {step.x} {step.y}\n"
+      :resize(size) => "resize {size.x} {size.y}\n"
+    })
+  }
+
   text
 }
 
@@ -79,7 +92,21 @@ pub const first_stick_line = 2
 fn World.by_program(self) -> List<Event> {
   given = scene.parse(@text()) catch _ { return refusal() }
   var events = List<Event>(), body = given.body
-  for step in moves_of(given) {
+  for action in given.actions {
+    step = match action {
+      :move(step) => step
+      :resize(size) => {
+        resized = resize.attempt(given.level, body, size)
+        body = resized.end
+        events.push(Event {
+          numbers: "{body.position()} {body.extent()}",
+          blocker: resized.blocker.map(segment => segment.line - first_stick_line),
+        })
+
+        continue
+      }
+    }
+
     outcome = slide.move(given.level, body, step)
     body = outcome.end
     for contact in outcome.contacts {
@@ -103,9 +130,17 @@ fn World.by_model(self) -> List<Event> {
   if @sticks.any(stick => not stick.is_one_way and model.cuts(stick, @box)) { return refusal() }
 
   var events = List<Event>(), box = @box
-  for step in @moves {
-    events.append(model.move(@sticks, edit box, step))
-    events.push(Event { numbers: "{box.low}" })
+  for deed in @deeds {
+    match deed {
+      :move(step) => {
+        events.append(model.move(@sticks, edit box, step))
+        events.push(Event { numbers: "{box.low}" })
+      }
+      :resize(size) => {
+        blocker = model.resize(@sticks, edit box, size)
+        events.push(Event { numbers: "{box.low} {box.size}", blocker })
+      }
+    }
   }
 
   events
@@ -148,13 +183,37 @@ fn check_cutting(edit rng: random.Rng) {
   rng.shuffle(edit pieces)
   cut = World { ..world, sticks: pieces.map(piece => piece.stick) }
   events = cut.by_program().map(event => with_whole_runs(event, pieces))
-  cut.expect_same(events, world.by_program())
+  cut.expect_same(without_blockers(events), without_blockers(world.by_program()))
+}
+
+// Which of several is named depends on the order of the lines.
+fn without_blockers(events: [Event]) -> List<Event> {
+  events.map(event => Event { ..event, blocker: none })
 }
 
 test "cutting segments into pieces, in any order, changes nothing" {
   set_time_limit(120s)
   var rng = random.new(each(4..8))
   for _ in 0..1000 { check_cutting(edit rng) }
+}
+
+// A crowded level seldom has a platform that alone decides a resize, so these have just one.
+test "a resize beside a platform matches the model, however the platform is cut" {
+  set_time_limit(120s)
+  var rng = random.new(each(8..12)), blocked = 0
+  for _ in 0..500 {
+    drawn = copy random_runs(edit rng).first() else continue
+    run = Run { ..drawn, is_one_way: true }
+    box = Rectangle { low: random_pair(edit rng, -4, 1), size: random_pair(edit rng, 1, 4) }
+    world = World { sticks: [run.whole()], box, deeds: [:resize(random_pair(edit rng, 1, 8))] }
+    cut = World { ..world, sticks: run.pieces() }
+    events = cut.by_program()
+    cut.expect_same(events, cut.by_model())
+    cut.expect_same(without_blockers(events), without_blockers(world.by_program()))
+    blocked += events.count(event => event.blocker is not none)
+  }
+
+  expect blocked > 10
 }
 
 // The seeds above never change. This lets `stet test --for 5m` try new worlds.
@@ -189,7 +248,7 @@ test "the hidden sides of tiles change no time, position or slide" (seed: Int) {
   tiles = World {
     sticks: sides,
     box: Rectangle { low: pair(0, 0), size: pair(1 + rng.below(2), 1 + rng.below(2)) },
-    moves: List.filled_by(12, _ => random_pair(edit rng, -4, 4)),
+    deeds: List.filled_by(12, _ => Deed.move(random_pair(edit rng, -4, 4))),
   }
 
   exposed = sides.filter(side => not sides.has(Stick { ..side, a: side.b, b: side.a }))
