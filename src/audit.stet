@@ -5,7 +5,7 @@ import ./fault { Fault }
 import ./game_log { GameLog }
 import ./geometry { Body, Extent, Offset }
 import ./level { Level }
-import ./resize
+import ./resize { Resized, is_resize }
 import ./restart
 import ./scene { Scene, move_count }
 import ./slide { Outcome, is_clear_path }
@@ -51,13 +51,21 @@ spec fn is_joined(level: Level, from: Body, to: Body) -> Bool {
   }
 }
 
+// Says that a resize to that size leaves the one box as the other.
+spec fn is_resized(level: Level, from: Body, size: Offset, to: Body) -> Bool {
+  opaque
+  any resized: Resized {
+    is_resize(level.segments, from, size, resized) and resized.end == to
+  }
+}
+
 // Says that the scene's action at `index` legally takes the box from the one place to the other,
 // and that if it's a move, it ends within the tolerance of its logged position.
 spec fn is_carried_out(scene: Scene, log: GameLog, index: Int, from: Body, to: Body) -> Bool {
   opaque
   action = scene.actions.get(index) else return false
   match action {
-    :resize(size) => to == resize.attempt(scene.level, from, size).end
+    :resize(size) => is_resized(scene.level, from, size, to)
     :move(step) => any outcome: Outcome {
       is_legal(scene.level, from, step, outcome)
         and log.agrees(move_count(scene.actions[..index]), outcome.end.position())
@@ -66,11 +74,12 @@ spec fn is_carried_out(scene: Scene, log: GameLog, index: Int, from: Body, to: B
   }
 }
 
-// Says that the scene's first actions take its box through these places, on one legal path.
+// Says that the scene's first actions leave its box in these places, on one legal path.
 spec fn is_unbroken(scene: Scene, log: GameLog, places: [Body]) -> Bool {
-  places.first() == scene.body and every index in 1..places.size {
-    is_carried_out(scene, log, index - 1, places[index - 1], places[index])
-  }
+  last = places.last() else return true
+  earlier = places[..places.size - 1]
+  is_unbroken(scene, log, earlier)
+    and is_carried_out(scene, log, earlier.size, earlier.last() else scene.body, last)
 }
 
 // The size that the last resize so far has left, or else the scene's own.
@@ -86,7 +95,7 @@ pub fn run<E>(scene: Scene, log: GameLog, show: fn(Size, Replay) fails E) -> Tal
 
   claim if succeeds and result.bad == 0 {
     any places: List<Body> {
-      places.size == scene.actions.size + 1 and is_unbroken(scene, log, places)
+      places.size == scene.actions.size and is_unbroken(scene, log, places)
     }
   }
 
@@ -98,7 +107,21 @@ pub fn run<E>(scene: Scene, log: GameLog, show: fn(Size, Replay) fails E) -> Tal
 
   level = scene.level
   var known: Known = :placed(scene.body), good = 0, bad = 0, unchecked = 0
-  for action in scene.actions {
+  spec var so_far = List<Body>()
+  for done, action in scene.actions {
+    invariant good + bad + unchecked == move_count(scene.actions[..done])
+    invariant match known {
+      :placed(body) => is_fair_start(level, latest_size(scene), body)
+      :lost(size) => size.motion().is_same(latest_size(scene).motion())
+    }
+
+    invariant if bad == 0 {
+      known is :placed(body)
+        and so_far.size == done
+        and body == (so_far.last() else scene.body)
+        and is_unbroken(scene, log, so_far)
+    }
+
     index = good + bad + unchecked
     known = match (action, known) {
       (:resize(size), _) => after_resize(level, known, size)
@@ -106,17 +129,32 @@ pub fn run<E>(scene: Scene, log: GameLog, show: fn(Size, Replay) fails E) -> Tal
         replayed = replay(level, start, step, log, index)
         if replayed.mistake is none { good += 1 } else { bad += 1 }
         show(index, replayed)
+        proof if replayed.next is some(next) {
+          geometry.same_motion(
+            next.place().size(),
+            start.place().size(),
+            latest_size(scene).motion(),
+          )
+        }
+
         if replayed.next is some(next) { :placed(next) } else { :lost(start.extent()) }
       }
       (:move(_), :lost(size)) => {
         unchecked += 1
         if after_unchecked(level, size, log, index) is some(next) {
+          proof geometry.same_motion(
+            next.place().size(),
+            size.motion(),
+            latest_size(scene).motion(),
+          )
           :placed(next)
         } else {
           :lost(size)
         }
       }
     }
+
+    spec so_far = if known is :placed(body) { so_far + [body] } else { so_far }
   }
 
   Tally { good, bad, unchecked, extra_line: log.extra_line(good + bad + unchecked) }
@@ -125,6 +163,12 @@ pub fn run<E>(scene: Scene, log: GameLog, show: fn(Size, Replay) fails E) -> Tal
 // Nothing can block a resize while the box's position isn't known.
 fn after_resize(level: Level, known: Known, size: Extent) -> Known {
   proved require if known is :placed(body) { is_outside_walls(level.segments, body) }
+  claim match known {
+    :placed(from) => result is :placed(to)
+      and is_resized(level, from, size, to)
+      and is_fair_start(level, result.size(), to)
+    :lost(_) => result == :lost(size)
+  }
 
   if known is :placed(body) { :placed(resize.attempt(level, body, size).end) } else { :lost(size) }
 }

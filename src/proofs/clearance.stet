@@ -26,7 +26,7 @@ proof fn margin_rescaled(segment: Segment, side: Side, box: Place, factor: Int) 
   claim margin(segment, side, box.rescaled(factor)) == margin(segment, side, box) * factor
 }
 
-proof fn margin_between(segment: Segment, side: Side, start: Place, end: Place, time: Ratio) {
+pub proof fn margin_between(segment: Segment, side: Side, start: Place, end: Place, time: Ratio) {
   claim margin(segment, side, between(start, end, time))
     == margin(segment, side, start) * (end.scale * (time.bottom - time.top))
       + margin(segment, side, end) * (start.scale * time.top)

@@ -45,7 +45,7 @@ proof fn spans_meet(a: Span, b: Span) {
   claim along.is_up_to(one()) and a.has(along) and b.has(along)
 }
 
-proof fn touches_if_no_gap(segment: Segment, box: Place) {
+pub proof fn touches_if_no_gap(segment: Segment, box: Place) {
   require is_box(box), has_no_gap(segment, box)
   claim touches(segment, box)
 
