@@ -115,8 +115,6 @@ fn stops_growth(level: Level, segment: Segment, from: Body, to: Body) -> Bool {
     segment.kind is :wall
       or has_solid_side(level.segments, segment, side, Offset.zero())
         == is_landing_side(level.segments, segment, side)
-  } by {
-    cases side
   }
 
   if not sweep.overlaps(segment, to) { return false }

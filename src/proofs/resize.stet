@@ -41,12 +41,8 @@ proof fn touches_as_it_closes(side: Side, segment: Segment, from: Place, to: Pla
   gap = margin(segment, side, from) * to.scale
   time = Ratio { top: gap, bottom: gap - margin(segment, side, to) * from.scale }
   box = between(from, to, time)
-  prove time.is_up_to(one())
-  prove is_box(box)
   clearance.margin_between(segment, side, from, to, time)
-  prove margin(segment, side, box) == 0
   prove every other: Side { margin(segment, other, box) <= 0 } by {
-    clearance.margin_between(segment, other, from, to, time)
     prove is_closed_by(other, side, segment, from, to)
     mul_monotonic(
       margin(segment, other, to) * margin(segment, side, from),
@@ -72,10 +68,8 @@ proof fn no_gap_outlasts_a_touch(
 
   claim closes_last(side, segment, from, to)
 
-  prove box.scale == from.scale * to.scale * time.bottom
   touch.no_gap_if_touching(segment, box)
   clearance.margin_between(segment, side, from, to, time)
-  prove margin(segment, side, box) == 0
   prove every other: Side {
     margin(segment, side, from) >= 0 and is_closed_by(other, side, segment, from, to)
   } by {
