@@ -49,6 +49,7 @@ The scene is a file, or standard input. In it and in the log, `#` starts a comme
 | `platform X1 Y1 X2 Y2` | A one-way segment. Drawn from low x to high x, it's solid from the side with greater y. In general that's on the left as you go along it, with y up. Swap its ends to flip it. |
 | `box X Y WIDTH HEIGHT` | The box, which doesn't rotate. Its position is its corner with the least x and y. |
 | `move DX DY` | An attempted move. There's no gravity or momentum but what you put in the moves. |
+| `resize WIDTH HEIGHT` | A new size for the box, if there's room, for the moves after it. The `box` line gives the starting size, wherever it's written. |
 
 Segments have whole 64-bit coordinates. Other numbers can be any size, written as `7`, `-7/2`, `3.5`
 or `35e-1`, and are read exactly.
@@ -62,6 +63,19 @@ or `35e-1`, and are read exactly.
 
 The exit code is 0, or 1 if the log disagrees, 2 for bad input and 3 if output was lost. A closed
 pipe, as with `| head`, ends it quietly with 141.
+
+## Crouching and standing
+Moves and resizes happen in the order written. A resize isn't a move, so it has no number and no
+position in the log. It never changes the box's position, and prints one line:
+
+    resize to (2, 2) at (6, 0)
+    resize to (2, 4) at (10, 0) is blocked by wall 2, so the size stays (2, 2)
+
+A resize is blocked if a wall would be inside the box, or if the box would grow into a platform's
+solid face or a ramp's top, as it would by widening on a one-way ramp that rises to the right. It
+can grow through a platform from the open side, or over an end. It shrinks first, and then its width
+and height grow together. A blocked resize isn't an error, and isn't tried again, so write another
+where your game does stand up.
 
 ## Auditing a log
 A game's rounding piles up against the exact run, and one bug hides all that follow it. So `--audit`
@@ -86,6 +100,10 @@ The exit code is 1 if a move is bad, or if the log has extra positions. Then
   straight-line distance, and ties go to greater y and then lesser x.
 - If there's none, or the logged position is missing or isn't finite, the next move is
   **unchecked**. It's neither replayed nor listed.
+
+That start is found at the size of the move before, and then any resizes follow, unprinted. They can
+be blocked there as in a plain run, so one that only just fits can be blocked by the log's rounding.
+If there's no start, they all take effect.
 
 **What went wrong.** A bad move gets the first of these that fits.
 
@@ -128,7 +146,9 @@ nothing until it has ended.
 These hold for every level, box and speed, from the numbers that were read to those that are about
 to be printed. A move's path is the straight lines that join its start, its contacts and its end.
 - **The box never passes through a wall.** No point of any wall is ever inside the box on its path,
-  and the box keeps its size.
+  and a move keeps the box's size.
+- **A resize never moves the box, or leaves a wall inside it.** The box gets the new size unless
+  it's blocked as "Crouching and standing" says, and then it's left as it was.
 - **It never falls through a platform.** If it touches one from wholly on the solid side, or lands
   on a ramp's top, it doesn't go on into it along that line of its path. A seam in a ramp isn't a
   top. The box can still go round an end, and enter from there.
@@ -149,35 +169,40 @@ to be printed. A move's path is the straight lines that join its start, its cont
   than the contact before. It lists just the segments that hold the box, once each and in order, and
   each `facing` is a direction in which that segment pushes.
 - **Every move comes to an end.** That sets no useful limit on how long it takes.
-- **The verdict on a log is right,** without `--audit`. The moves are made in order, each from where
-  the last ended. The verdict names the first whose position is missing, isn't finite or is beyond
-  the tolerance. The log agrees if there's no such move and it has no extra position.
+- **The verdict on a log is right,** without `--audit`. The moves and resizes are made in order,
+  each from where the last left the box. The verdict names the first move whose position is missing,
+  isn't finite or is beyond the tolerance. The log agrees if there's no such move and it has no
+  extra position.
 - **A game can't creep through anything unnoticed.** If an audit has no bad move, there's one path
-  from the scene's box that's made of the scene's moves, in order, with at most one more ordinary
-  move after each. Each of the scene's moves ends within the tolerance of its logged position.
+  from the scene's box that's made of the scene's moves and resizes, in order, with at most one more
+  ordinary move after each move. Each of the scene's moves ends within the tolerance of its logged
+  position.
 - **A replay never starts with a wall inside the box, or passes through one,** whatever the log
-  holds, and the box keeps its size. After a bad or unchecked move, that's because each position is
-  checked before it's used.
+  holds, and only a resize changes the box's size. After a bad or unchecked move, that's because
+  each position is checked before it's used.
 - **A replayed move is good just if its logged position is within the tolerance of its end.** An
   exact position is good at any tolerance, and the next replay starts right there. At tolerance 0,
   no other is good.
 
 The claims are on `move` in src/slide.stet, `first_hit` in src/sweep.stet, `block_is_real` in
-src/touch.stet, `play` in src/report.stet, and `run` and `replay` in src/audit.stet. They rely on
-the big-number library's claims. Its common divisors aren't proved, so each division by one is
-checked at run time to leave no remainder.
+src/touch.stet, `attempt` in src/resize.stet, `play` in src/report.stet, and `run` and `replay` in
+src/audit.stet. They rely on the big-number library's claims. Its common divisors aren't proved, so
+each division by one is checked at run time to leave no remainder.
 The proofs don't rule out a crash, such as from that check or from running out of memory.
 
 ## What's only tested
 - That cutting segments into pieces changes no contact and no position over a whole run, even in a
   corner or on a platform that the box is partway through.
+- That a seam never decides whether a resize is blocked, that a box that rests on a platform's face
+  can't get past it by resizing, and that the lowest line that blocks a resize is the one named.
 - That the hidden sides of square and sloped tiles never change where the box goes.
 - That the proved rules are the ones that were meant, such as which tips are solid. Random crowded
   levels are compared with a slow model that shares no code, down to each contact's segments and
   facings. `stet test --for 5m` tries new ones.
 - That an audit's unprinted move heads for the logged position, that a restart is the nearest clear
-  position within the tolerance, which moves are unchecked, and each bad move's kind. Random audits
-  are compared with a slow model that tries every candidate.
+  position within the tolerance, which moves are unchecked, that each resize is made in its turn
+  after a bad move, and each bad move's kind. Random audits are compared with a slow model that
+  tries every candidate.
 - That over a whole run, an exact log has no bad move, and that at tolerance 0 the first bad move is
   the one flagged without `--audit`. Just the step from one move to the next is proved.
 - Which `facing` is given when a segment's end pushes the box's corner in two directions.
