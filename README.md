@@ -145,26 +145,26 @@ nothing until it has ended.
 ## What's proved
 These hold for every level, box and speed, from the numbers that were read to those that are about
 to be printed. A move's path is the straight lines that join its start, its contacts and its end.
+
+For moves and resizes:
 - **The box never passes through a wall.** No point of any wall is ever inside the box on its path,
   and a move keeps the box's size.
 - **A resize never moves the box, or leaves a wall inside it.** The box gets the new size unless
   it's blocked as "Crouching and standing" says, and then it's left as it was.
-- **It never falls through a platform.** If it touches one from wholly on the solid side, or lands
-  on a ramp's top, it doesn't go on into it along that line of its path. A seam in a ramp isn't a
-  top. The box can still go round an end, and enter from there.
-- **A platform blocks only motion from its solid side toward its open one, or a landing.** A landing
-  is a fall from wholly above a platform that's solid from above, or the same upside down. On a
-  ramp's top, it can come from behind the ramp's line. A platform is listed only if the box is right
-  against its solid face or a tip that pushes that way. A move that only skims walls, and comes at
-  no platform in either of those ways, has no contact and goes the whole way.
+- **The box never falls through a platform's solid face or a ramp's top.** Once it touches either
+  from outside, it doesn't go on into that platform along that line of its path. A seam in a ramp
+  isn't a top. The box can still enter at an end, by moving or by growing, and then fall through.
+- **A platform blocks only a box that comes from its solid side, or lands on it.** The box has to be
+  right against its solid face, or a tip that pushes that way. A landing is a fall from wholly above
+  a platform that's solid from above, or the same upside down.
 - **The box stops at the earliest contact, and no sooner.** It follows each motion up to the first
   moment that a solid side blocks it, or else to the end. What blocks it is touching it, with no
   gap, and would be inside it if it went any further.
 - **It loses only its motion into the surface.** It takes the best slide that nothing blocks, as
   "How the box moves" says, and stops only if there's none.
-- **A seam never stops a slide.** A segment never blocks a box that's wholly on one side of its line
-  and is moving along that line or away from it. If such a box lands on pieces of one line, and is
-  touching nothing else, it keeps all of its motion along that line.
+- **A seam never stops a slide.** This is proved for a box that's wholly on one side of a line of
+  segments. None of them blocks motion along the line or away from it, and a box that lands on them
+  and touches nothing else keeps all of its motion along it. Other seams are only tested.
 - **A contact is a true account.** Its time is the exact fraction of the whole move, and is later
   than the contact before. It lists just the segments that hold the box, once each and in order, and
   each `facing` is a direction in which that segment pushes.
@@ -173,16 +173,24 @@ to be printed. A move's path is the straight lines that join its start, its cont
   each from where the last left the box. The verdict names the first move whose position is missing,
   isn't finite or is beyond the tolerance. The log agrees if there's no such move and it has no
   extra position.
-- **A game can't creep through anything unnoticed.** If an audit has no bad move, there's one path
-  from the scene's box that's made of the scene's moves and resizes, in order, with at most one more
-  ordinary move after each move. Each of the scene's moves ends within the tolerance of its logged
-  position.
+
+For an audit:
+- **A game can't creep through a wall or a platform unnoticed, at the size that the audit gives the
+  box.** If no move is bad, there's one legal path from the scene's box that makes the scene's moves
+  and resizes in order, and on it each move ends within the tolerance of its logged position. The
+  path may have one extra move after each of the scene's. That the extra one only heads for the
+  logged position, and so is short, is only tested.
 - **A replay never starts with a wall inside the box, or passes through one,** whatever the log
   holds, and only a resize changes the box's size. After a bad or unchecked move, that's because
   each position is checked before it's used.
 - **A replayed move is good just if its logged position is within the tolerance of its end.** An
-  exact position is good at any tolerance, and the next replay starts right there. At tolerance 0,
-  no other is good.
+  exact position is good at any tolerance, and at tolerance 0 no other is. This is proved of one
+  replay at a time. That each move gets the right replay, and is counted and listed as that replay
+  found it, is only tested.
+
+**The audit's size may not be your game's.** An audit doesn't tell you when a resize is blocked,
+even by the log's rounding, and judges the later moves at the old size. It can then pass a game that
+went through a wall, or flag one that didn't. REVIEWS.md has an example.
 
 The claims are on `move` in src/slide.stet, `first_hit` in src/sweep.stet, `block_is_real` in
 src/touch.stet, `attempt` in src/resize.stet, `play` in src/report.stet, and `run` and `replay` in
@@ -193,16 +201,16 @@ The proofs don't rule out a crash, such as from that check or from running out o
 ## What's only tested
 - That cutting segments into pieces changes no contact and no position over a whole run, even in a
   corner or on a platform that the box is partway through.
-- That a seam never decides whether a resize is blocked, that a box that rests on a platform's face
-  can't get past it by resizing, and that the lowest line that blocks a resize is the one named.
+- That a seam never decides whether a resize is blocked, that a box that rests on a platform's face,
+  away from its ends, can't get past it by resizing, and that the lowest line that blocks a resize
+  is the one named.
 - That the hidden sides of square and sloped tiles never change where the box goes.
 - That the proved rules are the ones that were meant, such as which tips are solid. Random crowded
   levels are compared with a slow model that shares no code, down to each contact's segments and
   facings. `stet test --for 5m` tries new ones.
-- That an audit's unprinted move heads for the logged position, that a restart is the nearest clear
-  position within the tolerance, which moves are unchecked, that each resize is made in its turn
-  after a bad move, and each bad move's kind. Random audits are compared with a slow model that
-  tries every candidate.
+- That an audit's restart is the nearest clear position within the tolerance, which moves are
+  unchecked, that each resize is made in its turn after a bad move, and each bad move's kind. Random
+  audits are compared with a slow model that tries every candidate.
 - That over a whole run, an exact log has no bad move, and that at tolerance 0 the first bad move is
   the one flagged without `--audit`. Just the step from one move to the next is proved.
 - Which `facing` is given when a segment's end pushes the box's corner in two directions.
