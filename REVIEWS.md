@@ -1,5 +1,69 @@
 # Reviews
 
+## 2027-01-07, a second review, at 3521258
+One new bug was found, and it's about speed. No new wrong answer was found. The code hasn't changed
+since the review below, so its bug is still open.
+
+### What I tried
+- 300 runs of 250 float moves over hills and level platforms, half of them with changes of height,
+  against an exact model that I wrote in Python. Every time, position and remaining motion matched,
+  with denominators of up to 1,800 digits, and at 0, 1, 3 and 255 decimals. Each run's log, rounded
+  to floats, passed its audit.
+- 2,500 restarts after a resize, in crowded levels, against a search of every candidate. All matched.
+- The ticket's promise for scenes with no resize, against a build of 2130f58. 150 scenes with damaged
+  logs gave the same reports, plain and audited, and 100,000 moves took the same time.
+- Tall levels, a speed that decays to 2.5e-323, errors at the ends of a float's range, 30 odd
+  spellings of numbers, and files that are empty, doubled, in UTF-16 or still being written.
+
+### Bug 1: long falls in a tall level take minutes, though each lands at once
+The box climbs a tower of 10,000 level platforms. It drops onto each with README.md's own
+`move 0 -1000000`, and lands after 4 units.
+
+    awk 'BEGIN {
+      for (i = 0; i < 10000; i++) print "platform 0", i * 50, 320, i * 50
+      print "box 20 4 12 24"
+      for (i = 0; i < 10000; i++) for (k = 0; k < 10; k++) {
+        print "move 0", (k ? 6 : -1000000)
+        print 20, i * 50 + 6 * k > "tower.log"
+      }
+    }' > tower.txt
+    tmp/main tower.txt --log tower.log --audit --tolerance 1e-6
+
+It should take seconds. The audit's ticket asks that for 100,000 moves over 10,000 slopes, and
+README.md gives about 2 seconds for a plain run of as many over 10,000 flat segments.
+
+The verdict was right, but took **212 s**, or 214 s without `--audit`. With -100 in place of
+-1000000, the box takes the same path and meets the same platforms, and either run takes **0.7 s**.
+
+README.md does say that a move is slower if there are many segments in the rectangle that it sweeps.
+I count it because it's 300 times slower, for platforms that the box never reaches. Nor is it one of
+the long exact runs that the owner accepted, since every position is a whole number.
+
+### Named gaps, for the owner to decide
+None of these breaks a written rule. The audits are at `--tolerance 0.001`.
+
+1. **Under a second platform, one bad move can make every later move bad.** Take
+   `platform 0 0 99 0`, `platform 0 3 99 3`, `box 0 0 2 4` and four of `move 2 -1`. The game snags
+   once, and logs x as 1, 3, 5 and 7. With y as 0, that's `3 good, 1 bad`. With y as -0.000001, it's
+   `0 good, 4 bad`, since no restart is clear of both platforms, and so each replay falls through
+   the floor. If the game does fall through after its snag, to y of -1, -2 and -3, those moves are
+   good. Without the snag, the same rounding does no harm.
+2. **A `box` line that's rounded into a platform reverses an audit's verdict.** Take
+   `platform 0 0 30 10`, `box 2 1.3333333 2 2` and `move 3 -1`. A game that falls through the ramp,
+   to `5 0.3333333`, gets `1 good` and exit 0. One that walks up it, to `4.4 2.1333333`, is flagged.
+   With 1.3333334 both verdicts are right. Nothing says that the box starts across a platform,
+   though with a wall the scene is refused.
+3. **The box goes right through a closed shape of platforms that are all solid from outside.** With
+   `platform 0 10 10 20`, `platform 10 20 20 10`, `platform 20 10 10 0` and `platform 10 0 0 10`,
+   `box -5 9 2 2` and `move 40 0` end at (35, 9) with no contact. The owner kept the rule for a
+   ramp's low end, but this end is joined to another platform.
+4. **Where y points down, a box on the floor can't stand up.** With `wall 0 10 30 10` and
+   `box 0 8 2 2`, `resize 2 4` is blocked by the floor. The game has to move up before it resizes,
+   and log that move. README.md doesn't say so.
+5. **`game | tmp/main --log game.log` can judge the last run's log.** The log is read before the
+   scene has arrived. A game that wrote a wrong log, and then printed its scene, got
+   `the log agrees with every move` from the old file.
+
 ## 2027-01-07, at fdc4fc9
 One bug was found, in an audit with resizes. None was found in a plain run.
 
