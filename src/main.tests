@@ -590,3 +590,37 @@ test "resize: it counts in an audit when the moves around it are unchecked" with
     expect audited(level, log) == CommandResult { exit_code: 1, stdout }
   })
 }
+
+test "a lone CR ends a scene's line, and its comment" with scenarios {
+  input = "box 0 1 2 2 # hero\rwall 0 0 8 0\r\r\nwall 4 0 4 9 # door\r\rwall -9 -1 -9 9\r\n"
+    + "move 0 -4\rmove -20 0\r"
+  stdout = """
+    start at (0, 1)
+    move 1 by (0, -4)
+      t=1/4 at (0, 0) hits wall 2 facing (0, 1), with (0, 0) left
+      ends at (0, 0)
+    move 2 by (-20, 0)
+      t=9/20 at (-9, 0) hits wall 5 facing (1, 0), with (0, 0) left
+      ends at (-9, 0)
+
+    """
+
+  with_tool(() => {
+    expect run_command("", input: input) == CommandResult { stdout }
+  })
+}
+
+test "a lone CR ends a log's line, and counts in its line numbers" with scenarios {
+  stdout = """
+    move 2 by (1, 0) from (1, 0)
+      ends at (2, 0)
+      LOG DISAGREES (off course): its line 4 has (3, 0), which is off by about (1, 0)
+    1 good, 1 bad, 0 unchecked
+
+    """
+
+  with_tool(() => {
+    expect audited("box 0 0 2 2\nmove 1 0\nmove 1 0\n", "# frames\r1 0 # first\r\r3 0\r")
+      == CommandResult { exit_code: 1, stdout }
+  })
+}
