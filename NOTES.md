@@ -38,7 +38,8 @@
 - If several segments block a resize, the one on the lowest line is named.
 - An audit finds the next replay's start at the last move's size, and then makes any resizes. If
   there's no such start, nothing can block them, and so they all take effect.
-- A line ends at LF or CR LF. A lone CR is a space, and doesn't end a comment.
+- In a scene or a log, a line ends at an LF or a lone CR, and either counts in line numbers. Any CRs
+  just before an LF are part of that one line end.
 - A scene is refused, with nothing printed, if it has no box or two, a box or a resize with no
   area, a segment with no length, or a box that starts with a wall inside it. The box may start
   across a platform.

@@ -8,12 +8,17 @@ pub data Line { number: Int, words: List<Text> }
 // Returns the lines that have any words.
 pub fn split(text: Str) -> List<Line> {
   var lines = List<Line>()
-  for index, line in text.trim_prefix("\u{feff}").lines() {
+  for index, line in cut_at_line_ends(text.trim_prefix("\u{feff}")) {
     words: List<Text> = without_comment(line).words().map(word => copy word)
     if not words.is_empty() { lines.push(Line { number: index + 1, words }) }
   }
 
   lines
+}
+
+// A line ends at an LF, along with any CRs just before it, or else at a CR.
+fn cut_at_line_ends(text: Str) -> List<Str> {
+  text.lines().flat_map(line => line.trim_end_chars("\r").split('\r').list())
 }
 
 // The # in a word such as 1.#INF starts no comment, or that would be read as the number 1.
