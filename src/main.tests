@@ -1,4 +1,5 @@
 // These tests run the real main on a simulated machine.
+import tasks
 import server/scenarios { CommandResult, run_command, start_command, write_file }
 
 const drift = "box 0 0 1 1\nmove 1/3 0.5\nmove 2/3 -1\n"
@@ -622,5 +623,26 @@ test "a lone CR ends a log's line, and counts in its line numbers" with scenario
   with_tool(() => {
     expect audited("box 0 0 2 2\nmove 1 0\nmove 1 0\n", "# frames\r1 0 # first\r\r3 0\r")
       == CommandResult { exit_code: 1, stdout }
+  })
+}
+
+test "a piped game is judged by the log that it wrote, and not by its last run's" with scenarios {
+  stdout = """
+    start at (0, 0)
+    move 1 by (1, 0)
+      ends at (1, 0)
+      LOG DISAGREES: its line 1 has (5, 0), which is off by about (4, 0)
+    the log first disagrees at move 1
+
+    """
+
+  with_tool(() => {
+    write_file("game.log", "1 0\n")
+    process = start_command("--log game.log")
+    _ = tasks.sleep(1s)
+    write_file("game.log", "5 0\n")
+    process.type_text("box 0 0 2 2\nmove 1 0\n")
+    process.close_input()
+    expect process.wait_for_exit(1m) == 1 and process.stdout() == stdout
   })
 }
