@@ -646,3 +646,44 @@ test "a piped game is judged by the log that it wrote, and not by its last run's
     expect process.wait_for_exit(1m) == 1 and process.stdout() == stdout
   })
 }
+
+table LogFile | contents: Str {
+  right       | "1/3 0.5\n1 -0.5\n"
+  wrong       | "1/3 0.5\n9 9\n"
+  empty       | ""
+  damaged     | "1/3"
+}
+
+test "only the log as it is at the scene's end counts, whenever it was written" (
+  at_start: LogFile?,
+  at_end: LogFile,
+  bytes_before_rewrite: u8,
+  is_audit: Bool,
+) with scenarios {
+  command = if is_audit { "--log log --audit" } else { "--log log" }
+  cut = Int(bytes_before_rewrite) % (drift.size + 1)
+  with_tool(() => {
+    if at_start is some(log) { write_file("log", log.contents) }
+    process = start_command(command)
+    process.type_text(drift[..cut])
+    _ = tasks.sleep(1s)
+    write_file("log", at_end.contents)
+    process.type_text(drift[cut..])
+    process.close_input()
+    exit_code = process.wait_for_exit(1m)
+
+    at_rest = run_command(command, input: drift)
+    expect exit_code == at_rest.exit_code
+    expect (process.stdout(), process.stderr()) == (at_rest.stdout, at_rest.stderr)
+  })
+}
+
+test "if both files are at fault, the log is the one that's named" with scenarios {
+  with_tool(() => {
+    write_file("bad", "1\n")
+    for level in ["bad", "missing"] {
+      expect run_command("{level} --log bad") == refusal("bad: line 1: expected X Y")
+      expect run_command("{level} --log x") == refusal("\"x\": no such file or folder")
+    }
+  })
+}
