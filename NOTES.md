@@ -59,3 +59,4 @@
 - In an audit, a move that follows a missing position is unchecked even if its own is missing too.
   So a log that stops early has at most one `no position` for all the moves that it lacks.
 - With a log of floats, an audit's time grows in step with the moves. Long exact runs may be slow.
+- A log that's a named pipe is read while the scene arrives, so a game can write either one first.

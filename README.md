@@ -41,7 +41,8 @@ The game in examples/ramp.log fell through the platform, so it prints:
 the direction in which it pushes the box.
 
 ## Input
-The scene is a file, or standard input. In it and in the log, `#` starts a comment.
+The scene is a file, or standard input. In it and in the log, `#` starts a comment. The log is judged
+as it is once the whole scene has arrived, so `game | tmp/main --log game.log` checks this run's.
 
 | Line | Meaning |
 |-|-|

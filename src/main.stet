@@ -4,7 +4,8 @@
 import cli
 import io
 import system
-import ./fraction
+import tasks
+import ./fraction { Fraction }
 import ./game_log { GameLog }
 import ./lines { BadLine }
 import ./report { Notation }
@@ -41,9 +42,8 @@ fn bad_line(file_name: Str, bad: BadLine) -> Failure {
   :bad_input("{file_name}: line {bad.number}: {bad.message}")
 }
 
-fn read_scene(file: cli.File?) -> Scene {
+fn parse_scene(file: cli.File?, text: Str) -> Scene {
   name = if file is some(named) { named.text() } else { "standard input" }
-  text = read_text(file)
   scene.parse(text) catch e {
     fail match e {
       BadLine(bad) => bad_line(name, bad)
@@ -52,20 +52,44 @@ fn read_scene(file: cli.File?) -> Scene {
   }
 }
 
-fn read_log(options: Options) -> GameLog? {
-  file = try options.log
-  written = options.tolerance else "0"
+fn parse_tolerance(written: Str) -> Fraction {
   tolerance = fraction.parse(written) else fail Failure.bad_input("--tolerance isn't a number")
   if tolerance.top.sign() < 0 { fail Failure.bad_input("--tolerance is below 0") }
 
+  tolerance
+}
+
+fn read_log(file: cli.File, tolerance: Fraction) -> GameLog {
   text = read_text(file)
   game_log.parse(text, tolerance) catch bad { fail bad_line(file.text(), bad) }
 }
 
+// Returns the scene's text, and the log as it is once all of that has arrived. Until then, a game
+// that's piped in may still be writing it.
+fn read_inputs(options: Options) -> (Text, GameLog?) {
+  file = options.log else return (read_text(options.scene), none)
+  tolerance = parse_tolerance(options.tolerance else "0")
+
+  // A named pipe holds no earlier run's log, and the game may be waiting for it to be read. If
+  // the log can't be looked at, reading it says why.
+  is_pipe = (io.stat(file.path())?.kind is some(:pipe)) catch _ { false }
+  if is_pipe {
+    (text, log) = tasks.all(() => read_text(options.scene), () => read_log(file, tolerance))
+    return (text, log)
+  }
+
+  text = read_text(options.scene) catch failure {
+    _ = read_log(file, tolerance)  // If both files are at fault, the log is named.
+    fail failure
+  }
+
+  (text, read_log(file, tolerance))
+}
+
 // Returns true if the log is at fault.
 fn run(options: Options) -> Bool {
-  log = read_log(options)
-  given = read_scene(options.scene)
+  (text, log) = read_inputs(options)
+  given = parse_scene(options.scene, text)
   notation: Notation = if options.decimals is some(places) { :decimals(places) } else { :exact }
   var is_flagged = false
   io.with_stdout(print => {
