@@ -687,3 +687,42 @@ test "if both files are at fault, the log is the one that's named" with scenario
     }
   })
 }
+
+test "audit: one snag under a second platform is one bad move" with scenarios {
+  level = "platform 0 0 99 0\nplatform 0 3 99 3\nbox 0 0 2 4\n" + "move 2 -1\n".repeat(4)
+  log = "1 -0.000001\n3 -0.000001\n5 -0.000001\n7 -0.000001\n"
+  stdout = """
+    move 1 by (2, -1) from (0, 0)
+      t=0 at (0, 0) hits platform 1 facing (0, 1), with (2, 0) left
+      ends at (2, 0)
+      LOG DISAGREES (stopped short): its line 1 has (1, -0.000001), which is off by about (-1, -0.000001)
+    3 good, 1 bad, 0 unchecked
+
+    """
+
+  with_tool(() => {
+    expect audited(level, log, "--tolerance 0.001") == CommandResult { exit_code: 1, stdout }
+  })
+}
+
+test "audit: a fall through the floor is bad, under a second platform's seam" with scenarios {
+  level = "platform 0 0 99 0\nplatform 0 3 1 3\nplatform 1 3 99 3\nbox 0 0 2 4\n"
+    + "move 2 -1\n".repeat(2)
+  stdout = """
+    move 1 by (2, -1) from (0, 0)
+      t=0 at (0, 0) hits platform 1 facing (0, 1), with (2, 0) left
+      ends at (2, 0)
+      LOG DISAGREES (stopped short): its line 1 has (0.9995, -0.000001), which is off by about (-1.0005, -0.000001)
+    move 2 by (2, -1) from (1999/2000, 0)
+      t=0 at (1999/2000, 0) hits platform 1 facing (0, 1), with (2, 0) left
+      ends at (5999/2000, 0)
+      LOG DISAGREES (past platform 1): its line 2 has (3, -1), which is off by about (0.0005, -1)
+    0 good, 2 bad, 0 unchecked
+
+    """
+
+  with_tool(() => {
+    expect audited(level, "0.9995 -0.000001\n3 -1\n", "--tolerance 0.001")
+      == CommandResult { exit_code: 1, stdout }
+  })
+}
