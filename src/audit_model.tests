@@ -74,8 +74,16 @@ fn nearest_clear(sticks: [Stick], box: Rectangle, tolerance: Ratio) -> Pair? {
   best
 }
 
+// The positions at which a stick cuts the box are convex, so the tolerance's corners settle it.
+fn always_cuts(stick: Stick, box: Rectangle, tolerance: Ratio) -> Bool {
+  square(box.low, tolerance).all(low => cuts(stick, Rectangle { ..box, low }))
+}
+
 pub fn restart(sticks: [Stick], box: Rectangle, tolerance: Ratio) -> Pair? {
-  nearest_clear(sticks, box, tolerance)
+  avoidable = model
+    .without_seams(sticks)
+    .filter(stick => not (stick.is_one_way and always_cuts(stick, box, tolerance)))
+  nearest_clear(avoidable, box, tolerance)
     else nearest_clear(sticks.filter(stick => not stick.is_one_way), box, tolerance)
 }
 

@@ -169,7 +169,7 @@ fn joined(first: Stick, second: Stick) -> Stick? {
   Stick { ..first, b: if run.dot(run).is_below(end) { second.b } else { first.b } }
 }
 
-fn without_seams(sticks: [Stick]) -> List<Stick> {
+pub fn without_seams(sticks: [Stick]) -> List<Stick> {
   var rest = copy sticks
   for i, first in sticks {
     for j, second in sticks {

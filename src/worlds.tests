@@ -13,7 +13,7 @@ pub data World { sticks: List<Stick>, box: Rectangle, deeds: List<Deed> }
 // A straight run of `count` equal pieces.
 pub data Run { x: Int, y: Int, dx: Int, dy: Int, count: Int, is_one_way: Bool }
 
-fn Run.stick(self, first: Int, last: Int) -> Stick {
+pub fn Run.stick(self, first: Int, last: Int) -> Stick {
   Stick {
     a: pair(@x + @dx * first, @y + @dy * first),
     b: pair(@x + @dx * last, @y + @dy * last),
@@ -23,7 +23,7 @@ fn Run.stick(self, first: Int, last: Int) -> Stick {
 
 pub fn Run.whole(self) -> Stick { @stick(0, @count) }
 
-fn Run.pieces(self) -> List<Stick> { List.filled_by(@count, piece => @stick(piece, piece + 1)) }
+pub fn Run.pieces(self) -> List<Stick> { List.filled_by(@count, piece => @stick(piece, piece + 1)) }
 
 fn within_range(edit rng: random.Rng, limit: Int) -> Int { rng.below(2 * limit + 1) - limit }
 
