@@ -23,7 +23,7 @@
 9. An exact log has no bad move at any tolerance. At tolerance 0, the first bad move is the one
    that's flagged without `--audit`.
 10. A resize never changes my box's position.
-11. A scene with no resize gives just the report that it did before there were resizes, as fast.
+11. The rules for resizes change neither the report nor the speed of a scene that has none.
 
 ## Other rules
 - "What remains" after a contact is the bent motion. So a box that slides down into a shallow valley
@@ -47,6 +47,8 @@
 - A box that reaches a surface just as its move ends has a contact, at t=1.
 - A box that meets the very end of a segment's face with its corner has hit that face.
 - A tip that an aligned platform carries on from, facing the same way, is a seam and never blocks.
+- For an audit's restart, platforms join at a seam if they're on one line, face the same way, and
+  touch or overlap. Two that meet at an angle, or that face opposite ways, stay two.
 - A contact lists the segments that hold the box, and leaves out one that its slide passes beside.
   If the box is stopped, it also lists those that were in the way of each slide.
 - A segment whose end meets the box's corner is listed once. Its facing is the vertical one, unless

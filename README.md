@@ -98,7 +98,9 @@ The exit code is 1 if a move is bad, or if the log has extra positions. Then
   position, and starts wherever that ends. So rounding never sinks it into a floor.
 - After any other move, it starts at the position that's nearest the logged one, is within the
   tolerance of it, and has no segment inside the box, or failing that, no wall. Nearest is by
-  straight-line distance, and ties go to greater y and then lesser x.
+  straight-line distance, and ties go to greater y and then lesser x. A platform that's inside the
+  box at every position within the tolerance doesn't count, and for this, platforms that join at a
+  seam are one.
 - If there's none, or the logged position is missing or isn't finite, the next move is
   **unchecked**. It's neither replayed nor listed.
 

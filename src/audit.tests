@@ -223,9 +223,7 @@ fn check_restart(edit rng: random.Rng) {
   box = Rectangle { low: random_pair(edit rng, -4, 2), size: random_pair(edit rng, 1, 4) }
   tolerance = number([0, 1, 1, 2, 2, 4][rng.below(6)], 4)
   found = restart.near(given.level, Body(offset(box.low), offset(box.size)), exact(tolerance))
-  if found.map(body => plain(body.position())) != audit_model.restart(sticks, box, tolerance) {
-    panic("{world.text()}gave the wrong start for {box.low} {box.size} at {tolerance}")
-  }
+  expect found.map(body => plain(body.position())) == audit_model.restart(sticks, box, tolerance)
 }
 
 test "a restart among platforms in pieces matches the model" {

@@ -80,8 +80,7 @@ fn always_cuts(stick: Stick, box: Rectangle, tolerance: Ratio) -> Bool {
 }
 
 pub fn restart(sticks: [Stick], box: Rectangle, tolerance: Ratio) -> Pair? {
-  avoidable = model
-    .without_seams(sticks)
+  avoidable = model.without_seams(sticks)
     .filter(stick => not (stick.is_one_way and always_cuts(stick, box, tolerance)))
   nearest_clear(avoidable, box, tolerance)
     else nearest_clear(sticks.filter(stick => not stick.is_one_way), box, tolerance)

@@ -16,6 +16,12 @@ pub fn HalfPlane.flipped(self) -> HalfPlane {
   HalfPlane { normal: @normal.negated(), least: @least.negated() }
 }
 
+// Returns true if some point of the half-plane is within `distance` of the origin on each axis.
+pub fn HalfPlane.comes_within(self, distance: Fraction) -> Bool {
+  furthest = distance.top.mul(@normal.x.abs().add(@normal.y.abs()))
+  Fraction { top: furthest, bottom: distance.bottom }.compare(@least) >= 0
+}
+
 // This is 0 on the edge and above 0 inside. It's multiplied by the point's scale.
 fn HalfPlane.depth(self, point: Offset) -> Integer {
   @normal.dot(point.vector).mul(@least.bottom).sub(@least.top.mul(point.scale))

@@ -4,17 +4,51 @@ import ./fraction { Fraction, one }
 import ./geometry { Body, Offset }
 import ./level { Level, Segment, Side }
 import ./region { HalfPlane, Region }
+import ./stretch
 import ./sweep
 
 // Returns the nearest box within the tolerance that has no segment inside it, or failing that, no
-// wall.
+// wall. A platform that it can't get clear of doesn't count, or the box would be left in its floor.
 pub fn near(level: Level, logged: Body, tolerance: Fraction) -> Body? {
   claim if result is some(body) {
     is_outside_walls(level.segments, body) and body.place().has_size_of(logged.place())
   }
 
-  nearest_clear(level, logged, tolerance, :segments)
+  nearest_clear(level, logged, tolerance, :all_but(unavoidable(level, logged, tolerance)))
     else nearest_clear(level, logged, tolerance, :walls)
+}
+
+// Returns the lines of the platforms that are inside the box at every position within the
+// tolerance, where those that join at a seam are one.
+fn unavoidable(level: Level, logged: Body, tolerance: Fraction) -> Set<Int> {
+  // A wide tolerance can take in the whole level, so first see if any is at the box itself.
+  if not level.near(logged.swept_area(Offset.zero()))
+      .any(segment => is_always_across(segment, logged, tolerance)) {
+    return Set()
+  }
+
+  diagonal = Offset(tolerance, tolerance)
+  area = logged.moved(diagonal, fraction.whole(-1)).swept_area(diagonal.times(fraction.whole(2)))
+  platforms = level.near(area).filter(segment => is_always_across(segment, logged, tolerance))
+  var lines = Set<Int>()
+  for joined in stretch.join(platforms) {
+    if not Side.all.any(side => can_get_to(side, joined.whole, logged, tolerance)) {
+      lines.extend(joined.pieces.map(piece => piece.line))
+    }
+  }
+
+  lines
+}
+
+// Returns true for a platform whose line goes through the box wherever the tolerance lets it be.
+fn is_always_across(segment: Segment, logged: Body, tolerance: Fraction) -> Bool {
+  segment.kind is :platform
+    and not can_get_to(:front, segment, logged, tolerance)
+    and not can_get_to(:back, segment, logged, tolerance)
+}
+
+fn can_get_to(side: Side, segment: Segment, logged: Body, tolerance: Fraction) -> Bool {
+  shifts_to_side(side, segment, logged).comes_within(tolerance)
 }
 
 // Shifts from the logged position that are still to be searched, and the shortest of them.

@@ -44,6 +44,24 @@ test "a platform is left inside the box only if it has to be" {
   expect restart("-0.1 -0.5", "0.09", level) == "nowhere"
 }
 
+test "a platform that the box can't get clear of doesn't leave it in its floor" {
+  across = each(
+    "platform -9 1 9 1",
+    "platform 0 1 9 1\nplatform -9 1 0 1",
+    "platform -9 1 0 1\nplatform 0 1 2 1\nplatform 2 1 9 1",
+    "platform 9 1 -9 1\nplatform 0 1 -5 1",
+    "platform -9 -8 0 1\nplatform 0 1 9 10",
+  )
+
+  expect restart("-0.05 -0.05", "0.1", "platform -9 0 9 0\n{across}") == "(-1/20, 0)"
+}
+
+test "platforms that face different ways don't join, and nor does a wall" {
+  floor = "platform -9 0 9 0\nplatform 0 1 9 1\n"
+  other = each("platform 0 1 -9 1", "wall -9 1 0 1", "platform -9 2 0 1")
+  expect restart("-0.05 -0.05", "0.1", floor + other) == "(0, 0)"
+}
+
 test "a wide tolerance finds the way out of a thicket" {
   var grid = ""
   for line in -10..=10 {

@@ -83,9 +83,14 @@ pub fn overlaps(segment: Segment, body: Body) -> Bool {
   all_gaps(segment, body, Offset.zero()).all(gap => not gap.is_open())
 }
 
-pub type Obstacles = walls | segments
+// A wall is an obstacle either way. A platform that's left out is named by its line.
+pub type Obstacles = walls | all_but(platforms: Set<Int>)
 
-// Returns the first of the level's walls, or of all its segments, that's inside the box.
+fn Obstacles.has(self, segment: Segment) -> Bool {
+  segment.kind is :wall or (self is :all_but(platforms) and not platforms.has(segment.line))
+}
+
+// Returns the first of the level's obstacles that's inside the box.
 pub fn first_inside(level: Level, body: Body, obstacles: Obstacles) -> Segment? {
   claim if result is none { is_outside_walls(level.segments, body) }
 
@@ -97,9 +102,7 @@ pub fn first_inside(level: Level, body: Body, obstacles: Obstacles) -> Segment? 
     touch.covered_has_gap(segment, area, body.place())
   }
 
-  nearby.first_where(
-    segment => (obstacles is :segments or segment.kind is :wall) and overlaps(segment, body)
-  )
+  nearby.first_where(segment => obstacles.has(segment) and overlaps(segment, body))
 }
 
 // `sides` has the one that the box comes from, or two if an end pokes at the box's corner.
