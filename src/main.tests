@@ -726,3 +726,79 @@ test "audit: a fall through the floor is bad, under a second platform's seam" wi
       == CommandResult { exit_code: 1, stdout }
   })
 }
+
+test "resize: rounding under a roof doesn't let a game through a head-high wall" with scenarios {
+  level = """
+    wall 0 0 30 0
+    wall 0 4 10 4
+    wall 14 2 14 9
+    box 0 0 2 1
+    move 2 0
+    resize 2 4
+    move 20 0
+
+    """
+
+  stdout = """
+    move 2 by (20, 0) from (2, 0)
+      t=1/2 at (12, 0) hits wall 3 facing (-1, 0), with (0, 0) left
+      ends at (12, 0)
+      LOG DISAGREES (past wall 3): its line 2 has (22, 0), which is off by about (10, 0)
+    1 good, 1 bad, 0 unchecked
+
+    """
+
+  with_tool(() => {
+    expect audited(level, "2 0.000001\n22 0\n", "--tolerance 0.001")
+      == CommandResult { exit_code: 1, stdout }
+  })
+}
+
+test "resize: rounding under a roof doesn't flag a game that stops at the wall" with scenarios {
+  level = """
+    wall 0 0 30 0
+    wall 0 4 14 4
+    wall 16 3 16 9
+    box 9 0 2 2
+    move 1 -1
+    resize 2 4
+    move 9 -1
+
+    """
+
+  with_tool(() => {
+    expect audited(level, "10 0.00001\n14 0\n", "--tolerance 0.001")
+      == CommandResult { stdout: "2 good, 0 bad, 0 unchecked\n" }
+  })
+}
+
+const low_roof = "wall 0 0 30 0\nwall 8 3 14 3\nbox 0 0 2 2\n"
+
+test "resize: an audit prints one that has no room within the tolerance" with scenarios {
+  level = "{low_roof}move 10 0\nresize 2 4\nmove 1 0\nmove 9 0\nresize 2 4\nmove -20 0\n"
+  stdout = """
+    resize to (2, 4) at (20001/2000, 0) is blocked by wall 2, so the size stays (2, 2)
+    4 good, 0 bad, 0 unchecked
+
+    """
+
+  with_tool(() => {
+    expect audited(level, "10.0005 0\n11 0\n20 0\n14 0\n", "--tolerance 0.001")
+      == CommandResult { stdout }
+  })
+}
+
+test "resize: an audit looks for room only once the log has been inexact" with scenarios {
+  level = "{low_roof}move 6.25 0\nresize 2 4\nmove 9 0\nresize 2 4\n"
+    + "resize 2 2\nmove -2 0\nresize 2 4\n"
+  stdout = """
+    resize to (2, 4) at (25/4, 0) is blocked by wall 2, so the size stays (2, 2)
+    3 good, 0 bad, 0 unchecked
+
+    """
+
+  with_tool(() => {
+    expect audited(level, "6.25 0\n15.25 0\n13.75 0\n", "--tolerance 0.5")
+      == CommandResult { stdout }
+  })
+}
