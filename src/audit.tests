@@ -6,7 +6,7 @@ import ./game_log
 import ./model { Pair, Ratio, Rectangle, Stick, number, pair }
 import ./report
 import ./scene
-import ./worlds { Run, World, first_stick_line, random_pair, random_runs, random_world }
+import ./worlds { Deed, Run, World, first_stick_line, random_pair, random_runs, random_world }
 
 fn exact(ratio: Ratio) -> Fraction { Fraction { top: ratio.top, bottom: ratio.bottom } }
 
@@ -70,16 +70,63 @@ fn size_after(world: World, low: Pair, size: Pair, wanted: Pair) -> Pair {
   box.size
 }
 
+// Resizes the box as an audit should, or else returns the line that it prints. `rounded` is the
+// last logged position, unless the log has been exact so far.
+fn audit_resize(
+  world: World,
+  given: Scene,
+  edit box: Rectangle,
+  wanted: Pair,
+  rounded: Pair?,
+  tolerance: Ratio,
+) -> Text? {
+  blocker = try model.resize(world.sticks, edit box, wanted)
+  if rounded is some(low)
+      and audit_model.restart(world.sticks, Rectangle { low, size: wanted }, tolerance)
+        is some(room) {
+    var moved = Rectangle { ..box, low: route(given, box.low, box.size, room.sub(box.low)).end() }
+    if model.resize(world.sticks, edit moved, wanted) is none {
+      box = moved
+      return none
+    }
+  }
+
+  kind = if world.sticks[blocker].is_one_way { "platform" } else { "wall" }
+  "resize to {wanted} at {box.low} is blocked by {kind} {blocker + first_stick_line}, "
+    + "so the size stays {box.size}"
+}
+
+// Returns the lines of an audit's report that start a bad move or are about a resize.
+fn headings(given: Scene, log: GameLog) -> List<Text> {
+  var printed = ""
+  _ = report.list_bad_moves(given, log, :exact, bytes => printed.add(bytes.utf8_lossy()))
+  printed.lines()
+    .filter(line => line.starts_with("move") or line.starts_with("resize"))
+    .map(line => copy line)
+}
+
 fn check_against_model(edit rng: random.Rng) {
   (world, given) = playable_world(edit rng)
   tolerance = random_tolerance(edit rng)
   var start: Pair? = world.box.low, positions = List<Pair?>(), expected = List<Text>()
   var size = world.box.size, sizes = List<Pair>()
+  var rounded: Pair? = none, is_exact = true, listed = List<Text>()
   for deed in world.deeds {
     step = match deed {
       :move(step) => step
       :resize(wanted) => {
-        size = if start is some(low) { size_after(world, low, size, wanted) } else { wanted }
+        if start is some(low) {
+          var box = Rectangle { low, size }
+          if audit_resize(world, given, edit box, wanted, rounded, tolerance) is some(line) {
+            listed.push(line)
+          }
+
+          start = box.low
+          size = box.size
+        } else {
+          size = wanted
+        }
+
         continue
       }
     }
@@ -89,6 +136,8 @@ fn check_against_model(edit rng: random.Rng) {
     right = route(given, start else world.box.low, size, step)
     logged = random_position(edit rng, right, step, tolerance)
     positions.push(logged)
+    is_exact = is_exact and logged == right.end()
+    rounded = if is_exact { none } else { logged }
     box = logged.map(low => Rectangle { low, size })
     if start is some(from) {
       if logged is some(at) and audit_model.is_within(at, right.end(), tolerance) {
@@ -99,6 +148,7 @@ fn check_against_model(edit rng: random.Rng) {
 
       kind = box.map(game => audit_model.fault(world.sticks, right, game, tolerance))
       expected.push("{index} {from} {kind else "no position"}")
+      listed.push("move {index + 1} by {step} from {from}")
     }
 
     start = if box is some(game) {
@@ -121,6 +171,7 @@ fn check_against_model(edit rng: random.Rng) {
     panic("{world.text()}at {tolerance} gave {found}\nbut should give {expected}")
   }
 
+  expect headings(given, log_of(positions, tolerance)) == listed
   good = expected.count(line => line.ends_with("good"))
   unchecked = positions.size - expected.size
   expect tally == Tally { good, bad: expected.size - good, unchecked, extra_line: none }
@@ -248,4 +299,42 @@ test "a snag is one bad move and a fall is another, whatever platforms cross the
     at => at.add(random_pair(edit rng, -1, 1).mul(number(1, 2000)))
   )
   expect bad_moves(scene.parse(world.text()), log_of(positions, number(1, 1000))) == [1, 4]
+}
+
+// The box grows to just fit a corridor, walks along it, and meets a post that only its full size
+// does. With `is_upright`, x and y are swapped.
+test "rounding changes no verdict, though a resize only just fits" (
+  seed: Int,
+  is_upright: Bool,
+  is_one_way: Bool,
+  snags: Bool,
+  goes_through: Bool,
+) {
+  var rng = random.new(seed)
+  ends = [[0, 0, 30, 0], [12, 4, 0, 4], [14, 2, 14, 9]]
+  sticks = ends[..].map(end => {
+    a = turned(end[0], end[1], is_upright)
+    b = turned(end[2], end[3], is_upright)
+    if is_upright { Stick { a: b, b: a, is_one_way } } else { Stick { a, b, is_one_way } }
+  })
+
+  box = Rectangle { low: pair(0, 0), size: turned(2, 1, is_upright) }
+  deeds: List<Deed> = [
+    :move(turned(4, 0, is_upright)),
+    :resize(turned(2, 4, is_upright)),
+    :move(turned(20, 0, is_upright)),
+  ]
+
+  stand = if snags { 3 } else { 4 }
+  positions: List<Pair?> = [stand, if goes_through { stand + 20 } else { 12 }][..].map(along => {
+    turned(along, 0, is_upright).add(random_pair(edit rng, -1, 1).mul(number(1, 2000)))
+  })
+
+  given = scene.parse(World { sticks, box, deeds }.text())
+  bad = bad_moves(given, log_of(positions, number(1, 1000)))
+  expect bad.has(1) == snags and bad.has(2) == goes_through
+}
+
+fn turned(x: Int, y: Int, is_upright: Bool) -> Pair {
+  if is_upright { pair(y, x) } else { pair(x, y) }
 }
