@@ -1,10 +1,7 @@
 # Notes
 
 ## Open questions about the spec
-- **What should a resize do if there's no room for it?** Standing up under a low wall would break
-  rule 1, widening on a one-way ramp would break rule 3, and rule 10 forbids a push. So such a resize
-  is blocked: the box keeps its whole size, the resize's line says so, and the run goes on with no
-  change to the exit code. It isn't tried again when there's room. An audit blocks it silently.
+None.
 
 ## Rules that must always hold
 1. My box never passes through a solid wall, or ends up in one, at any speed.
@@ -22,7 +19,7 @@
 8. Whatever my log holds, a replay never starts with a wall inside the box, or passes through one.
 9. An exact log has no bad move at any tolerance. At tolerance 0, the first bad move is the one
    that's flagged without `--audit`.
-10. A resize never changes my box's position.
+10. A resize itself never shifts my box. An audit may make an ordinary move before one, to find room.
 11. The rules for resizes change neither the report nor the speed of a scene that has none.
 
 ## Other rules
@@ -32,7 +29,10 @@
   face. So `box 0 1.9 2 4` enters `platform 4 2 14 7` on `move 4 0`, and can then fall through.
 - Moves and resizes happen in the order written. A scene's other lines can come anywhere, and every
   segment is there for every move and resize.
-- A resize isn't a move. It has no number and no position in the log, and an audit doesn't print it.
+- A resize isn't a move. It has no number and no position in the log, and an audit prints it only
+  if it's blocked.
+- A resize with no room is blocked. The box keeps its whole size, the exit code doesn't change, and
+  the resize isn't tried again after later moves.
 - A resize shrinks the box first, and then grows its width and height together, at steady rates. A
   platform blocks it only if that goes into its solid face or a ramp's top, and not a sideways tip.
 - If several segments block a resize, the one on the lowest line is named.

@@ -104,9 +104,19 @@ The exit code is 1 if a move is bad, or if the log has extra positions. Then
 - If there's none, or the logged position is missing or isn't finite, the next move is
   **unchecked**. It's neither replayed nor listed.
 
-That start is found at the size of the move before, and then any resizes follow, unprinted. They can
-be blocked there as in a plain run, so one that only just fits can be blocked by the log's rounding.
-If there's no start, they all take effect.
+**Resizes.** That start is found at the size of the move before, and then any resizes follow. If
+there's no start, they all take effect. Rounding could block one that only just fits, so:
+- If a resize is blocked, the audit finds a start as after a bad move, from the last move's logged
+  position, but at the new size. The box makes one unprinted ordinary move toward it, at its old
+  size, and tries the resize again where that ends.
+- That's skipped before the first move, and while every logged position so far has been exactly its
+  replay's end.
+- If it's skipped, finds no start or is blocked too, the box stays as it was before the first try.
+  The audit prints that try's `is blocked by` line in its turn, which changes neither the counts nor
+  the exit code. Other resizes aren't printed.
+
+A log has no sizes, so **within the tolerance of fitting, the box's size is a guess.** If your game
+stayed crouched where it very nearly had room, the audit may judge it as standing.
 
 **What went wrong.** A bad move gets the first of these that fits.
 
@@ -190,10 +200,6 @@ For an audit:
   exact position is good at any tolerance, and at tolerance 0 no other is. This is proved of one
   replay at a time. That each move gets the right replay, and is counted and listed as that replay
   found it, is only tested.
-
-**The audit's size may not be your game's.** An audit doesn't tell you when a resize is blocked,
-even by the log's rounding, and judges the later moves at the old size. It can then pass a game that
-went through a wall, or flag one that didn't. REVIEWS.md has an example.
 
 The claims are on `move` in src/slide.stet, `first_hit` in src/sweep.stet, `block_is_real` in
 src/touch.stet, `attempt` in src/resize.stet, `play` in src/report.stet, and `run` and `replay` in

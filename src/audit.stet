@@ -2,6 +2,7 @@
 import ./clearance { is_outside_walls }
 import ./course { is_course }
 import ./fault { Fault }
+import ./fraction { Fraction }
 import ./game_log { GameLog }
 import ./geometry { Body, Extent, Offset }
 import ./level { Level }
@@ -16,6 +17,9 @@ pub data Mistake { fault: Fault, difference: Text }
 
 // `mistake` is none if the move is good. `next` is where the next replay starts, if it can.
 pub data Replay { start: Body, step: Offset, outcome: Outcome, mistake: Mistake?, next: Body? }
+
+// `index` counts only the moves.
+pub type Finding = replayed(index: Size, Replay) | blocked(size: Extent, Resized)
 
 // `extra_line` is that of the log's first position that has no move.
 pub data Tally { good: Size, bad: Size, unchecked: Size, extra_line: Int? }
@@ -65,7 +69,9 @@ spec fn is_carried_out(scene: Scene, log: GameLog, index: Int, from: Body, to: B
   opaque
   action = scene.actions.get(index) else return false
   match action {
-    :resize(size) => is_resized(scene.level, from, size, to)
+    :resize(size) => any place: Body {
+      is_joined(scene.level, from, place) and is_resized(scene.level, place, size, to)
+    }
     :move(step) => any outcome: Outcome {
       is_legal(scene.level, from, step, outcome)
         and log.agrees(move_count(scene.actions[..index]), outcome.end.position())
@@ -87,8 +93,8 @@ spec fn latest_size(scene: Scene) -> Offset {
   (after_resize.calls.last()?.result else Known.placed(scene.body)).size()
 }
 
-// Passes each replay to `show` as it goes, along with its move's index.
-pub fn run<E>(scene: Scene, log: GameLog, show: fn(Size, Replay) fails E) -> Tally {
+// Passes `show` each replay, and each resize that's blocked, as it goes.
+pub fn run<E>(scene: Scene, log: GameLog, show: fn(Finding) fails E) -> Tally {
   claim if succeeds {
     result.good + result.bad + result.unchecked == move_count(scene.actions)
   }
@@ -107,6 +113,7 @@ pub fn run<E>(scene: Scene, log: GameLog, show: fn(Size, Replay) fails E) -> Tal
 
   level = scene.level
   var known: Known = :placed(scene.body), good = 0, bad = 0, unchecked = 0
+  var is_exact = true  // Every logged position so far has been exactly its replay's end.
   spec var so_far = List<Body>()
   for done, action in scene.actions {
     invariant good + bad + unchecked == move_count(scene.actions[..done])
@@ -124,11 +131,15 @@ pub fn run<E>(scene: Scene, log: GameLog, show: fn(Size, Replay) fails E) -> Tal
 
     index = good + bad + unchecked
     known = match (action, known) {
-      (:resize(size), _) => after_resize(level, known, size)
+      (:resize(size), _) => {
+        logged = if is_exact { none } else { log.position(index - 1) }
+        after_resize(level, known, size, logged, log.tolerance, show)
+      }
       (:move(step), :placed(start)) => {
         replayed = replay(level, start, step, log, index)
         if replayed.mistake is none { good += 1 } else { bad += 1 }
-        show(index, replayed)
+        is_exact = is_exact and log.has_exactly(index, replayed.outcome.end.position())
+        show(:replayed(index, replayed))
         proof if replayed.next is some(next) {
           geometry.same_motion(
             next.place().size(),
@@ -161,16 +172,57 @@ pub fn run<E>(scene: Scene, log: GameLog, show: fn(Size, Replay) fails E) -> Tal
 }
 
 // Nothing can block a resize while the box's position isn't known.
-fn after_resize(level: Level, known: Known, size: Extent) -> Known {
+fn after_resize<E>(
+  level: Level,
+  known: Known,
+  size: Extent,
+  logged: Offset?,
+  tolerance: Fraction,
+  show: fn(Finding) fails E,
+) -> Known {
   proved require if known is :placed(body) { is_outside_walls(level.segments, body) }
-  claim match known {
-    :placed(from) => result is :placed(to)
-      and is_resized(level, from, size, to)
-      and is_fair_start(level, result.size(), to)
-    :lost(_) => result == :lost(size)
+  claim if succeeds {
+    match known {
+      :placed(from) => result is :placed(to)
+        and (any place: Body {
+          is_joined(level, from, place) and is_resized(level, place, size, to)
+        })
+        and is_fair_start(level, result.size(), to)
+      :lost(_) => result == :lost(size)
+    }
   }
 
-  if known is :placed(body) { :placed(resize.attempt(level, body, size).end) } else { :lost(size) }
+  :placed(body) = known else return :lost(size)
+  resized = fit(level, body, size, logged, tolerance)
+  if resized.blocker is not none { show(:blocked(size, resized)) }
+  :placed(resized.end)
+}
+
+// A log has no sizes, so if there's room within the tolerance, the game is taken to have had it.
+// `logged` is the last move's position, or none if there's no rounding to allow for.
+fn fit(level: Level, body: Body, size: Extent, logged: Offset?, tolerance: Fraction) -> Resized {
+  proved require is_outside_walls(level.segments, body)
+  claim any place: Body {
+    is_joined(level, body, place) and is_resized(level, place, size, result.end)
+  }
+
+  claim is_outside_walls(level.segments, result.end)
+
+  // With no rounding, or no room, it's just as in a plain run.
+  claim if logged is none or result.blocker is not none {
+    is_resize(level.segments, body, size, result)
+  }
+
+  // The box has the size that the scene asks for, unless it's reported as blocked.
+  claim if result.blocker is none { result.end.place().size().is_same(size.motion()) }
+
+  first = resize.attempt(level, body, size)
+  if first.blocker is none { return first }
+
+  position = logged else return first
+  room = restart.near(level, Body(position, size), tolerance) else return first
+  second = resize.attempt(level, move_toward(level, body, room.position()), size)
+  if second.blocker is none { second } else { first }
 }
 
 fn after_unchecked(level: Level, size: Extent, log: GameLog, index: Size) -> Body? {
@@ -205,7 +257,7 @@ fn replay(level: Level, start: Body, step: Offset, log: GameLog, index: Size) ->
       step,
       outcome,
       mistake: none,
-      next: catch_up(level, outcome.end, logged),
+      next: move_toward(level, outcome.end, logged),
     }
   }
 
@@ -228,14 +280,14 @@ fn replay(level: Level, start: Body, step: Offset, log: GameLog, index: Size) ->
   Replay { start, step, outcome, mistake: Mistake { fault: found, difference }, next }
 }
 
-// The box is moved to the logged position, and not put there. Otherwise a game could creep through
+// The box is moved to where the log has it, and not put there. Otherwise a game could creep through
 // a wall or a platform by less than the tolerance in each move.
-fn catch_up(level: Level, end: Body, logged: Offset) -> Body {
-  proved require is_outside_walls(level.segments, end)
-  claim is_joined(level, end, result)
-  claim is_outside_walls(level.segments, result) and result.place().has_size_of(end.place())
-  claim if logged.motion().is_same(end.position().motion()) { result == end }
+fn move_toward(level: Level, body: Body, target: Offset) -> Body {
+  proved require is_outside_walls(level.segments, body)
+  claim is_joined(level, body, result)
+  claim is_outside_walls(level.segments, result) and result.place().has_size_of(body.place())
+  claim if target.motion().is_same(body.position().motion()) { result == body }
 
-  error = logged.minus(end.position())
-  if error.is_zero() { end } else { slide.move(level, end, error.reduced()).end }
+  step = target.minus(body.position())
+  if step.is_zero() { body } else { slide.move(level, body, step.reduced()).end }
 }

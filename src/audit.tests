@@ -159,7 +159,8 @@ fn check_against_model(edit rng: random.Rng) {
   }
 
   var found = List<Text>()
-  tally = run(given, log_of(positions, tolerance), (index, replayed) => {
+  tally = run(given, log_of(positions, tolerance), finding => {
+    :replayed(index, replayed) = finding else return
     start_box = Rectangle { low: plain(replayed.start.position()), size: sizes[index] }
     expect plain(replayed.start.extent()) == start_box.size
     expect world.sticks.all(stick => stick.is_one_way or not model.cuts(stick, start_box))
@@ -207,7 +208,8 @@ fn exact_log(world: World, given: Scene) -> List<Pair?> {
 // Returns the numbers of the bad moves.
 fn bad_moves(given: Scene, log: GameLog) -> List<Int> {
   var bad = List<Int>()
-  _ = run(given, log, (index, replayed) => {
+  _ = run(given, log, finding => {
+    :replayed(index, replayed) = finding else return
     if replayed.mistake is not none { bad.push(index + 1) }
   })
 
@@ -221,6 +223,15 @@ test "an exact log has no bad move at any tolerance" (seed: Int) {
   var rng = random.new(seed)
   (world, given) = playable_world(edit rng)
   expect first_bad_move(given, log_of(exact_log(world, given), random_tolerance(edit rng))) is none
+}
+
+test "an audit of an exact log prints just the resizes that a plain run blocks" (seed: Int) {
+  set_time_limit(120s)
+  var rng = random.new(seed), printed = ""
+  (world, given) = playable_world(edit rng)
+  _ = report.play(given, none, :exact, bytes => printed.add(bytes.utf8_lossy()))
+  blocked = printed.lines().filter(line => line.contains("is blocked by")).map(line => copy line)
+  expect headings(given, log_of(exact_log(world, given), random_tolerance(edit rng))) == blocked
 }
 
 test "at tolerance 0, the first bad move is the one that a plain run flags" (seed: Int) {

@@ -59,6 +59,12 @@ pub spec fn GameLog.is_exact(self, index: Int, position: Offset) -> Bool {
     and logged.motion().is_same(position.motion())
 }
 
+pub fn GameLog.has_exactly(self, index: Size, position: Offset) -> Bool {
+  claim if @tolerance.ratio().top >= 0 { result == @is_exact(index, position) }
+
+  @position(index) is some(logged) and logged.minus(position).is_zero()
+}
+
 // Says how the log differs from the true `position` after the move at `index`, if it does.
 pub fn GameLog.disagreement(self, index: Size, position: Offset) -> Text? {
   claim (result is none) == @agrees(index, position)

@@ -545,7 +545,9 @@ test "resize: with no room the box keeps its size, and an audit keeps it too" wi
 
   with_tool(() => {
     expect run_command("", input: input) == CommandResult { stdout }
-    expect audited(input, "16 0\n7 0\n") == CommandResult { stdout: "2 good, 0 bad, 0 unchecked\n" }
+    blocked = "resize to (3, 4) at (9, 0) is blocked by wall 1, so the size stays (2, 2)\n"
+    expect audited(input, "16 0\n7 0\n")
+      == CommandResult { stdout: "{blocked}2 good, 0 bad, 0 unchecked\n" }
   })
 }
 
@@ -800,5 +802,20 @@ test "resize: an audit looks for room only once the log has been inexact" with s
   with_tool(() => {
     expect audited(level, "6.25 0\n15.25 0\n13.75 0\n", "--tolerance 0.5")
       == CommandResult { stdout }
+  })
+}
+
+test "resize: an audit prints one after the last move, and --decimals rounds it" with scenarios {
+  stdout = """
+    resize to (2.0, 4.0) at (10.0, 0.0) is blocked by wall 2, so the size stays (2.0, 2.0)
+    the log goes on at its line 2
+    1 good, 0 bad, 0 unchecked
+
+    """
+
+  with_tool(() => {
+    level = "{low_roof}move 10 0\nresize 2 4\n"
+    expect audited(level, "10.01 0\n0 0\n", "--tolerance 0.1 --decimals 1")
+      == CommandResult { exit_code: 1, stdout }
   })
 }

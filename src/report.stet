@@ -119,19 +119,22 @@ fn summary(verdict: Verdict) -> Text {
   }
 }
 
-// Passes `print` each bad move of an audit, and then the counts.
+// Passes `print` each bad move and blocked resize of an audit, and then the counts.
 pub fn list_bad_moves<E>(
   scene: Scene,
   log: GameLog,
   notation: Notation,
   print: fn([u8]) fails E,
 ) -> Tally {
-  tally = audit.run(scene, log, (index, replay) => {
-    mistake = replay.mistake else return
-    start = notation.pair(replay.start.position())
-    print("move {index + 1} by {notation.pair(replay.step)} from {start}\n")
-    notation.print_path(replay.outcome, print)
-    print("  LOG DISAGREES ({mistake.fault}): {mistake.difference}\n")
+  tally = audit.run(scene, log, finding => match finding {
+    :replayed(index, replay) => {
+      mistake = replay.mistake else return
+      start = notation.pair(replay.start.position())
+      print("move {index + 1} by {notation.pair(replay.step)} from {start}\n")
+      notation.print_path(replay.outcome, print)
+      print("  LOG DISAGREES ({mistake.fault}): {mistake.difference}\n")
+    }
+    :blocked(size, resized) => print("{notation.resize(size, resized)}\n")
   })
 
   if tally.extra_line is some(line) { print("the log goes on at its line {line}\n") }

@@ -26,5 +26,11 @@ test "$(grep -c '^resize' out)" = 30000
 test "$(grep -c 'is blocked by wall' out)" = 10000
 test "$(tail -n 1 out)" = "the log agrees with every move"
 
+{ grep 'is blocked by' out; echo "100000 good, 0 bad, 0 unchecked"; } > expected
 "$PROGRAM" roofs --log roofs.log --audit > out
-test "$(cat out)" = "100000 good, 0 bad, 0 unchecked"
+cmp expected out
+
+# With a log that's rounded into the floor, each blocked resize looks for room, and finds none.
+awk '{ print $1, $2 ? $2 : -0.000001 }' roofs.log > rounded.log
+"$PROGRAM" roofs --log rounded.log --audit --tolerance 0.001 > out
+cmp expected out
