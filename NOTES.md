@@ -62,3 +62,4 @@ None.
   So a log that stops early has at most one `no position` for all the moves that it lacks.
 - With a log of floats, an audit's time grows in step with the moves. Long exact runs may be slow.
 - A log that's a named pipe is read while the scene arrives, so a game can write either one first.
+- In any direction, segments far beyond where the box is stopped cost next to nothing.

@@ -134,7 +134,8 @@ up, unless it takes the box through a wall or a platform.
 
 An audit of a log of floats keeps its fractions short, so its time grows in step with the moves.
 100,000 moves over 10,000 slopes take about 3 seconds, or 15 if the slopes all cross the level at
-random. A move is slower if there are many segments in the rectangle that it sweeps. A restart is
+random. A move is slower if there are many segments in the rectangle that it sweeps before it's
+stopped, but those beyond cost next to nothing, in a plain run too. A restart is
 slower if the tolerance is wide enough to span a thicket of segments, and takes 4 seconds to find
 its way out of 10,000.
 

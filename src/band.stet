@@ -53,7 +53,13 @@ pub fn Band.misses(self, area: Area) -> Bool {
     touch.gap_is_a_miss(segment, -@x, -@y, area.place())
   }
 
+  (least, most) = @levels_of(area)
+  least > @high or most < @low
+}
+
+// Returns the least and the greatest dot product of (x, y) with a point of the area.
+pub fn Band.levels_of(self, area: Area) -> (i128, i128) {
   (low_x, high_x) = if @x < 0 { (area.right, area.left) } else { (area.left, area.right) }
   (low_y, high_y) = if @y < 0 { (area.top, area.bottom) } else { (area.bottom, area.top) }
-  @level_of(low_x, low_y) > @high or @level_of(high_x, high_y) < @low
+  (@level_of(low_x, low_y), @level_of(high_x, high_y))
 }

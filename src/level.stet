@@ -1,10 +1,11 @@
 // The segments of a level, and the directions in which they can push a box.
 import big { Integer }
+import ./approach { Approach }
 import ./clearance { heading }
 import ./fraction { Ratio, one }
 import ./geometry { Area, Offset, Vector }
 import ./touch { touches }
-import ./tree { Tree }
+import ./tree { Search, Tree }
 
 part proofs/level
 
@@ -33,6 +34,14 @@ pub fn Level.near(self, area: Area) -> List<Segment> {
   }
 
   @tree.near(area).sorted_by(segment => segment.line)
+}
+
+// Starts a search of all the segments.
+pub fn Level.search(self, approach: Approach) -> Search {
+  from self
+  claim every segment: Segment { result.has(segment) == @segments.has(segment) }
+
+  @tree.search(approach)
 }
 
 // Where a box can be in relation to a segment. A box that doesn't overlap the segment is wholly on

@@ -4,6 +4,7 @@
 // gap on each side changes at a steady rate, so the time at which that closes is one fraction. No
 // position along the way is sampled, which is why speed makes no difference.
 import big { Integer }
+import ./approach { Approach }
 import ./clearance {
   blocks, is_blocked, is_free, is_free_before, arrives_from, heading, is_against, is_apart, is_shut,
   comes_from_solid_side, is_outside_walls, margin, runs_into, skims, stays_apart,
@@ -316,22 +317,31 @@ pub fn first_hit(level: Level, body: Body, step: Offset) -> Hit? {
     is_free(level.segments, body, step)
   }
 
-  area = body.swept_area(step)
-  nearby = level.near(area)
+  // Each hit cuts the area back to where the box then is, so what's beyond is never looked at.
+  var area = body.swept_area(step), search = level.search(Approach(body, step))
   var first: Hit? = none
-  for index, segment in nearby {
+  while search.next(area) is some(segment) {
     invariant free_time(first).is_up_to(one())
-    invariant every wall in nearby[..index] { is_respected(wall, body, step, free_time(first)) }
+    invariant covers_way(area, body, step, free_time(first))
+    invariant every other: Segment {
+      if search.has(other) { level.segments.has(other) }
+    }
 
     // The hit so far has only surfaces that block the step, and none so far blocks it sooner.
     invariant if first is some(hit) {
       hit.is_justified(level.segments, body, step) and hit.is_real(level.segments, body, step)
     }
 
-    invariant every earlier in nearby[..index] {
-      accounts_for(first, level.segments, earlier, body, step)
+    invariant every other in level.segments {
+      if touch.touches(other, area.place()) and not search.has(other) {
+        is_settled(first, level.segments, other, body, step)
+      }
     }
 
+    decreases search.work()
+
+    proof far_ones_are_settled(first, level.segments, body, step, area)
+    proof still_settled(none, first, level.segments, body, step)
     found = hit_on(level, segment, body, step) else continue
     spec before = first
     spec next = found
@@ -341,33 +351,50 @@ pub fn first_hit(level: Level, body: Body, step: Offset) -> Hit? {
         hit.surfaces.append(found.surfaces)
       }
     } else {
+      area = area_until(body, step, found.time)
       first = found
     }
 
-    proof earlier_hit_is_kept(level.segments, nearby, index, body, step, before, next, first)
+    proof still_settled(before, first, level.segments, body, step)
+    proof still_settled(next, first, level.segments, body, step)
   }
 
-  proof far_ones_are_missed(first, level.segments, nearby, body, step, area)
+  proof far_ones_are_settled(first, level.segments, body, step, area)
+  spec unsorted = first
+  if edit first is some(hit) { hit.surfaces.sort_by(surface => surface.segment.line) }
+  proof still_settled(unsorted, first, level.segments, body, step)
   proof all_accounted_for(first, level.segments, body, step)
   first
+}
+
+fn area_until(body: Body, step: Offset, time: Fraction) -> Area {
+  claim covers_way(result, body, step, time.ratio())
+
+  body.swept_area(step.times(time))
 }
 
 // Returns the surfaces that block the step before the box has gone anywhere.
 pub fn blockers(level: Level, body: Body, step: Offset) -> List<Surface> {
   claim are_blockers(result, level.segments, body.place(), step)
 
-  first = first_hit(level, body, step)
-  if first is some(hit) and hit.time.top.is_zero() {
-    proof blockers_in_same_place(
-      hit.surfaces,
-      level.segments,
-      body.place().after(step, hit.time.ratio()),
-      body.place(),
-      step,
-    )
-    return hit.surfaces
+  area = body.swept_area(Offset.zero())
+  nearby = level.near(area)
+  var surfaces = List<Surface>()
+  for index, segment in nearby {
+    invariant every surface in surfaces {
+      level.segments.has(surface.segment)
+        and blocks(level.segments, surface.segment, surface.side, body.place(), step)
+    }
+
+    invariant every earlier in nearby[..index] {
+      has_blockers_of(surfaces, level.segments, earlier, body, step)
+    }
+
+    found = hit_on(level, segment, body, step)
+    proof blocks_at_once(found, level.segments, segment, body, step)
+    if found is some(hit) and hit.time.top.is_zero() { surfaces.append(hit.surfaces) }
   }
 
-  proof free_at_start(level.segments, body, step, free_time(first))
-  []
+  proof far_ones_never_block(level.segments, body, step, area)
+  surfaces
 }

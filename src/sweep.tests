@@ -1,3 +1,4 @@
+import random
 import ./scene
 import ./worlds { moves_of }
 
@@ -48,4 +49,36 @@ test "the largest coordinates don't overflow" {
   expect hit("0 3 1 1", "0 -4", "wall {low} {low} {high} {high}") == "1/2: 3 front"
   expect hit("1e19 0 1 1", "-2e19 0", "wall {high} 0 {high} 1").ends_with(": 3 back")
   expect hit("-1e19 0 1 1", "2e19 0", "wall {low} 0 {low} 1").ends_with(": 3 front")
+}
+
+// Returns a point of a small grid, in which segments often meet.
+fn random_point(edit rng: random.Rng, unit: Int) -> Text {
+  "{(rng.below(41) - 20) * unit} {(rng.below(41) - 20) * unit}"
+}
+
+test "in a large level, the first hit is the one that a scan finds, in the level's order" (
+  seed: Int,
+  count: u8,
+  is_vast: Bool,
+) {
+  var rng = random.new(seed), text = "box 1e30 0 1 1\n"
+  unit = if is_vast { Int.max_value() / 20 } else { 1 }
+  for _ in 0..count {
+    from = random_point(edit rng, unit)
+    to = random_point(edit rng, unit)
+    if from != to {
+      text.add("{["wall", "platform"][rng.below(2)]} {from} {to}\n".repeat(2))
+    }
+  }
+
+  speed = ["1", "40", "1e30", "1e999", "1e-999"][rng.below(5)]
+  text.add("move {random_point(edit rng, unit)}\nmove {rng.below(5) - 2} {rng.below(5) - 2}\n")
+  given = scene.parse(text)
+  body = given.body.at(moves_of(given)[0])
+  step = moves_of(given)[1].times(fraction.parse(speed) else panic("it's a number"))
+
+  hits = given.level.segments.filter_map(segment => hit_on(given.level, segment, body, step))
+  earliest = hits.filter(found => hits.all(other => found.time.compare(other.time) <= 0))
+  surfaces = first_hit(given.level, body, step)?.surfaces else []
+  expect surfaces == earliest.flat_map(found => found.surfaces)
 }

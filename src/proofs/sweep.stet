@@ -240,34 +240,23 @@ proof fn blocks_only_then(
   }
 }
 
-// An area that covers the box at both ends of a step covers it all the way.
-proof fn covered_all_along(area: Area, body: Body, step: Offset, time: Ratio) {
-  require area.covers(body.place()), area.covers(body.place().after(step, one()))
-  require time.is_up_to(one())
+// Says that the area covers the box at the start of the step, and after the fraction `until` of it.
+spec fn covers_way(area: Area, body: Body, step: Offset, until: Ratio) -> Bool {
+  opaque
+  area.covers(body.place()) and area.covers(body.place().after(step, until))
+}
+
+// An area that covers the box at two times covers it all the way between them.
+proof fn covered_all_along(area: Area, body: Body, step: Offset, until: Ratio, time: Ratio) {
+  require covers_way(area, body, step, until), until.bottom > 0, time.is_up_to(until)
   claim area.covers(body.place().after(step, time))
 
   box = body.place()
+  x = step.vector.x.value()
+  y = step.vector.y.value()
   scale = step.scale.value()
-  range_is_covered(
-    area.left,
-    area.right,
-    box.x,
-    box.width,
-    box.scale,
-    step.vector.x.value(),
-    scale,
-    time,
-  )
-  range_is_covered(
-    area.bottom,
-    area.top,
-    box.y,
-    box.height,
-    box.scale,
-    step.vector.y.value(),
-    scale,
-    time,
-  )
+  range_is_covered(area.left, area.right, box.x, box.width, box.scale, x, scale, until, time)
+  range_is_covered(area.bottom, area.top, box.y, box.height, box.scale, y, scale, until, time)
 }
 
 proof fn range_is_covered(
@@ -278,17 +267,20 @@ proof fn range_is_covered(
   scale: Int,
   step: Int,
   step_scale: Int,
+  until: Ratio,
   time: Ratio,
 ) {
+  spec at_end = step_scale * until.bottom
   spec factor = step_scale * time.bottom
 
-  require step_scale > 0, time.is_up_to(one()), geometry.covers(low, high, start, size, scale)
+  require step_scale > 0, until.bottom > 0, time.is_up_to(until)
+  require geometry.covers(low, high, start, size, scale)
   require geometry.covers(
     low,
     high,
-    start * step_scale + step * scale,
-    size * step_scale,
-    scale * step_scale,
+    start * at_end + step * (scale * until.top),
+    size * at_end,
+    scale * at_end,
   )
 
   claim geometry.covers(
@@ -298,9 +290,29 @@ proof fn range_is_covered(
     size * factor,
     scale * factor,
   )
+
+  if low != Int.min_value() {
+    clearance.line_stays_up((start - low * scale) * step_scale, step * scale, time, until)
+  }
+
+  if high != Int.max_value() {
+    clearance.line_stays_up((high * scale - start - size) * step_scale, -step * scale, time, until)
+  }
 }
 
-proof fn outside_never_blocks(
+// Says that the segment needn't be looked at, given the hit so far.
+spec fn is_settled(
+  first: Hit?,
+  level: [Segment],
+  segment: Segment,
+  body: Body,
+  step: Offset,
+) -> Bool {
+  is_respected(segment, body, step, free_time(first))
+    and accounts_for(first, level, segment, body, step)
+}
+
+proof fn outside_is_settled(
   first: Hit?,
   level: [Segment],
   segment: Segment,
@@ -308,50 +320,27 @@ proof fn outside_never_blocks(
   step: Offset,
   area: Area,
 ) {
-  require not touch.touches(segment, area.place()),
-    area.covers(body.place()),
-    area.covers(body.place().after(step, one()))
-  claim stays_apart(segment, body, step, one())
+  require not touch.touches(segment, area.place()), covers_way(area, body, step, free_time(first))
+  claim stays_apart(segment, body, step, free_time(first))
   claim accounts_for(first, level, segment, body, step)
 
   prove every time: Ratio {
-    if time.is_up_to(one()) {
+    if time.is_up_to(free_time(first)) {
       is_apart(segment, body.place().after(step, time))
         and not runs_into(segment, body.place().after(step, time), step)
     }
   } by {
-    covered_all_along(area, body, step, time)
+    covered_all_along(area, body, step, free_time(first), time)
     touch.covered_has_gap(segment, area, body.place().after(step, time))
   }
 }
 
-// What's known of the nearby segments holds for the whole level, as the rest are outside the area.
-proof fn far_ones_are_missed(
-  first: Hit?,
-  level: [Segment],
-  nearby: [Segment],
-  body: Body,
-  step: Offset,
-  area: Area,
-) {
-  require area.covers(body.place()), area.covers(body.place().after(step, one()))
-  require every segment in level {
-    if touch.touches(segment, area.place()) { nearby.has(segment) }
-  }
-
-  require free_time(first).is_up_to(one())
-  require every segment in nearby {
-    is_respected(segment, body, step, free_time(first))
-      and accounts_for(first, level, segment, body, step)
-  }
-
+proof fn far_ones_are_settled(first: Hit?, level: [Segment], body: Body, step: Offset, area: Area) {
+  require covers_way(area, body, step, free_time(first))
   claim every segment in level {
-    is_respected(segment, body, step, free_time(first))
-      and accounts_for(first, level, segment, body, step)
+    if not touch.touches(segment, area.place()) { is_settled(first, level, segment, body, step) }
   } by {
-    if not touch.touches(segment, area.place()) {
-      outside_never_blocks(first, level, segment, body, step, area)
-    }
+    outside_is_settled(first, level, segment, body, step, area)
   }
 }
 
@@ -389,30 +378,28 @@ proof fn still_accounts_for(
   }
 }
 
-proof fn earlier_hit_is_kept(
-  level: [Segment],
-  nearby: [Segment],
-  index: Int,
-  body: Body,
-  step: Offset,
-  before: Hit?,
-  found: Hit,
-  after: Hit?,
-) {
-  require 0 <= index < nearby.size
-  require every earlier in nearby[..index] { accounts_for(before, level, earlier, body, step) }
-  require accounts_for(found, level, nearby[index], body, step)
-  require after is some(hit)
-    and hit.stands_for(found)
-    and if before is some(other) { hit.stands_for(other) } else { true }
-  claim every earlier in nearby[..index + 1] { accounts_for(after, level, earlier, body, step) }
+proof fn apart_until_sooner(segment: Segment, body: Body, step: Offset, soon: Ratio, late: Ratio) {
+  require soon.bottom > 0, late.bottom > 0, not late.is_below(soon)
+  claim if stays_apart(segment, body, step, late) { stays_apart(segment, body, step, soon) }
 
-  if after is some(hit) {
-    prove every earlier in nearby[..index] { accounts_for(hit, level, earlier, body, step) } by {
-      still_accounts_for(before, hit, level, earlier, body, step)
+  prove every time: Ratio {
+    if time.is_up_to(soon) { time.is_up_to(late) }
+  } by {
+    fraction.order_carries(time, soon, late)
+  }
+}
+
+// A sooner hit leaves nothing to look at again.
+proof fn still_settled(before: Hit?, after: Hit?, level: [Segment], body: Body, step: Offset) {
+  require free_time(after).is_up_to(one())
+  require if before is some(other) { after is some(hit) and hit.stands_for(other) }
+  claim every segment in level {
+    if is_settled(before, level, segment, body, step) {
+      is_settled(after, level, segment, body, step)
     }
-
-    still_accounts_for(found, hit, level, nearby[index], body, step)
+  } by {
+    apart_until_sooner(segment, body, step, free_time(after), free_time(before))
+    if after is some(hit) { still_accounts_for(before, hit, level, segment, body, step) }
   }
 }
 
@@ -471,11 +458,56 @@ pub proof fn blocked_if_any(surfaces: [Surface], level: [Segment], box: Place, s
   claim is_blocked(level, box, step) == (surfaces.size > 0)
 }
 
-proof fn free_at_start(level: [Segment], body: Body, step: Offset, until: Ratio) {
-  require is_free(level, body, step) or (until.top > 0 and is_free_before(level, body, step, until))
-  claim are_blockers([], level, body.place(), step)
+// Says that the surfaces include each side of the segment that blocks the step where the box is.
+spec fn has_blockers_of(
+  surfaces: [Surface],
+  level: [Segment],
+  segment: Segment,
+  body: Body,
+  step: Offset,
+) -> Bool {
+  every side: Side {
+    if blocks(level, segment, side, body.place(), step) { surfaces.has(Surface { segment, side }) }
+  }
+}
+
+proof fn blocks_at_once(found: Hit?, level: [Segment], segment: Segment, body: Body, step: Offset) {
+  require accounts_for(found, level, segment, body, step), free_time(found).is_up_to(one())
+  require if found is some(hit) { hit.is_real(level, body, step) }
+  claim if found is some(hit) and hit.time.ratio().top == 0 {
+    has_blockers_of(hit.surfaces, level, segment, body, step) and every surface in hit.surfaces {
+      blocks(level, surface.segment, surface.side, body.place(), step)
+    }
+  } else {
+    has_blockers_of([], level, segment, body, step)
+  }
 
   now = Ratio { top: 0, bottom: 1 }
-  prove not is_blocked(level, body.place().after(step, now), step)
-  blockers_in_same_place([], level, body.place().after(step, now), body.place(), step)
+  prove every side: Side {
+    if blocks(level, segment, side, body.place(), step) {
+      is_hit_by(found, now, Surface { segment, side })
+    }
+  } by {
+    start = body.place()
+    clearance.blocks_in_same_place(level, segment, side, start.after(step, now), start, step)
+  }
+
+  if found is some(hit) and hit.time.ratio().top == 0 {
+    box = body.place().after(step, hit.time.ratio())
+    prove every surface in hit.surfaces {
+      blocks(level, surface.segment, surface.side, body.place(), step)
+    } by {
+      clearance.blocks_in_same_place(level, surface.segment, surface.side, box, body.place(), step)
+    }
+  }
+}
+
+proof fn far_ones_never_block(level: [Segment], body: Body, step: Offset, area: Area) {
+  require area.covers(body.place())
+  claim every segment in level {
+    if not touch.touches(segment, area.place()) { has_blockers_of([], level, segment, body, step) }
+  } by {
+    touch.covered_has_gap(segment, area, body.place())
+    prove not runs_into(segment, body.place(), step)
+  }
 }
