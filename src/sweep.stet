@@ -28,15 +28,6 @@ spec fn Gap.measures(self, segment: Segment, body: Body, step: Offset) -> Bool {
     and (@rate.value() >= 0) == (heading(segment, @side, step) >= 0)
 }
 
-fn all_gaps(segment: Segment, body: Body, step: Offset) -> List<Gap> {
-  claim every gap in result { gap.measures(segment, body, step) }
-  claim result.size == 6 and result[0].side == :front and result[1].side == :back
-  claim every side: Side { result[Int(side)].side == side }
-  claim is_apart(segment, body.place()) == any gap in result { gap.size.value() >= 0 }
-
-  Side.all.map(side => gap_on(side, segment, body, step))
-}
-
 fn gap_on(side: Side, segment: Segment, body: Body, step: Offset) -> Gap {
   claim result.side == side and result.measures(segment, body, step)
 
@@ -81,7 +72,8 @@ pub fn overlaps(segment: Segment, body: Body) -> Bool {
   claim result == touch.cuts(segment, body.place())
 
   proof touch.cuts_unless_apart(segment, body.place())
-  all_gaps(segment, body, Offset.zero()).all(gap => not gap.is_open())
+  prove every side: Side { Side.all.has(side) }
+  Side.all.all(side => is_negative(margin_on(side, segment, body)))
 }
 
 // A wall is an obstacle either way. A platform that's left out is named by its line.
@@ -139,11 +131,22 @@ fn impact(segment: Segment, body: Body, step: Offset) -> Impact? {
     stays_apart(segment, body, step, if result is some(found) { found.time.ratio() } else { one() })
   }
 
-  gaps = all_gaps(segment, body, step)
-  if gaps.first_where(gap => gap.is_open() and not gap.is_shrinking()) is some(open) {
-    proof one_gap_holds(segment, body, step, open, one())
-    proof open_gap_lets_by(segment, body, step, open)
-    return none
+  var gaps = List<Gap>()
+  for index, side in Side.all {
+    invariant gaps.size == index and every at in 0..index { gaps[at].side == Side.all[at] }
+    invariant every gap in gaps {
+      gap.measures(segment, body, step) and (gap.is_shrinking() or not gap.is_open())
+    }
+
+    // This is what usually happens, so the other gaps aren't worked out first.
+    gap = gap_on(side, segment, body, step)
+    if gap.is_open() and not gap.is_shrinking() {
+      proof one_gap_holds(segment, body, step, gap, one())
+      proof open_gap_lets_by(segment, body, step, gap)
+      return none
+    }
+
+    gaps.push(gap)
   }
 
   proof some_gap_closes(segment, body, step, gaps)
