@@ -6,10 +6,18 @@ import ./geometry { Area, Body, Offset }
 // (x, y) is the way that the box is going, and neither is beyond 1.
 pub type Approach { start: Area, x: F64, y: F64 }
 
-pub fn Approach.new(body: Body, step: Offset) -> Approach {
+// A step of up to this many units has nothing far off, so it's quicker to take it all as reached.
+const short_step = 32
+
+// `swept` is the area of the whole step.
+pub fn Approach.new(body: Body, step: Offset, swept: Area) -> Approach {
   x = step.vector.x
   y = step.vector.y
-  length = x.abs().add(y.abs()).add_int(1)
+  length = x.abs().add(y.abs())
+  if length.compare(step.scale.mul_int(short_step)) <= 0 {
+    return Approach { start: swept, x: 0.0, y: 0.0 }
+  }
+
   Approach {
     start: body.swept_area(Offset.zero()),
     x: x.divide_to_float(length) else panic("it's from -1 to 1"),

@@ -321,7 +321,7 @@ pub fn first_hit(level: Level, body: Body, step: Offset) -> Hit? {
   }
 
   // Each hit cuts the area back to where the box then is, so what's beyond is never looked at.
-  var area = body.swept_area(step), search = level.search(Approach(body, step))
+  var area = body.swept_area(step), search = level.search(Approach(body, step, area))
   var first: Hit? = none
   while search.next(area) is some(segment) {
     invariant free_time(first).is_up_to(one())

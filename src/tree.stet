@@ -198,6 +198,7 @@ fn Search.open(edit self, tree: read Tree, area: Area) {
   from tree
 
   proved require tree.is_bounded()
+  claim terminates
   claim @work() < (old self).work() + tree.work()
   claim every segment: Segment {
     if @has(segment) { (old self).has(segment) or tree.has(segment) }
@@ -221,9 +222,11 @@ fn Search.open(edit self, tree: read Tree, area: Area) {
       }
     }
 
-    if not child.misses(area) {
-      @add(:subtree(child), @approach.time_to(child.bounds, child.band))
-    }
+    if child.misses(area) { continue }
+
+    // What the box has already reached needn't wait its turn.
+    time = @approach.time_to(child.bounds, child.band)
+    if time == 0.0 { @open(child, area) } else { @add(:subtree(child), time) }
   }
 
   spec with_children = self
