@@ -72,7 +72,6 @@ pub fn overlaps(segment: Segment, body: Body) -> Bool {
   claim result == touch.cuts(segment, body.place())
 
   proof touch.cuts_unless_apart(segment, body.place())
-  prove every side: Side { Side.all.has(side) }
   Side.all.all(side => is_negative(margin_on(side, segment, body)))
 }
 
@@ -134,9 +133,6 @@ fn impact(segment: Segment, body: Body, step: Offset) -> Impact? {
   var gaps = List<Gap>()
   for index, side in Side.all {
     invariant gaps.size == index and every at in 0..index { gaps[at].side == Side.all[at] }
-    invariant every gap in gaps {
-      gap.measures(segment, body, step) and (gap.is_shrinking() or not gap.is_open())
-    }
 
     // This is what usually happens, so the other gaps aren't worked out first.
     gap = gap_on(side, segment, body, step)
@@ -167,7 +163,6 @@ fn impact(segment: Segment, body: Body, step: Offset) -> Impact? {
     return none
   }
 
-  prove last.at(time.ratio()) == 0
   prove every gap in gaps {
     if gap.at(time.ratio()) == 0 { gap.is_closing() }
   }
@@ -324,8 +319,8 @@ pub fn first_hit(level: Level, body: Body, step: Offset) -> Hit? {
   var area = body.swept_area(step), search = level.search(Approach(body, step, area))
   var first: Hit? = none
   while search.next(area) is some(segment) {
-    invariant free_time(first).is_up_to(one())
-    invariant covers_way(area, body, step, free_time(first))
+    // The area still covers all the way that the box can go.
+    invariant free_time(first).is_up_to(one()) and covers_way(area, body, step, free_time(first))
     invariant every other: Segment {
       if search.has(other) { level.segments.has(other) }
     }

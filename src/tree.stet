@@ -173,7 +173,6 @@ pub fn Search.next(edit self, area: Area) -> Segment? {
   }
 
   while @take_soonest() is some(soonest) {
-    invariant @work() <= (old self).work()
     invariant every segment: Segment {
       if @has(segment) { (old self).has(segment) }
     }
@@ -234,10 +233,6 @@ fn Search.open(edit self, tree: read Tree, area: Area) {
     invariant @work() <= with_children.work() + index
     invariant every other: Segment {
       if with_children.has(other) { @has(other) }
-    }
-
-    invariant every done in tree.segments[..index] {
-      if touches(done, area.place()) { @has(done) }
     }
 
     if may_touch(segment, area) {

@@ -291,6 +291,7 @@ proof fn range_is_covered(
     scale * factor,
   )
 
+  // The room that's left at each end changes at a steady rate.
   if low != Int.min_value() {
     clearance.line_stays_up((start - low * scale) * step_scale, step * scale, time, until)
   }
@@ -378,17 +379,6 @@ proof fn still_accounts_for(
   }
 }
 
-proof fn apart_until_sooner(segment: Segment, body: Body, step: Offset, soon: Ratio, late: Ratio) {
-  require soon.bottom > 0, late.bottom > 0, not late.is_below(soon)
-  claim if stays_apart(segment, body, step, late) { stays_apart(segment, body, step, soon) }
-
-  prove every time: Ratio {
-    if time.is_up_to(soon) { time.is_up_to(late) }
-  } by {
-    fraction.order_carries(time, soon, late)
-  }
-}
-
 // A sooner hit leaves nothing to look at again.
 proof fn still_settled(before: Hit?, after: Hit?, level: [Segment], body: Body, step: Offset) {
   require free_time(after).is_up_to(one())
@@ -398,7 +388,6 @@ proof fn still_settled(before: Hit?, after: Hit?, level: [Segment], body: Body, 
       is_settled(after, level, segment, body, step)
     }
   } by {
-    apart_until_sooner(segment, body, step, free_time(after), free_time(before))
     if after is some(hit) { still_accounts_for(before, hit, level, segment, body, step) }
   }
 }
