@@ -58,7 +58,7 @@ or `35e-1`, and are read exactly.
 | Option | Meaning |
 |-|-|
 | `--log FILE` | Checks a game's log, which has a line `X Y` for the position after each move. |
-| `--audit` | Replays each move from where the game was, and lists only the bad ones. It needs `--log`. |
+| `--audit` | Replays each move from where the game was, and lists only the bad ones and any blocked resizes. It needs `--log`. |
 | `--tolerance DISTANCE` | Lets the log be this far off on each axis. It's 0 by default, so give one if your game uses floats. |
 | `--decimals N` | Prints numbers rounded to N places. The work is still exact. |
 
@@ -75,8 +75,8 @@ position in the log. It never changes the box's position, and prints one line:
 A resize is blocked if a wall would be inside the box, or if the box would grow into a platform's
 solid face or a ramp's top, as it would by widening on a one-way ramp that rises to the right. It
 can grow through a platform from the open side, or over an end. It shrinks first, and then its width
-and height grow together. A blocked resize isn't an error, and isn't tried again, so write another
-where your game does stand up.
+and height grow together. A blocked resize isn't an error, and isn't tried again after later moves,
+so write another where your game does stand up.
 
 ## Auditing a log
 A game's rounding piles up against the exact run, and one bug hides all that follow it. So `--audit`
@@ -135,9 +135,9 @@ up, unless it takes the box through a wall or a platform.
 An audit of a log of floats keeps its fractions short, so its time grows in step with the moves.
 100,000 moves over 10,000 slopes take about 3 seconds, or 15 if the slopes all cross the level at
 random. A move is slower if there are many segments in the rectangle that it sweeps before it's
-stopped, but those beyond cost next to nothing, in a plain run too. A restart is
-slower if the tolerance is wide enough to span a thicket of segments, and takes 4 seconds to find
-its way out of 10,000.
+stopped, but those far beyond cost next to nothing, in a plain run too. A restart is slower if the
+tolerance is wide enough to span a thicket of segments, and takes 4 seconds to find its way out of
+10,000.
 
 ## How the box moves
 - A contact is motion into a surface. Touching one, or moving along it, isn't a contact.
@@ -192,8 +192,10 @@ For an audit:
 - **A game can't creep through a wall or a platform unnoticed, at the size that the audit gives the
   box.** If no move is bad, there's one legal path from the scene's box that makes the scene's moves
   and resizes in order, and on it each move ends within the tolerance of its logged position. The
-  path may have one extra move after each of the scene's. That the extra one only heads for the
-  logged position, and so is short, is only tested.
+  path may have one extra move after each of the scene's, and one before each resize. That those only
+  head for the logged position, or for room near it, and so are short, is only tested.
+- **A resize gives the box its new size, or is blocked just as in a plain run.** A blocked one
+  leaves the box as it was before the first try. That it's then printed is only tested.
 - **A replay never starts with a wall inside the box, or passes through one,** whatever the log
   holds, and only a resize changes the box's size. After a bad or unchecked move, that's because
   each position is checked before it's used.
@@ -203,9 +205,9 @@ For an audit:
   found it, is only tested.
 
 The claims are on `move` in src/slide.stet, `first_hit` in src/sweep.stet, `block_is_real` in
-src/touch.stet, `attempt` in src/resize.stet, `play` in src/report.stet, and `run` and `replay` in
-src/audit.stet. They rely on the big-number library's claims. Its common divisors aren't proved, so
-each division by one is checked at run time to leave no remainder.
+src/touch.stet, `attempt` in src/resize.stet, `play` in src/report.stet, and `run`, `replay` and
+`fit` in src/audit.stet. They rely on the big-number library's claims. Its common divisors aren't
+proved, so each division by one is checked at run time to leave no remainder.
 The proofs don't rule out a crash, such as from that check or from running out of memory.
 
 ## What's only tested
@@ -218,11 +220,14 @@ The proofs don't rule out a crash, such as from that check or from running out o
 - That the proved rules are the ones that were meant, such as which tips are solid. Random crowded
   levels are compared with a slow model that shares no code, down to each contact's segments and
   facings. `stet test --for 5m` tries new ones.
-- That an audit's restart is the nearest clear position within the tolerance, which moves are
-  unchecked, that each resize is made in its turn after a bad move, and each bad move's kind. Random
-  audits are compared with a slow model that tries every candidate.
+- That an audit's restart is the nearest clear position within the tolerance, which platforms it
+  leaves out, which moves are unchecked, that each resize is made in its turn after a bad move, when
+  and where a blocked one is tried again, and each bad move's kind. Random audits are compared with a
+  slow model that tries every candidate.
+- That segments far beyond where the box is stopped cost next to nothing.
 - That over a whole run, an exact log has no bad move, and that at tolerance 0 the first bad move is
   the one flagged without `--audit`. Just the step from one move to the next is proved.
 - Which `facing` is given when a segment's end pushes the box's corner in two directions.
 - Reading the files and their numbers, and printing the report, in lowest terms or rounded. That
-  includes where the flag is printed, the log's line numbers and the exit code.
+  includes when the log is read, where lines end, where the flag is printed, the log's line numbers
+  and the exit code.

@@ -1,4 +1,6 @@
 # Reviews
+Each describes the program as it then was. Both bugs have since been fixed, as have gaps 1 and 5 of
+the second review, and gaps 1 and 6 of the first.
 
 ## 2027-01-07, a second review, at 3521258
 One new bug was found, and it's about speed. No new wrong answer was found. The code hasn't changed
