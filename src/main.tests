@@ -60,6 +60,83 @@ test "a contact prints each segment that holds the box, with its kind and facing
   })
 }
 
+test "a box lands where a wall meets a platform, and slides on into a wedge" with scenarios {
+  input = "wall 0 0 4 0\nplatform 4 0 30 0\nwall 8 6 20 0\nbox 0 1 2 2\nmove 18 -6\n"
+  stdout = """
+    start at (0, 1)
+    move 1 by (18, -6)
+      t=1/6 at (3, 0) hits wall 1 facing (0, 1) and platform 2 facing (0, 1), with (15, 0) left
+      t=7/9 at (14, 0) hits platform 2 facing (0, 1) and wall 3 facing (-1, -2), with (0, 0) left
+      ends at (14, 0)
+
+    """
+
+  with_tool(() => {
+    expect run_command("", input: input) == CommandResult { stdout }
+  })
+}
+
+test "a box lands corner to corner on a ledge, and meets a wall as its move ends" with scenarios {
+  input = "wall 4 0 12 0\nwall 4 0 4 -9\nwall 9 0 9 9\nbox 0 2 2 2\nmove 4 -4\nmove 3 0\n"
+  stdout = """
+    start at (0, 2)
+    move 1 by (4, -4)
+      t=1/2 at (2, 0) hits wall 1 facing (0, 1), with (2, 0) left
+      ends at (4, 0)
+    move 2 by (3, 0)
+      t=1 at (7, 0) hits wall 3 facing (-1, 0), with (0, 0) left
+      ends at (7, 0)
+
+    """
+
+  with_tool(() => {
+    expect run_command("", input: input) == CommandResult { stdout }
+  })
+}
+
+test "a ramp's top holds a box that jumped through it, and a steep tip stops it" with scenarios {
+  input = "platform 0 0 8 4\nplatform 14 5 16 15\nbox 7 -6 2 2\nmove 0 12\nmove 0 -8\nmove 10 0\n"
+  stdout = """
+    start at (7, -6)
+    move 1 by (0, 12)
+      ends at (7, 6)
+    move 2 by (0, -8)
+      t=1/4 at (7, 4) hits platform 1 facing (0, 1), with (0, 0) left
+      ends at (7, 4)
+    move 3 by (10, 0)
+      t=1/2 at (12, 4) hits platform 2 facing (-1, 0), with (0, 0) left
+      ends at (12, 4)
+
+    """
+
+  with_tool(() => {
+    expect run_command("", input: input) == CommandResult { stdout }
+  })
+}
+
+test "a box slides down the longest wall that there can be, at any speed" with scenarios {
+  input = """
+    wall -9223372036854775808 -9223372036854775808 9223372036854775807 9223372036854775807
+    wall -20 -99 -20 99
+    box 0 3 1 1
+    move 0 -1e30
+
+    """
+
+  stdout = """
+    start at (0, 3)
+    move 1 by (0, -1000000000000000000000000000000)
+      t=1/500000000000000000000000000000 at (0, 1) hits wall 1 facing (-1, 1), with (-499999999999999999999999999999, -499999999999999999999999999999) left
+      t=21/500000000000000000000000000000 at (-20, -19) hits wall 1 facing (-1, 1) and wall 2 facing (1, 0), with (0, 0) left
+      ends at (-20, -19)
+
+    """
+
+  with_tool(() => {
+    expect run_command("", input: input) == CommandResult { stdout }
+  })
+}
+
 test "bad input is refused before anything is printed" with scenarios {
   with_tool(() => {
     expect run_command("x") == refusal("\"x\": no such file or folder")
@@ -67,6 +144,14 @@ test "bad input is refused before anything is printed" with scenarios {
       == refusal("standard input: there's no line box X Y WIDTH HEIGHT")
     write_file("bad", "{drift}move 1\n")
     expect run_command("bad") == refusal("bad: line 4: expected move DX DY")
+  })
+}
+
+test "of the walls that the box starts across, the one on the lowest line is named" with scenarios {
+  input = "platform 0 1 9 1\nwall 0 0 9 0\nbox 0 0 2 2\nwall 1 -9 1 9\nwall -9 1 9 1\nmove 1 0\n"
+  with_tool(() => {
+    expect run_command("", input: input)
+      == refusal("standard input: line 4: the box starts with this wall inside it")
   })
 }
 
@@ -125,6 +210,24 @@ test "a log that's too short or too long disagrees" with scenarios {
     long = "the log first disagrees at its line 3, which is after the last move\n"
     expect check_log("1/3 0.5\n1 -0.5\n1 -0.5\n")
       == CommandResult { exit_code: 1, stdout: drift_report + long }
+  })
+}
+
+test "a position at the very edge of the tolerance agrees, and a blank line counts" with scenarios {
+  input = "wall 0 0 9 0\nbox 0 0 1 1\nmove 1/3 -1\n"
+  stdout = """
+    start at (0, 0)
+    move 1 by (1/3, -1)
+      t=0 at (0, 0) hits wall 1 facing (0, 1), with (1/3, 0) left
+      ends at (1/3, 0)
+    the log first disagrees at its line 3, which is after the last move
+
+    """
+
+  with_tool(() => {
+    write_file("log", "7/12 -25e-2\n\n1 0\n")
+    expect run_command("--log log --tolerance 1/4", input: input)
+      == CommandResult { exit_code: 1, stdout }
   })
 }
 
@@ -389,6 +492,27 @@ test "audit: the move after a missing position is unchecked, and --decimals roun
   })
 }
 
+test "audit: an unchecked move restarts the box clear of the walls that it's across"
+    with scenarios {
+  level = "wall -9 0 9 0\nwall 0 -9 0 9\nbox 3 3 2 2\nmove 1 0\nmove 1 0\nmove -3 -1\n"
+  log = "-1.#IND 3 # lost\n-1 -1\n-5 -4\n"
+  stdout = """
+    move 1 by (1, 0) from (3, 3)
+      ends at (4, 3)
+      LOG DISAGREES (no position): its line 1 has (-1.#IND, 3)
+    move 3 by (-3, -1) from (-2, 0)
+      t=0 at (-2, 0) hits wall 1 facing (0, 1), with (-3, 0) left
+      ends at (-5, 0)
+      LOG DISAGREES (past wall 1): its line 3 has (-5, -4), which is off by about (0, -4)
+    0 good, 2 bad, 1 unchecked
+
+    """
+
+  with_tool(() => {
+    expect audited(level, log, "--tolerance 1") == CommandResult { exit_code: 1, stdout }
+  })
+}
+
 test "audit: an extra position is enough to exit with 1, even with no moves" with scenarios {
   with_tool(() => {
     counts = "0 good, 0 bad, 0 unchecked\n"
@@ -548,6 +672,36 @@ test "resize: with no room the box keeps its size, and an audit keeps it too" wi
     blocked = "resize to (3, 4) at (9, 0) is blocked by wall 1, so the size stays (2, 2)\n"
     expect audited(input, "16 0\n7 0\n")
       == CommandResult { stdout: "{blocked}2 good, 0 bad, 0 unchecked\n" }
+  })
+}
+
+test "resize: a ramp's face or a wall blocks it, and a platform's open side doesn't"
+    with scenarios {
+  input = """
+    wall 0 12 9 12
+    platform 0 0 20 10
+    platform 0 6 9 6
+    box 2 2 2 2
+    resize 3 1
+    resize 3 11
+    resize 2 7
+    move 0 9
+
+    """
+
+  stdout = """
+    start at (2, 2)
+    resize to (3, 1) at (2, 2) is blocked by platform 2, so the size stays (2, 2)
+    resize to (3, 11) at (2, 2) is blocked by wall 1, so the size stays (2, 2)
+    resize to (2, 7) at (2, 2)
+    move 1 by (0, 9)
+      t=1/3 at (2, 5) hits wall 1 facing (0, -1), with (0, 0) left
+      ends at (2, 5)
+
+    """
+
+  with_tool(() => {
+    expect run_command("", input: input) == CommandResult { stdout }
   })
 }
 
