@@ -1,7 +1,7 @@
 // Replays each move from where the game was, so that one error doesn't count against later moves.
 import ./clearance { is_outside_walls }
 import ./course { is_course }
-import ./fault { Fault }
+import ./fault { BadMove, Fault }
 import ./fraction { Fraction }
 import ./game_log { GameLog }
 import ./geometry { Body, Extent, Offset }
@@ -10,7 +10,6 @@ import ./resize { Resized, is_resize }
 import ./restart
 import ./scene { Scene, move_count }
 import ./slide { Outcome, is_clear_path }
-import ./sweep
 
 // `difference` says what the log has, and how far off that is.
 pub data Mistake { fault: Fault, difference: Text }
@@ -152,7 +151,7 @@ pub fn run<E>(scene: Scene, log: GameLog, show: fn(Finding) fails E) -> Tally {
       }
       (:move(_), :lost(size)) => {
         unchecked += 1
-        if after_unchecked(level, size, log, index) is some(next) {
+        if restart_from_log(level, size, log, index) is some(next) {
           proof geometry.same_motion(
             next.place().size(),
             size.motion(),
@@ -225,7 +224,8 @@ fn fit(level: Level, body: Body, size: Extent, logged: Offset?, tolerance: Fract
   if second.blocker is none { second } else { first }
 }
 
-fn after_unchecked(level: Level, size: Extent, log: GameLog, index: Size) -> Body? {
+// Returns where the box goes on from after the move at `index`, if that was bad or unchecked.
+fn restart_from_log(level: Level, size: Extent, log: GameLog, index: Size) -> Body? {
   claim if result is some(next) { is_fair_start(level, size, next) }
 
   restart.near(level, Body(try log.position(index), size), log.tolerance)
@@ -250,34 +250,19 @@ fn replay(level: Level, start: Body, step: Offset, log: GameLog, index: Size) ->
   }
 
   outcome = slide.move(level, start, step)
-  difference = log.disagreement(index, outcome.end.position()) else {
-    logged = log.position(index) else panic("a log that agrees has a position")
-    return Replay {
-      start,
-      step,
-      outcome,
-      mistake: none,
-      next: move_toward(level, outcome.end, logged),
+  (mistake, next): (Mistake?, Body?) = match log.disagreement(index, outcome.end.position()) {
+    none => {
+      logged = log.position(index) else panic("a log that agrees has a position")
+      (none, move_toward(level, outcome.end, logged))
+    }
+    some(difference) => {
+      room = restart_from_log(level, start.extent(), log, index)
+      bad = BadMove { start, outcome, logged: log.position(index), can_restart: room is not none }
+      (Mistake { fault: bad.fault(level, log.tolerance), difference }, room)
     }
   }
 
-  logged = log.position(index) else return Replay {
-    start,
-    step,
-    outcome,
-    mistake: Mistake { fault: :no_position, difference },
-    next: none,
-  }
-
-  logged_body = start.at(logged)
-  next = restart.near(level, logged_body, log.tolerance)
-  found: Fault = if next is none {
-    :inside(sweep.first_inside(level, logged_body, :walls) else panic("a clear box can restart"))
-  } else {
-    fault.against_path(start, outcome, logged, log.tolerance)
-  }
-
-  Replay { start, step, outcome, mistake: Mistake { fault: found, difference }, next }
+  Replay { start, step, outcome, mistake, next }
 }
 
 // The box is moved to where the log has it, and not put there. Otherwise a game could creep through

@@ -1,9 +1,10 @@
 // Says what went wrong in a move that an audit found to be bad.
 import ./fraction { Fraction }
 import ./geometry { Body, Offset }
-import ./level { Segment }
+import ./level { Level, Segment }
 import ./region { HalfPlane, Region }
 import ./slide { Outcome }
+import ./sweep
 
 // A bad move gets the first of these that fits.
 pub type Fault = no_position | inside(Segment) | stopped_short | past(Segment) | off_course
@@ -20,8 +21,25 @@ pub Fault is Shown {
   }
 }
 
+// A move whose replay doesn't end within the tolerance of its logged position.
+pub data BadMove {
+  start: read Body,
+  outcome: read Outcome,
+  logged: Offset?,    // none if it's missing or isn't finite
+  can_restart: Bool,  // whether some position within the tolerance has no wall inside the box
+}
+
+pub fn BadMove.fault(self, level: Level, tolerance: Fraction) -> Fault {
+  logged = @logged else return :no_position
+  if @can_restart { return against_path(@start, @outcome, logged, tolerance) }
+
+  :inside(
+    sweep.first_inside(level, @start.at(logged), :walls) else panic("a clear box can restart")
+  )
+}
+
 // Compares a logged position that needn't be inside a wall with the replay's path.
-pub fn against_path(start: Body, outcome: Outcome, logged: Offset, tolerance: Fraction) -> Fault {
+fn against_path(start: Body, outcome: Outcome, logged: Offset, tolerance: Fraction) -> Fault {
   bodies = [start] + outcome.contacts.map(contact => contact.body) + [outcome.end]
   path = bodies.map(body => body.position().minus(logged))
   for index in 1..path.size {
