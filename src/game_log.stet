@@ -7,9 +7,12 @@ import ./lines { Line }
 // file's, so it mustn't stop the moves before it from being checked.
 data Entry { line: Int, as_written: Text, position: Offset? }
 
-pub type GameLog { entries: List<Entry>, pub readonly tolerance: Fraction }
+// How far off a logged position may be, on each axis.
+pub type Tolerance = Fraction where it.top.sign() >= 0
 
-pub fn parse(text: Str, tolerance: Fraction) -> GameLog {
+pub type GameLog { entries: List<Entry>, pub readonly tolerance: Tolerance }
+
+pub fn parse(text: Str, tolerance: Tolerance) -> GameLog {
   GameLog { entries: lines.split(text).map(line => parse_entry(line)), tolerance }
 }
 
@@ -51,16 +54,15 @@ pub spec fn GameLog.agrees(self, index: Int, position: Offset) -> Bool {
     and logged.y_ratio().minus(position.y_ratio()).is_within(@tolerance.ratio())
 }
 
-// Says that the log has just that position at `index`, and that its tolerance isn't below 0.
+// Says that the log has just that position at `index`.
 pub spec fn GameLog.is_exact(self, index: Int, position: Offset) -> Bool {
-  @tolerance.ratio().top >= 0
-    and @entries.get(index) is some(entry)
+  @entries.get(index) is some(entry)
     and entry.position is some(logged)
     and logged.motion().is_same(position.motion())
 }
 
 pub fn GameLog.has_exactly(self, index: Size, position: Offset) -> Bool {
-  claim if @tolerance.ratio().top >= 0 { result == @is_exact(index, position) }
+  claim result == @is_exact(index, position)
 
   @position(index) is some(logged) and logged.minus(position).is_zero()
 }

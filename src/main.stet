@@ -5,8 +5,8 @@ import cli
 import io
 import system
 import tasks
-import ./fraction { Fraction }
-import ./game_log { GameLog }
+import ./fraction
+import ./game_log { GameLog, Tolerance }
 import ./lines { BadLine }
 import ./report { Notation }
 import ./scene { NoBox, Scene }
@@ -52,14 +52,12 @@ fn parse_scene(file: cli.File?, text: Str) -> Scene {
   }
 }
 
-fn parse_tolerance(written: Str) -> Fraction {
-  tolerance = fraction.parse(written) else fail Failure.bad_input("--tolerance isn't a number")
-  if tolerance.top.sign() < 0 { fail Failure.bad_input("--tolerance is below 0") }
-
-  tolerance
+fn parse_tolerance(written: Str) -> Tolerance {
+  number = fraction.parse(written) else fail Failure.bad_input("--tolerance isn't a number")
+  Tolerance.of(number) else fail Failure.bad_input("--tolerance is below 0")
 }
 
-fn read_log(file: cli.File, tolerance: Fraction) -> GameLog {
+fn read_log(file: cli.File, tolerance: Tolerance) -> GameLog {
   text = read_text(file)
   game_log.parse(text, tolerance) catch bad { fail bad_line(file.text(), bad) }
 }
