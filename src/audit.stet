@@ -2,7 +2,6 @@
 import ./clearance { is_outside_walls }
 import ./course { is_course }
 import ./fault { BadMove, Fault }
-import ./fraction { Fraction }
 import ./game_log { GameLog }
 import ./geometry { Body, Extent, Offset }
 import ./level { Level }
@@ -23,12 +22,24 @@ pub type Finding = replayed(index: Size, Replay) | blocked(size: Extent, Resized
 // `extra_line` is that of the log's first position that has no move.
 pub data Tally { good: Size, bad: Size, unchecked: Size, extra_line: Int? }
 
-// Between two moves, an audit always knows the box's size, but may not know where it is.
-type Known = placed(Body) | lost(size: Extent)
+fn Tally.moves(self) -> Size { @good + @bad + @unchecked }
+
+fn Tally.count(edit self, replayed: Replay) {
+  if replayed.mistake is none { @good += 1 } else { @bad += 1 }
+}
+
+// Between two actions, an audit always knows the box's size, but may not know where it is.
+type Known = placed(Placed) | lost(size: Extent)
+
+data Placed { body: Body, accuracy: Accuracy }
+
+// It's `exact` while every logged position so far has been exactly its replay's end. After that,
+// the game may be anywhere within the tolerance of the last move's logged position.
+type Accuracy = exact | rounded(last_move: Size)
 
 spec fn Known.size(self) -> Offset {
   match self {
-    :placed(body) => Offset { vector: body.size, scale: body.scale }
+    :placed(box) => Offset { vector: box.body.size, scale: box.body.scale }
     :lost(size) => size
   }
 }
@@ -37,6 +48,13 @@ spec fn Known.size(self) -> Offset {
 spec fn is_fair_start(level: Level, size: Offset, body: Body) -> Bool {
   opaque
   is_outside_walls(level.segments, body) and body.place().size().is_same(size.motion())
+}
+
+spec fn Known.is_fair(self, level: Level, size: Offset) -> Bool {
+  match self {
+    :placed(box) => is_fair_start(level, size, box.body)
+    :lost(own) => own.motion().is_same(size.motion())
+  }
 }
 
 // Says that the outcome is that of an ordinary move, and goes through no wall or platform.
@@ -89,7 +107,7 @@ spec fn is_unbroken(scene: Scene, log: GameLog, places: [Body]) -> Bool {
 
 // The size that the last resize so far has left, or else the scene's own.
 spec fn latest_size(scene: Scene) -> Offset {
-  (after_resize.calls.last()?.result else Known.placed(scene.body)).size()
+  if after_resize.calls.last()?.result is some(known) { known.size() } else { scene.body.extent() }
 }
 
 // Passes `show` each replay, and each resize that's blocked, as it goes.
@@ -111,63 +129,54 @@ pub fn run<E>(scene: Scene, log: GameLog, show: fn(Finding) fails E) -> Tally {
   } except [show]
 
   level = scene.level
-  var known: Known = :placed(scene.body), good = 0, bad = 0, unchecked = 0
-  var is_exact = true  // Every logged position so far has been exactly its replay's end.
+  var known: Known = :placed(Placed { body: scene.body, accuracy: :exact })
+  var tally = Tally { good: 0, bad: 0, unchecked: 0, extra_line: none }
   spec var so_far = List<Body>()
   for done, action in scene.actions {
-    invariant good + bad + unchecked == move_count(scene.actions[..done])
-    invariant match known {
-      :placed(body) => is_fair_start(level, latest_size(scene), body)
-      :lost(size) => size.motion().is_same(latest_size(scene).motion())
-    }
-
-    invariant if bad == 0 {
-      known is :placed(body)
+    invariant tally.good + tally.bad + tally.unchecked == move_count(scene.actions[..done])
+    invariant known.is_fair(level, latest_size(scene))
+    invariant if tally.bad == 0 {
+      known is :placed(box)
         and so_far.size == done
-        and body == (so_far.last() else scene.body)
+        and box.body == (so_far.last() else scene.body)
         and is_unbroken(scene, log, so_far)
     }
 
-    index = good + bad + unchecked
+    index = tally.moves()
     known = match (action, known) {
-      (:resize(size), _) => {
-        logged = if is_exact { none } else { log.position(index - 1) }
-        after_resize(level, known, size, logged, log.tolerance, show)
-      }
-      (:move(step), :placed(start)) => {
-        replayed = replay(level, start, step, log, index)
-        if replayed.mistake is none { good += 1 } else { bad += 1 }
-        is_exact = is_exact and log.has_exactly(index, replayed.outcome.end.position())
+      (:resize(size), _) => after_resize(level, known, size, log, show)
+      (:move(step), :placed(box)) => {
+        replayed = replay(level, box.body, step, log, index)
+        tally.count(replayed)
         show(:replayed(index, replayed))
-        proof if replayed.next is some(next) {
-          geometry.same_motion(
-            next.place().size(),
-            start.place().size(),
-            latest_size(scene).motion(),
-          )
-        }
-
-        if replayed.next is some(next) { :placed(next) } else { :lost(start.extent()) }
+        after_replay(replayed, box.accuracy, log, index)
       }
       (:move(_), :lost(size)) => {
-        unchecked += 1
-        if restart_from_log(level, size, log, index) is some(next) {
-          proof geometry.same_motion(
-            next.place().size(),
-            size.motion(),
-            latest_size(scene).motion(),
-          )
-          :placed(next)
-        } else {
-          :lost(size)
-        }
+        tally.unchecked += 1
+        after_unchecked(level, size, log, index)
       }
     }
 
-    spec so_far = if known is :placed(body) { so_far + [body] } else { so_far }
+    spec so_far = if known is :placed(box) { so_far + [box.body] } else { so_far }
   }
 
-  Tally { good, bad, unchecked, extra_line: log.extra_line(good + bad + unchecked) }
+  Tally { ..tally, extra_line: log.extra_line(tally.moves()) }
+}
+
+fn after_replay(replayed: Replay, so_far: Accuracy, log: GameLog, index: Size) -> Known {
+  body = replayed.next else return :lost(replayed.start.extent())
+  if so_far is :exact and log.has_exactly(index, replayed.outcome.end.position()) {
+    :placed(Placed { body, accuracy: :exact })
+  } else {
+    :placed(Placed { body, accuracy: :rounded(index) })
+  }
+}
+
+fn after_unchecked(level: Level, size: Extent, log: GameLog, index: Size) -> Known {
+  claim result.is_fair(level, size)
+
+  body = restart_from_log(level, size, log, index) else return :lost(copy size)
+  :placed(Placed { body, accuracy: :rounded(index) })
 }
 
 // Nothing can block a resize while the box's position isn't known.
@@ -175,56 +184,54 @@ fn after_resize<E>(
   level: Level,
   known: Known,
   size: Extent,
-  logged: Offset?,
-  tolerance: Fraction,
+  log: GameLog,
   show: fn(Finding) fails E,
 ) -> Known {
-  proved require if known is :placed(body) { is_outside_walls(level.segments, body) }
+  proved require if known is :placed(box) { is_outside_walls(level.segments, box.body) }
   claim if succeeds {
     match known {
       :placed(from) => result is :placed(to)
         and (any place: Body {
-          is_joined(level, from, place) and is_resized(level, place, size, to)
+          is_joined(level, from.body, place) and is_resized(level, place, size, to.body)
         })
-        and is_fair_start(level, result.size(), to)
+        and is_fair_start(level, result.size(), to.body)
       :lost(_) => result == :lost(size)
     }
   }
 
-  :placed(body) = known else return :lost(size)
-  resized = fit(level, body, size, logged, tolerance)
+  :placed(box) = known else return :lost(size)
+  resized = fit(level, box, size, log)
   if resized.blocker is not none { show(:blocked(size, resized)) }
-  :placed(resized.end)
+  :placed(Placed { body: resized.end, accuracy: box.accuracy })
 }
 
 // A log has no sizes, so if there's room within the tolerance, the game is taken to have had it.
-// `logged` is the last move's position, or none if there's no rounding to allow for.
-fn fit(level: Level, body: Body, size: Extent, logged: Offset?, tolerance: Fraction) -> Resized {
-  proved require is_outside_walls(level.segments, body)
+fn fit(level: Level, box: Placed, size: Extent, log: GameLog) -> Resized {
+  proved require is_outside_walls(level.segments, box.body)
   claim any place: Body {
-    is_joined(level, body, place) and is_resized(level, place, size, result.end)
+    is_joined(level, box.body, place) and is_resized(level, place, size, result.end)
   }
 
   claim is_outside_walls(level.segments, result.end)
 
   // With no rounding, or no room, it's just as in a plain run.
-  claim if logged is none or result.blocker is not none {
-    is_resize(level.segments, body, size, result)
+  claim if box.accuracy is :exact or result.blocker is not none {
+    is_resize(level.segments, box.body, size, result)
   }
 
   // The box has the size that the scene asks for, unless it's reported as blocked.
   claim if result.blocker is none { result.end.place().size().is_same(size.motion()) }
 
-  first = resize.attempt(level, body, size)
+  first = resize.attempt(level, box.body, size)
   if first.blocker is none { return first }
 
-  position = logged else return first
-  room = restart.near(level, Body(position, size), tolerance) else return first
-  second = resize.attempt(level, move_toward(level, body, room.position()), size)
+  :rounded(last_move) = box.accuracy else return first
+  room = restart_from_log(level, size, log, last_move) else return first
+  second = resize.attempt(level, move_toward(level, box.body, room.position()), size)
   if second.blocker is none { second } else { first }
 }
 
-// Returns where the box goes on from after the move at `index`, if that was bad or unchecked.
+// Returns where a box of that size can go on from, near the logged position at `index`.
 fn restart_from_log(level: Level, size: Extent, log: GameLog, index: Size) -> Body? {
   claim if result is some(next) { is_fair_start(level, size, next) }
 
