@@ -1,15 +1,15 @@
 import ./scene
 import ./worlds { moves_of }
-
-fn number(text: Str) -> Fraction { fraction.parse(text) else panic("it's a number") }
+import ./written
 
 // The box goes from (0, 1) to (3, 0), where it lands, and on to (6, 0), where a wall stops it.
 const corner = "platform -9 0 20 0\nwall 8 -9 8 9\nbox 0 1 2 2\nmove 9 -3"
 
-fn fault(logged: Str, tolerance: Str = "0", level: Str = corner) -> Text {
-  given = scene.parse("{level}\nmove {logged}")
+// Compares a logged position with the path of the scene's move.
+fn fault(logged: Str, tolerance: Str = "0", scene_text: Str = corner) -> Text {
+  given = scene.parse(scene_text)
   outcome = slide.move(given.level, given.body, moves_of(given)[0])
-  "{against_path(given.body, outcome, moves_of(given)[1], number(tolerance))}"
+  "{against_path(given.body, outcome, written.offset(logged), written.number(tolerance))}"
 }
 
 test "a box that's anywhere on the path, including its start, stopped short" {

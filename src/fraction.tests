@@ -1,3 +1,5 @@
+import ./written
+
 fn reprinted(text: Str) -> Text {
   if parse(text) is some(number) { "{number}" } else { "refused" }
 }
@@ -40,15 +42,13 @@ test "a decimal is read as exactly the fraction that it stands for" (
 }
 
 test "arithmetic" {
-  third = parse("1/3") else panic("it's a number")
+  third = written.number("1/3")
   expect "{whole(1).minus(third)}" == "2/3"
   expect "{whole(-6).times(third)}" == "-2"
   expect [third.compare(whole(0)), third.compare(third), third.compare(whole(1))] == [1, 0, -1]
 }
 
-fn fixed(text: Str, places: Size) -> Text {
-  (parse(text) else panic("it's a number")).to_fixed(places)
-}
+fn fixed(text: Str, places: Size) -> Text { written.number(text).to_fixed(places) }
 
 test "rounding for display" {
   expect [fixed("2/3", 3), fixed("-1/40", 3), fixed("-1/40", 1)] == ["0.667", "-0.025", "0.0"]
@@ -61,7 +61,7 @@ test "what's displayed is within half of its last place" (
   places: Places,
 ) {
   number = Fraction { top: Integer.from_int(top), bottom: Integer.from_int(bottom) }
-  shown = parse(number.to_fixed(places)) else panic("it's a number")
-  half = parse("5e-{places + 1}") else panic("it's a number")
+  shown = written.number(number.to_fixed(places))
+  half = written.number("5e-{places + 1}")
   expect shown.minus(number).is_within(half)
 }

@@ -1,6 +1,5 @@
 import ./lines { BadLine }
-
-fn number(text: Str) -> Fraction { fraction.parse(text) else panic("it's a number") }
+import ./written { number }
 
 // Compares a log of one line with the position (1/3, -2).
 fn verdict(line: Str, tolerance: Str = "0") -> Text {

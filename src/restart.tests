@@ -1,11 +1,8 @@
-import ./scene
-import ./worlds { moves_of }
+import ./written
 
 // Returns where a 2 by 2 box restarts from a logged position.
 fn restart(logged: Str, tolerance: Str, segments: Str) -> Text {
-  given = scene.parse("box 1e30 0 2 2\nmove {logged}\n{segments}")
-  body = given.body.at(moves_of(given)[0])
-  found = near(given.level, body, fraction.parse(tolerance) else panic("it's a number"))
+  found = near(written.level(segments), written.body(logged, "2 2"), written.number(tolerance))
   "{found?.position() else return "nowhere"}"
 }
 

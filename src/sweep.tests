@@ -1,6 +1,7 @@
 import random
 import ./scene
 import ./worlds { moves_of }
+import ./written
 
 // Describes the first hit of a scene's first move. Its segments start on line 3.
 fn hit(box: Str, move: Str, segments: Str) -> Text {
@@ -61,7 +62,7 @@ test "in a large level, the first hit is the one that a scan finds, in the level
   count: u8,
   is_vast: Bool,
 ) {
-  var rng = random.new(seed), text = "box 1e30 0 1 1\n"
+  var rng = random.new(seed), text = ""
   unit = if is_vast { Int.max_value() / 20 } else { 1 }
   for _ in 0..count {
     from = random_point(edit rng, unit)
@@ -72,13 +73,12 @@ test "in a large level, the first hit is the one that a scan finds, in the level
   }
 
   speed = ["1", "40", "1e30", "1e999", "1e-999"][rng.below(5)]
-  text.add("move {random_point(edit rng, unit)}\nmove {rng.below(5) - 2} {rng.below(5) - 2}\n")
-  given = scene.parse(text)
-  body = given.body.at(moves_of(given)[0])
-  step = moves_of(given)[1].times(fraction.parse(speed) else panic("it's a number"))
+  body = written.body(random_point(edit rng, unit), "1 1")
+  step = written.offset("{rng.below(5) - 2} {rng.below(5) - 2}").times(written.number(speed))
+  large = written.level(text)
 
-  hits = given.level.segments.filter_map(segment => hit_on(given.level, segment, body, step))
+  hits = large.segments.filter_map(segment => hit_on(large, segment, body, step))
   earliest = hits.filter(found => hits.all(other => found.time.compare(other.time) <= 0))
-  surfaces = first_hit(given.level, body, step)?.surfaces else []
+  surfaces = first_hit(large, body, step)?.surfaces else []
   expect surfaces == earliest.flat_map(found => found.surfaces)
 }
