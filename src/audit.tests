@@ -1,6 +1,6 @@
 // Audits of random worlds, with the logs of games that make all kinds of mistakes.
 import random
-import ./audit_model { Push, Route }
+import ./audit_model { Push, Replayed, Route }
 import ./fraction { Fraction }
 import ./game_log
 import ./model { Pair, Ratio, Rectangle, Stick, number, pair }
@@ -17,9 +17,9 @@ fn plain(point: Offset) -> Pair {
 }
 
 // This uses the program's own `move`, which worlds.tests compares with a model.
-fn route(given: Scene, from: Pair, size: Pair, step: Pair) -> Route {
-  outcome = slide.move(given.level, Body(offset(from), offset(size)), offset(step))
-  var points: List<Pair> = [from], pushes = List<Push>()
+fn route(given: Scene, box: Rectangle, step: Pair) -> Route {
+  outcome = slide.move(given.level, Body(offset(box.low), offset(box.size)), offset(step))
+  var points: List<Pair> = [box.low], pushes = List<Push>()
   for contact in outcome.contacts {
     at = plain(contact.body.position())
     points.push(at)
@@ -31,8 +31,6 @@ fn route(given: Scene, from: Pair, size: Pair, step: Pair) -> Route {
 
   Route { points: points + [plain(outcome.end.position())], pushes }
 }
-
-fn Route.end(self) -> Pair { @points[@points.size - 1] }
 
 // Returns a world whose box doesn't start in a wall.
 fn playable_world(edit rng: random.Rng) -> (World, Scene) {
@@ -64,38 +62,6 @@ fn log_of(positions: [Pair?], tolerance: Ratio) -> GameLog {
   game_log.parse(lines.join("\n"), exact(tolerance)) catch _ { panic("it's a log") }
 }
 
-fn size_after(world: World, low: Pair, size: Pair, wanted: Pair) -> Pair {
-  var box = Rectangle { low, size }
-  _ = model.resize(world.sticks, edit box, wanted)
-  box.size
-}
-
-// Resizes the box as an audit should, or else returns the line that it prints. `rounded` is the
-// last logged position, unless the log has been exact so far.
-fn audit_resize(
-  world: World,
-  given: Scene,
-  edit box: Rectangle,
-  wanted: Pair,
-  rounded: Pair?,
-  tolerance: Ratio,
-) -> Text? {
-  blocker = try model.resize(world.sticks, edit box, wanted)
-  if rounded is some(low)
-      and audit_model.restart(world.sticks, Rectangle { low, size: wanted }, tolerance)
-        is some(room) {
-    var moved = Rectangle { ..box, low: route(given, box.low, box.size, room.sub(box.low)).end() }
-    if model.resize(world.sticks, edit moved, wanted) is none {
-      box = moved
-      return none
-    }
-  }
-
-  kind = if world.sticks[blocker].is_one_way { "platform" } else { "wall" }
-  "resize to {wanted} at {box.low} is blocked by {kind} {blocker + first_stick_line}, "
-    + "so the size stays {box.size}"
-}
-
 // Returns the lines of an audit's report that start a bad move or are about a resize.
 fn headings(given: Scene, log: GameLog) -> List<Text> {
   var printed = ""
@@ -105,77 +71,47 @@ fn headings(given: Scene, log: GameLog) -> List<Text> {
     .map(line => copy line)
 }
 
+// Returns the program's replays in the model's terms, and its counts.
+fn replays_of(given: Scene, log: GameLog) -> (List<Replayed>, Tally) {
+  var replays = List<Replayed>()
+  tally = run(given, log, finding => {
+    :replayed(index, replayed) = finding else return
+    start = Rectangle {
+      low: plain(replayed.start.position()),
+      size: plain(replayed.start.extent()),
+    }
+
+    verdict = replayed.mistake.map(mistake => "{mistake.fault}") else "good"
+    replays.push(Replayed { index, start, verdict })
+  })
+
+  (replays, tally)
+}
+
 fn check_against_model(edit rng: random.Rng) {
   (world, given) = playable_world(edit rng)
   tolerance = random_tolerance(edit rng)
-  var start: Pair? = world.box.low, positions = List<Pair?>(), expected = List<Text>()
-  var size = world.box.size, sizes = List<Pair>()
-  var rounded: Pair? = none, is_exact = true, listed = List<Text>()
-  for deed in world.deeds {
-    step = match deed {
-      :move(step) => step
-      :resize(wanted) => {
-        if start is some(low) {
-          var box = Rectangle { low, size }
-          if audit_resize(world, given, edit box, wanted, rounded, tolerance) is some(line) {
-            listed.push(line)
-          }
+  expected = audit_model.play(
+    world,
+    tolerance,
+    (box, step) => route(given, box, step),
+    (right, step) => random_position(edit rng, right, step, tolerance),
+  )
 
-          start = box.low
-          size = box.size
-        } else {
-          size = wanted
-        }
-
-        continue
-      }
-    }
-
-    index = positions.size
-    sizes.push(size)
-    right = route(given, start else world.box.low, size, step)
-    logged = random_position(edit rng, right, step, tolerance)
-    positions.push(logged)
-    is_exact = is_exact and logged == right.end()
-    rounded = if is_exact { none } else { logged }
-    box = logged.map(low => Rectangle { low, size })
-    if start is some(from) {
-      if logged is some(at) and audit_model.is_within(at, right.end(), tolerance) {
-        expected.push("{index} {from} good")
-        start = route(given, right.end(), size, at.sub(right.end())).end()
-        continue
-      }
-
-      kind = box.map(game => audit_model.fault(world.sticks, right, game, tolerance))
-      expected.push("{index} {from} {kind else "no position"}")
-      listed.push("move {index + 1} by {step} from {from}")
-    }
-
-    start = if box is some(game) {
-      audit_model.restart(world.sticks, game, tolerance)
-    } else {
-      none
-    }
+  log = log_of(expected.log, tolerance)
+  (replays, tally) = replays_of(given, log)
+  for replayed in replays {
+    expect world.sticks.all(stick => stick.is_one_way or not model.cuts(stick, replayed.start))
   }
 
-  var found = List<Text>()
-  tally = run(given, log_of(positions, tolerance), finding => {
-    :replayed(index, replayed) = finding else return
-    start_box = Rectangle { low: plain(replayed.start.position()), size: sizes[index] }
-    expect plain(replayed.start.extent()) == start_box.size
-    expect world.sticks.all(stick => stick.is_one_way or not model.cuts(stick, start_box))
-    kind = replayed.mistake.map(mistake => "{mistake.fault}") else "good"
-    found.push("{index} {replayed.start.position()} {kind}")
-  })
-
-  if found != expected {
-    panic("{world.text()}at {tolerance} gave {found}\nbut should give {expected}")
+  if replays != expected.replays {
+    panic("{world.text()}at {tolerance} gave {replays}\nbut should give {expected.replays}")
   }
 
-  expect headings(given, log_of(positions, tolerance)) == listed
-  good = expected.count(line => line.ends_with("good"))
-  unchecked = positions.size - expected.size
-  expect tally == Tally { good, bad: expected.size - good, unchecked, extra_line: none }
+  expect headings(given, log) == expected.headings
+  good = expected.replays.count(replayed => replayed.verdict == "good")
+  unchecked = expected.log.size - expected.replays.size
+  expect tally == Tally { good, bad: expected.replays.size - good, unchecked, extra_line: none }
 }
 
 test "each replay's start and fault match the model's" {
@@ -191,14 +127,14 @@ test "audits from any seed match the model" (seed: Int) {
 }
 
 fn exact_log(world: World, given: Scene) -> List<Pair?> {
-  var at = world.box.low, size = world.box.size, positions = List<Pair?>()
+  var box = world.box, positions = List<Pair?>()
   for deed in world.deeds {
     match deed {
       :move(step) => {
-        at = route(given, at, size, step).end()
-        positions.push(at)
+        box.low = route(given, box, step).end()
+        positions.push(box.low)
       }
-      :resize(wanted) => size = size_after(world, at, size, wanted)
+      :resize(wanted) => _ = model.resize(world.sticks, edit box, wanted)
     }
   }
 

@@ -1,8 +1,9 @@
 // A slow model of an audit's rules, written from their words. It has no regions and no search. It
 // lists every point at which an answer could be, and tries each.
 import ./model { Pair, Ratio, Rectangle, Stick, cuts, number, pair }
+import ./worlds { World, first_stick_line }
 
-pub fn is_within(a: Pair, b: Pair, tolerance: Ratio) -> Bool {
+fn is_within(a: Pair, b: Pair, tolerance: Ratio) -> Bool {
   [a.x.sub(b.x), b.x.sub(a.x), a.y.sub(b.y), b.y.sub(a.y)].all(gap => not tolerance.is_below(gap))
 }
 
@@ -111,12 +112,18 @@ pub data Push { stick: Int, facing: Pair, at: Pair }
 // stick.
 pub data Route { points: List<Pair>, pushes: List<Push> }
 
-// Names the fault of a move that left the game's box at `box`. The sticks start on line 2.
-pub fn fault(sticks: [Stick], route: Route, box: Rectangle, tolerance: Ratio) -> Text {
+pub fn Route.end(self) -> Pair { @points[@points.size - 1] }
+
+fn name_of(sticks: [Stick], index: Int) -> Text {
+  "{if sticks[index].is_one_way { "platform" } else { "wall" }} {index + first_stick_line}"
+}
+
+// Names the fault of a move that left the game's box at `box`.
+fn fault(sticks: [Stick], route: Route, box: Rectangle, tolerance: Ratio) -> Text {
   if nearest_clear(sticks.filter(stick => not stick.is_one_way), box, tolerance) is none {
     wall =
       sticks.find_where(stick => not stick.is_one_way and cuts(stick, box)) else panic("no wall")
-    return "inside wall {wall + 2}"
+    return "inside {name_of(sticks, wall)}"
   }
 
   for index in 1..route.points.size {
@@ -128,9 +135,110 @@ pub fn fault(sticks: [Stick], route: Route, box: Rectangle, tolerance: Ratio) ->
   for push in route.pushes {
     if square(box.low, tolerance)
         .all(limit => limit.sub(push.at).dot(push.facing).is_below(number(0))) {
-      return "past {if sticks[push.stick].is_one_way { "platform" } else { "wall" }} {push.stick + 2}"
+      return "past {name_of(sticks, push.stick)}"
     }
   }
 
   "off course"
+}
+
+// A move that was replayed. `verdict` is "good", or else the kind of its fault.
+pub data Replayed { index: Int, start: Rectangle, verdict: Text }
+
+// An audit of the moves and resizes so far.
+pub data Audit {
+  sticks: List<Stick>,
+  tolerance: Ratio,
+  low: Pair?,  // where the box is, if that's known
+  size: Pair,
+  is_exact: Bool = true,  // whether every logged position has been just where its replay ended
+  log: List<Pair?> = [],
+  replays: List<Replayed> = [],
+  headings: List<Text> = [],  // the report's lines that start a bad move or are about a resize
+}
+
+// Audits a game as it's played. `game` is given the right route and the step of each move, and
+// returns what it logs. `route` makes an ordinary move, which is no part of an audit's rules.
+pub fn play(
+  world: World,
+  tolerance: Ratio,
+  route: fn(Rectangle, Pair) -> Route,
+  game: fn(Route, Pair) -> Pair?,
+) -> Audit {
+  var audit = Audit { sticks: world.sticks, tolerance, low: world.box.low, size: world.box.size }
+  for deed in world.deeds {
+    match deed {
+      :resize(wanted) => audit.resize(wanted, route)
+      :move(step) => {
+        // An unchecked move has no right route, but the game still needs one to go by.
+        right = route(Rectangle { low: audit.low else world.box.low, size: audit.size }, step)
+        audit.move(step, right, game(right, step), route)
+      }
+    }
+  }
+
+  audit
+}
+
+fn Audit.box_at(self, low: Pair) -> Rectangle { Rectangle { low, size: @size } }
+
+fn Audit.move(
+  edit self,
+  step: Pair,
+  right: Route,
+  logged: Pair?,
+  route: fn(Rectangle, Pair) -> Route,
+) {
+  index = @log.size
+  @log.push(logged)
+  @is_exact = @is_exact and logged == right.end()
+  if @low is some(from) {
+    if logged is some(at) and is_within(at, right.end(), @tolerance) {
+      @replays.push(Replayed { index, start: @box_at(from), verdict: "good" })
+      @low = route(@box_at(right.end()), at.sub(right.end())).end()
+      return
+    }
+
+    verdict = logged.map(at => fault(@sticks, right, @box_at(at), @tolerance)) else "no position"
+    @replays.push(Replayed { index, start: @box_at(from), verdict })
+    @headings.push("move {index + 1} by {step} from {from}")
+  }
+
+  @low = if logged is some(at) { restart(@sticks, @box_at(at), @tolerance) } else { none }
+}
+
+fn Audit.resize(edit self, wanted: Pair, route: fn(Rectangle, Pair) -> Route) {
+  low = @low else {
+    @size = wanted
+    return
+  }
+
+  var box = @box_at(low)
+  if model.resize(@sticks, edit box, wanted) is some(blocker) {
+    box = @second_try(box, wanted, route) else {
+      @headings.push(
+        "resize to {wanted} at {low} is blocked by {name_of(@sticks, blocker)}, "
+          + "so the size stays {@size}"
+      )
+      return
+    }
+  }
+
+  @low = box.low
+  @size = box.size
+}
+
+// Returns the resized box, if it can get to room that's near the last logged position.
+fn Audit.second_try(
+  self,
+  box: Rectangle,
+  wanted: Pair,
+  route: fn(Rectangle, Pair) -> Route,
+) -> Rectangle? {
+  if @is_exact { return none }
+
+  logged = try @log[@log.size - 1]
+  room = try restart(@sticks, Rectangle { low: logged, size: wanted }, @tolerance)
+  var moved = @box_at(route(box, room.sub(box.low)).end())
+  if model.resize(@sticks, edit moved, wanted) is none { moved } else { none }
 }
