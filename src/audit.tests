@@ -1,24 +1,18 @@
 // Audits of random worlds, with the logs of games that make all kinds of mistakes.
 import random
 import ./audit_model { Push, Replayed, Route }
-import ./fraction { Fraction }
 import ./game_log
 import ./model { Pair, Ratio, Rectangle, Stick, number, pair }
 import ./report
 import ./scene
-import ./worlds { Deed, Run, World, first_stick_line, random_pair, random_runs, random_world }
-
-fn exact(ratio: Ratio) -> Fraction { Fraction { top: ratio.top, bottom: ratio.bottom } }
-
-fn offset(point: Pair) -> Offset { Offset(exact(point.x), exact(point.y)) }
-
-fn plain(point: Offset) -> Pair {
-  Pair { x: model.ratio(point.vector.x, point.scale), y: model.ratio(point.vector.y, point.scale) }
+import ./worlds {
+  Deed, World, body_of, exact, first_stick_line, offset, plain, random_pair, random_runs,
+  random_world,
 }
 
 // This uses the program's own `move`, which worlds.tests compares with a model.
 fn route(given: Scene, box: Rectangle, step: Pair) -> Route {
-  outcome = slide.move(given.level, Body(offset(box.low), offset(box.size)), offset(step))
+  outcome = slide.move(given.level, body_of(box), offset(step))
   var points: List<Pair> = [box.low], pushes = List<Push>()
   for contact in outcome.contacts {
     at = plain(contact.body.position())
@@ -57,7 +51,7 @@ fn random_position(edit rng: random.Rng, right: Route, step: Pair, tolerance: Ra
   }
 }
 
-fn log_of(positions: [Pair?], tolerance: Ratio) -> GameLog {
+pub fn log_of(positions: [Pair?], tolerance: Ratio) -> GameLog {
   lines = positions.map(position => if position is some(at) { "{at.x} {at.y}" } else { "nan 0" })
   game_log.parse(lines.join("\n"), exact(tolerance)) catch _ { panic("it's a log") }
 }
@@ -142,7 +136,7 @@ fn exact_log(world: World, given: Scene) -> List<Pair?> {
 }
 
 // Returns the numbers of the bad moves.
-fn bad_moves(given: Scene, log: GameLog) -> List<Int> {
+pub fn bad_moves(given: Scene, log: GameLog) -> List<Int> {
   var bad = List<Int>()
   _ = run(given, log, finding => {
     :replayed(index, replayed) = finding else return
@@ -197,55 +191,6 @@ test "a game can't creep through a wall, a platform or a ramp's top, however sma
   positions: List<Pair?> =
     List.filled_by(steps + 1, move => pair(0, -move - 1).mul(number(1, 10 * steps)))
   expect first_bad_move(given, log_of(positions, number(1, 10))) == steps + 1
-}
-
-// Returns short platforms that touch, overlap or leave gaps, on a few lines and facing both ways.
-fn random_pieces(edit rng: random.Rng) -> List<Stick> {
-  var pieces = List<Stick>()
-  for run in random_runs(edit rng) {
-    for _ in 0..rng.below(9) {
-      first = rng.below(6) - 3
-      last = first + [1, 1, 1, 2, -1][rng.below(5)]
-      pieces.push(Run { ..run, is_one_way: rng.below(8) > 0 }.stick(first, last))
-    }
-  }
-
-  rng.shuffle(edit pieces)
-  pieces
-}
-
-fn check_restart(edit rng: random.Rng) {
-  sticks = random_pieces(edit rng)
-  world = World { sticks, box: Rectangle { low: pair(99, 99), size: pair(1, 1) }, deeds: [] }
-  given = scene.parse(world.text()) catch _ { panic("its box is clear") }
-  box = Rectangle { low: random_pair(edit rng, -4, 2), size: random_pair(edit rng, 1, 4) }
-  tolerance = number([0, 1, 1, 2, 2, 4][rng.below(6)], 4)
-  found = restart.near(given.level, Body(offset(box.low), offset(box.size)), exact(tolerance))
-  expect found.map(body => plain(body.position())) == audit_model.restart(sticks, box, tolerance)
-}
-
-test "a restart among platforms in pieces matches the model" {
-  set_time_limit(120s)
-  var rng = random.new(each(0..4))
-  for _ in 0..300 { check_restart(edit rng) }
-}
-
-test "a snag is one bad move and a fall is another, whatever platforms cross the box" (seed: Int) {
-  var rng = random.new(seed), sticks = List<Stick>()
-  for y in [0, 1, 2, 3] {
-    floor = Run { x: -1, y, dx: 1, dy: 0, count: 20, is_one_way: true }
-    if y == 0 or rng.below(2) == 0 {
-      sticks.append(if rng.below(2) == 0 { floor.pieces() } else { [floor.whole()] })
-    }
-  }
-
-  rng.shuffle(edit sticks)
-  box = Rectangle { low: pair(0, 0), size: pair(2, 4) }
-  world = World { sticks, box, deeds: List.filled(5, :move(pair(2, -1))) }
-  positions: List<Pair?> = [pair(1, 0), pair(3, 0), pair(5, 0), pair(7, -1), pair(9, -2)][..].map(
-    at => at.add(random_pair(edit rng, -1, 1).mul(number(1, 2000)))
-  )
-  expect bad_moves(scene.parse(world.text()), log_of(positions, number(1, 1000))) == [1, 4]
 }
 
 // The box grows to just fit a corridor, walks along it, and meets a post that only its full size

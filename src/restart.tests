@@ -1,3 +1,9 @@
+import random
+import ./audit { bad_moves, log_of }
+import ./audit_model
+import ./model { Pair, Rectangle, Stick, number, pair }
+import ./scene
+import ./worlds { Run, World, body_of, exact, plain, random_pair, random_runs, text_of }
 import ./written
 
 // Returns where a 2 by 2 box restarts from a logged position.
@@ -67,4 +73,51 @@ test "a wide tolerance finds the way out of a thicket" {
 
   expect restart("-0.5 -1.25", "1e9", grid) == "(10, -5/4)"
   expect restart("-0.5 -1.25", "10.4", grid) == "nowhere"
+}
+
+// Returns short platforms that touch, overlap or leave gaps, on a few lines and facing both ways.
+fn random_pieces(edit rng: random.Rng) -> List<Stick> {
+  var pieces = List<Stick>()
+  for run in random_runs(edit rng) {
+    for _ in 0..rng.below(9) {
+      first = rng.below(6) - 3
+      last = first + [1, 1, 1, 2, -1][rng.below(5)]
+      pieces.push(Run { ..run, is_one_way: rng.below(8) > 0 }.stick(first, last))
+    }
+  }
+
+  rng.shuffle(edit pieces)
+  pieces
+}
+
+fn check_restart(edit rng: random.Rng) {
+  sticks = random_pieces(edit rng)
+  box = Rectangle { low: random_pair(edit rng, -4, 2), size: random_pair(edit rng, 1, 4) }
+  tolerance = number([0, 1, 1, 2, 2, 4][rng.below(6)], 4)
+  found = near(written.level(text_of(sticks)), body_of(box), exact(tolerance))
+  expect found.map(body => plain(body.position())) == audit_model.restart(sticks, box, tolerance)
+}
+
+test "a restart among platforms in pieces matches the model" {
+  set_time_limit(120s)
+  var rng = random.new(each(0..4))
+  for _ in 0..300 { check_restart(edit rng) }
+}
+
+test "a snag is one bad move and a fall is another, whatever platforms cross the box" (seed: Int) {
+  var rng = random.new(seed), sticks = List<Stick>()
+  for y in [0, 1, 2, 3] {
+    floor = Run { x: -1, y, dx: 1, dy: 0, count: 20, is_one_way: true }
+    if y == 0 or rng.below(2) == 0 {
+      sticks.append(if rng.below(2) == 0 { floor.pieces() } else { [floor.whole()] })
+    }
+  }
+
+  rng.shuffle(edit sticks)
+  box = Rectangle { low: pair(0, 0), size: pair(2, 4) }
+  world = World { sticks, box, deeds: List.filled(5, :move(pair(2, -1))) }
+  positions: List<Pair?> = [pair(1, 0), pair(3, 0), pair(5, 0), pair(7, -1), pair(9, -2)][..].map(
+    at => at.add(random_pair(edit rng, -1, 1).mul(number(1, 2000)))
+  )
+  expect bad_moves(scene.parse(world.text()), log_of(positions, number(1, 1000))) == [1, 4]
 }

@@ -1,7 +1,8 @@
 // Random worlds, which are small and crowded so that corners often meet exactly.
 import random
-import ./geometry { Offset }
-import ./model { Event, Holder, Pair, Rectangle, Stick, number, pair }
+import ./fraction { Fraction }
+import ./geometry { Body, Offset }
+import ./model { Event, Holder, Pair, Ratio, Rectangle, Stick, number, pair }
 import ./resize
 import ./scene { Scene }
 import ./slide { Contact }
@@ -64,13 +65,18 @@ pub fn random_world(edit rng: random.Rng, sticks: [Stick]) -> World {
   World { sticks, box, deeds }
 }
 
-pub fn World.text(self) -> Text {
-  var text = "box {@box.low.x} {@box.low.y} {@box.size.x} {@box.size.y}\n"
-  for stick in @sticks {
+pub fn text_of(sticks: [Stick]) -> Text {
+  var text = ""
+  for stick in sticks {
     kind = if stick.is_one_way { "platform" } else { "wall" }
     text.add("{kind} {stick.a.x} {stick.a.y} {stick.b.x} {stick.b.y}\n")
   }
 
+  text
+}
+
+pub fn World.text(self) -> Text {
+  var text = "box {@box.low.x} {@box.low.y} {@box.size.x} {@box.size.y}\n{text_of(@sticks)}"
   for deed in @deeds {
     text.add(match deed {
       :move(step) => "move {step.x} {step.y}\n"
@@ -79,6 +85,17 @@ pub fn World.text(self) -> Text {
   }
 
   text
+}
+
+// These turn the model's values into the program's, and back.
+pub fn exact(ratio: Ratio) -> Fraction { Fraction { top: ratio.top, bottom: ratio.bottom } }
+
+pub fn offset(point: Pair) -> Offset { Offset(exact(point.x), exact(point.y)) }
+
+pub fn body_of(box: Rectangle) -> Body { Body(offset(box.low), offset(box.size)) }
+
+pub fn plain(point: Offset) -> Pair {
+  Pair { x: model.ratio(point.vector.x, point.scale), y: model.ratio(point.vector.y, point.scale) }
 }
 
 pub fn moves_of(given: Scene) -> List<Offset> {
