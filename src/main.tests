@@ -13,8 +13,12 @@ const drift_report = """
 
   """
 
-fn with_tool(steps: fn()) {
-  scenarios.run(main, autostart: false, files: [("drift", drift)], steps)
+fn with_tool(steps: fn()) { scenarios.run(main, autostart: false, steps) }
+
+// Gives the tool a scene as its input, and a log in the file `log`.
+fn run_with_log(input: Str, log: Str, flags: Str = "") -> CommandResult {
+  write_file("log", log)
+  run_command("--log log {flags}", input: input)
 }
 
 fn refusal(message: Str) -> CommandResult {
@@ -23,7 +27,8 @@ fn refusal(message: Str) -> CommandResult {
 
 test "a scene comes from a file or from standard input" with scenarios {
   with_tool(() => {
-    expect run_command("drift") == CommandResult { stdout: drift_report }
+    write_file("scene", drift)
+    expect run_command("scene") == CommandResult { stdout: drift_report }
     expect run_command("", input: drift) == CommandResult { stdout: drift_report }
     expect run_command("--help").stdout.contains("usage")
   })
@@ -155,16 +160,14 @@ test "of the walls that the box starts across, the one on the lowest line is nam
   })
 }
 
-fn check_log(log: Str, flags: Str = "") -> CommandResult {
-  write_file("log", log)
-  run_command("drift --log log {flags}")
-}
-
 test "a log that agrees exits with 0" with scenarios {
   with_tool(() => {
     agreed = CommandResult { stdout: "{drift_report}the log agrees with every move\n" }
-    expect check_log("1/3 0.5\n1 -0.5\n") == agreed
-    expect check_log("0.333 0.5\n1 -0.5\n", "--tolerance 1e-3") == agreed
+    expect run_with_log(drift, "1/3 0.5\n1 -0.5\n") == agreed
+    expect run_with_log(drift, "0.333 0.5\n1 -0.5\n", "--tolerance 1e-3") == agreed
+
+    write_file("scene", drift)
+    expect run_command("scene --log log --tolerance 1e-3") == agreed
   })
 }
 
@@ -181,8 +184,8 @@ test "--decimals rounds what's printed, and nothing else" with scenarios {
     """
 
   with_tool(() => {
-    write_file("drift", "{drift}platform -9 0 9 0\n")
-    expect check_log("1/3 0.5\n1 0\n", "--decimals 2") == CommandResult { stdout }
+    expect run_with_log("{drift}platform -9 0 9 0\n", "1/3 0.5\n1 0\n", "--decimals 2")
+      == CommandResult { stdout }
   })
 }
 
@@ -199,16 +202,18 @@ test "only the first disagreement is flagged, and the run goes on" with scenario
     """
 
   with_tool(() => {
-    expect check_log("# x y\n1/3 0.25\n9 9\n9 9\n") == CommandResult { exit_code: 1, stdout }
+    expect run_with_log(drift, "# x y\n1/3 0.25\n9 9\n9 9\n")
+      == CommandResult { exit_code: 1, stdout }
   })
 }
 
 test "a log that's too short or too long disagrees" with scenarios {
   with_tool(() => {
     short = "  LOG DISAGREES: it has no position for this move\nthe log first disagrees at move 2\n"
-    expect check_log("1/3 0.5\n") == CommandResult { exit_code: 1, stdout: drift_report + short }
+    expect run_with_log(drift, "1/3 0.5\n")
+      == CommandResult { exit_code: 1, stdout: drift_report + short }
     long = "the log first disagrees at its line 3, which is after the last move\n"
-    expect check_log("1/3 0.5\n1 -0.5\n1 -0.5\n")
+    expect run_with_log(drift, "1/3 0.5\n1 -0.5\n1 -0.5\n")
       == CommandResult { exit_code: 1, stdout: drift_report + long }
   })
 }
@@ -225,8 +230,7 @@ test "a position at the very edge of the tolerance agrees, and a blank line coun
     """
 
   with_tool(() => {
-    write_file("log", "7/12 -25e-2\n\n1 0\n")
-    expect run_command("--log log --tolerance 1/4", input: input)
+    expect run_with_log(input, "7/12 -25e-2\n\n1 0\n", "--tolerance 1/4")
       == CommandResult { exit_code: 1, stdout }
   })
 }
@@ -254,11 +258,11 @@ test "the flag, the last line and the exit code all name the first disagreement"
 ) with scenarios {
   logs = List.filled(good_count, Logged.just_within) + rest
   first_bad = logs.find_where(logged => logged is not :exact | :just_within) else logs.size
+  input = "wall 0 0 9 0\nbox 0 0 1 1\n" + "move 1 -1\n".repeat(move_count)
   with_tool(() => {
-    write_file("drift", "wall 0 0 9 0\nbox 0 0 1 1\n" + "move 1 -1\n".repeat(move_count))
     var log = ""
     for index, logged in logs { log.add("{log_line(logged, index + 1)}\n") }
-    result = check_log(log, "--tolerance 1/2")
+    result = run_with_log(input, log, "--tolerance 1/2")
 
     var flagged = List<Int>(), move = 0
     for line in result.stdout.lines() {
@@ -284,58 +288,78 @@ test "the flag, the last line and the exit code all name the first disagreement"
 
 test "a bad log or tolerance is refused" with scenarios {
   with_tool(() => {
-    expect check_log("1/3 0.5\n1\n") == refusal("log: line 2: expected X Y")
-    expect check_log("", "--tolerance wide") == refusal("--tolerance isn't a number")
-    expect check_log("", "--tolerance=-1") == refusal("--tolerance is below 0")
-    expect run_command("drift --tolerance 1").exit_code == 2
+    expect run_with_log(drift, "1/3 0.5\n1\n") == refusal("log: line 2: expected X Y")
+    expect run_with_log(drift, "", "--tolerance wide") == refusal("--tolerance isn't a number")
+    expect run_with_log(drift, "", "--tolerance=-1") == refusal("--tolerance is below 0")
+    expect run_command("--tolerance 1", input: drift).exit_code == 2
   })
 }
 
-// Changes one byte of a scene and its log, or cuts them off there.
-test "damaged input is played or refused, and never crashes the tool" (position: u16, new_byte: u8?)
+// Changes one byte of a text, or cuts it off there.
+data Damage { position: u16, new_byte: u8? }
+
+fn Damage.done_to(self, text: Str) -> List<u8> {
+  var bytes = copy text.bytes
+  index = Int(@position) % bytes.size
+  if @new_byte is some(byte) { bytes[index] = byte } else { bytes.truncate(index) }
+  bytes
+}
+
+// Expects a refusal with no report, for which it returns none, or else a report with no error.
+fn run_unless_refused(scene_bytes: [u8], log: [u8], flags: Str = "") -> CommandResult? {
+  write_file("scene", scene_bytes)
+  write_file("log", log)
+  result = run_command("scene --log log {flags}")
+  if result.exit_code == 2 {
+    expect result.stdout == "" and result.stderr.starts_with("slide: ")
+    return none
+  }
+
+  expect result.stderr == ""
+  result
+}
+
+test "damaged input is played or refused, and never crashes the tool" (damage: Damage)
     with scenarios {
-  var input =
-    copy "wall -9 0 9 1\nplatform 0 3 4 5 # x\nbox 1/2 6 1 1.5\nmove 2 -9e0\n|3 2.5\n".bytes
-  index = Int(position) % input.size
-  if new_byte is some(byte) { input[index] = byte } else { input.truncate(index) }
-  (scene_bytes, log_bytes) = input.cut('|')
+  both =
+    damage.done_to("wall -9 0 9 1\nplatform 0 3 4 5 # x\nbox 1/2 6 1 1.5\nmove 2 -9e0\n|3 2.5\n")
+  (scene_bytes, log) = both.cut('|')
   with_tool(() => {
-    write_file("scene", scene_bytes)
-    write_file("log", log_bytes else "".bytes)
-    result = run_command("scene --log log")
-    if result.exit_code == 2 {
-      expect result.stdout == "" and result.stderr.starts_with("slide: ")
-    } else {
-      expect result.stderr == ""
-      expect result.exit_code == if result.stdout.contains("first disagrees") { 1 } else { 0 }
-    }
+    result = run_unless_refused(scene_bytes, log else "".bytes) else return
+    expect result.exit_code == if result.stdout.contains("first disagrees") { 1 } else { 0 }
+  })
+}
+
+test "a damaged log is audited or refused, and never crashes the tool" (damage: Damage)
+    with scenarios {
+  input = "wall -9 0 9 1\nplatform 0 3 4 5\nbox 1/2 6 1 1.5\n" + "move 2 -9\n".repeat(4)
+  log = damage.done_to("1e19 -9e99\n1.5 0.55\n-1 0.4\n3 4.45\n")
+  with_tool(() => {
+    result = run_unless_refused(input, log, "--audit --tolerance 0.1") else return
+    expect result.exit_code == 1 and result.stdout.ends_with(" unchecked\n")
   })
 }
 
 test "a reader that goes away ends the tool with 141" with scenarios {
   with_tool(() => {
-    process = start_command("drift")
+    write_file("scene", drift)
+    process = start_command("scene")
     process.close_output()
     expect process.wait_for_exit(1m) == 141
   })
 }
 
-fn audited(level: Str, log: Str, flags: Str = "") -> CommandResult {
-  write_file("log", log)
-  run_command("--log log --audit {flags}", input: level)
-}
-
 test "audit: rounding doesn't pile up, or sink the box into a platform" with scenarios {
-  level = "platform 0 0 40 0\nbox 0 0 2 2\nmove 3 -1\nmove 3 -1\nmove 3 -1\nmove 3 -1\n"
+  input = "platform 0 0 40 0\nbox 0 0 2 2\nmove 3 -1\nmove 3 -1\nmove 3 -1\nmove 3 -1\n"
   log = "3.008 -0.001\n6.016 -0.001\n9.026 0\n12.03 -0.01\n"
   stdout = "4 good, 0 bad, 0 unchecked\n"
   with_tool(() => {
-    expect audited(level, log, "--tolerance 0.01") == CommandResult { stdout }
+    expect run_with_log(input, log, "--audit --tolerance 0.01") == CommandResult { stdout }
   })
 }
 
 test "audit: each bad move is listed, and so is an extra position" with scenarios {
-  level = """
+  input = """
     wall 0 0 8 0
     wall 8 0 30 0
     platform 8 6 20 6
@@ -364,13 +388,13 @@ test "audit: each bad move is listed, and so is an extra position" with scenario
     """
 
   with_tool(() => {
-    expect audited(level, log) == CommandResult { exit_code: 1, stdout }
+    expect run_with_log(input, log, "--audit") == CommandResult { exit_code: 1, stdout }
   })
 }
 
 test "audit: a game that creeps into a wall is caught, and isn't replayed from inside it"
     with scenarios {
-  level = """
+  input = """
     wall 10 -5 10 5
     box 0 0 2 2
     move 9 0
@@ -392,13 +416,14 @@ test "audit: a game that creeps into a wall is caught, and isn't replayed from i
     """
 
   with_tool(() => {
-    expect audited(level, log, "--tolerance 0.1") == CommandResult { exit_code: 1, stdout }
+    expect run_with_log(input, log, "--audit --tolerance 0.1")
+      == CommandResult { exit_code: 1, stdout }
   })
 }
 
 test "audit: a replay goes on from the far side of a wall that the game went through"
     with scenarios {
-  level = "wall 10 -5 10 5\nbox 0 0 2 2\nmove 20 0\nmove -30 3\nmove 2 0\n"
+  input = "wall 10 -5 10 5\nbox 0 0 2 2\nmove 20 0\nmove -30 3\nmove 2 0\n"
   log = "20 0\n10 3\n12 4\n"
   stdout = """
     move 1 by (20, 0) from (0, 0)
@@ -413,12 +438,12 @@ test "audit: a replay goes on from the far side of a wall that the game went thr
     """
 
   with_tool(() => {
-    expect audited(level, log) == CommandResult { exit_code: 1, stdout }
+    expect run_with_log(input, log, "--audit") == CommandResult { exit_code: 1, stdout }
   })
 }
 
 test "audit: a replay after a bad move starts on the slope, and not in it" with scenarios {
-  level = "platform 0 0 20 10\nbox 2 2 2 2\nmove 5 0\nmove 5 0\nmove 5 0\n"
+  input = "platform 0 0 20 10\nbox 2 2 2 2\nmove 5 0\nmove 5 0\nmove 5 0\n"
   log = "4 2.95\n3.98 2.99\n7.98 4.99\n"
   stdout = """
     move 1 by (5, 0) from (2, 2)
@@ -434,12 +459,13 @@ test "audit: a replay after a bad move starts on the slope, and not in it" with 
     """
 
   with_tool(() => {
-    expect audited(level, log, "--tolerance 0.1") == CommandResult { exit_code: 1, stdout }
+    expect run_with_log(input, log, "--audit --tolerance 0.1")
+      == CommandResult { exit_code: 1, stdout }
   })
 }
 
 test "audit: a replay starts across a platform if there's no room beside it" with scenarios {
-  level = """
+  input = """
     platform 0 4 10 4
     platform 0 5 10 5
     wall 20 0 30 0
@@ -467,13 +493,14 @@ test "audit: a replay starts across a platform if there's no room beside it" wit
     """
 
   with_tool(() => {
-    expect audited(level, log, "--tolerance 1") == CommandResult { exit_code: 1, stdout }
+    expect run_with_log(input, log, "--audit --tolerance 1")
+      == CommandResult { exit_code: 1, stdout }
   })
 }
 
 test "audit: the move after a missing position is unchecked, and --decimals rounds the report"
     with scenarios {
-  level = "wall 0 0 20 0\nbox 0 1 2 2\nmove 1 -3\nmove 1 0\nmove 1 0\nmove 1 0\nmove 1 0\n"
+  input = "wall 0 0 20 0\nbox 0 1 2 2\nmove 1 -3\nmove 1 0\nmove 1 0\nmove 1 0\nmove 1 0\n"
   log = "nan 0\n2 0\n3 0\n"
   stdout = """
     move 1 by (1.00, -3.00) from (0.00, 1.00)
@@ -488,13 +515,14 @@ test "audit: the move after a missing position is unchecked, and --decimals roun
     """
 
   with_tool(() => {
-    expect audited(level, log, "--decimals 2") == CommandResult { exit_code: 1, stdout }
+    expect run_with_log(input, log, "--audit --decimals 2")
+      == CommandResult { exit_code: 1, stdout }
   })
 }
 
 test "audit: an unchecked move restarts the box clear of the walls that it's across"
     with scenarios {
-  level = "wall -9 0 9 0\nwall 0 -9 0 9\nbox 3 3 2 2\nmove 1 0\nmove 1 0\nmove -3 -1\n"
+  input = "wall -9 0 9 0\nwall 0 -9 0 9\nbox 3 3 2 2\nmove 1 0\nmove 1 0\nmove -3 -1\n"
   log = "-1.#IND 3 # lost\n-1 -1\n-5 -4\n"
   stdout = """
     move 1 by (1, 0) from (3, 3)
@@ -509,36 +537,17 @@ test "audit: an unchecked move restarts the box clear of the walls that it's acr
     """
 
   with_tool(() => {
-    expect audited(level, log, "--tolerance 1") == CommandResult { exit_code: 1, stdout }
+    expect run_with_log(input, log, "--audit --tolerance 1")
+      == CommandResult { exit_code: 1, stdout }
   })
 }
 
 test "audit: an extra position is enough to exit with 1, even with no moves" with scenarios {
   with_tool(() => {
     counts = "0 good, 0 bad, 0 unchecked\n"
-    expect audited("box 0 0 1 1", "") == CommandResult { stdout: counts }
-    expect audited("box 0 0 1 1", "\nnan 0\n1 1\n")
+    expect run_with_log("box 0 0 1 1", "", "--audit") == CommandResult { stdout: counts }
+    expect run_with_log("box 0 0 1 1", "\nnan 0\n1 1\n", "--audit")
       == CommandResult { exit_code: 1, stdout: "the log goes on at its line 2\n{counts}" }
-  })
-}
-
-test "audit: a damaged log is audited or refused, and never crashes the tool" (
-  position: u16,
-  new_byte: u8?,
-) with scenarios {
-  level = "wall -9 0 9 1\nplatform 0 3 4 5\nbox 1/2 6 1 1.5\n" + "move 2 -9\n".repeat(4)
-  var log = copy "1e19 -9e99\n1.5 0.55\n-1 0.4\n3 4.45\n".bytes
-  index = Int(position) % log.size
-  if new_byte is some(byte) { log[index] = byte } else { log.truncate(index) }
-  with_tool(() => {
-    write_file("log", log)
-    result = run_command("--log log --audit --tolerance 0.1", input: level)
-    if result.exit_code == 2 {
-      expect result.stdout == "" and result.stderr.starts_with("slide: ")
-    } else {
-      expect result.exit_code == 1 and result.stderr == ""
-      expect result.stdout.ends_with(" unchecked\n")
-    }
   })
 }
 
@@ -547,9 +556,9 @@ test "audit: it needs a log, and refuses what a plain run does" with scenarios {
     result = run_command("--audit", input: "box 0 0 1 1\nmove 1 0\n")
     expect result.exit_code == 2 and result.stdout == ""
     expect result.stderr.contains("--audit needs --log")
-    expect audited(drift, "9 9\n1\n") == refusal("log: line 2: expected X Y")
-    expect audited(drift, "", "--tolerance=-1") == refusal("--tolerance is below 0")
-    expect audited("wall 0 1 2 1\nbox 0 0 2 2", "")
+    expect run_with_log(drift, "9 9\n1\n", "--audit") == refusal("log: line 2: expected X Y")
+    expect run_with_log(drift, "", "--audit --tolerance=-1") == refusal("--tolerance is below 0")
+    expect run_with_log("wall 0 1 2 1\nbox 0 0 2 2", "", "--audit")
       == refusal("standard input: line 1: the box starts with this wall inside it")
   })
 }
@@ -630,18 +639,17 @@ test "resize: each prints in its turn, wherever the box is, and --decimals round
 test "resize: it has no position in the log, and comes before the verdict" with scenarios {
   flag = "  LOG DISAGREES: its line 3 has (11, 0), which is off by about (-3, 0)\n"
   with_tool(() => {
-    write_file("drift", tunnel)
-    expect check_log("6 0\n16 0\n11 0\n") == CommandResult {
+    expect run_with_log(tunnel, "6 0\n16 0\n11 0\n") == CommandResult {
       exit_code: 1,
       stdout: "{tunnel_report}{flag}the log first disagrees at move 3\n",
     }
 
-    write_file("drift", "{tunnel}resize 1 1\n")
+    input = "{tunnel}resize 1 1\n"
     report = "{tunnel_report}resize to (1, 1) at (14, 0)\n"
-    expect check_log("6 0\n16 0\n14 0\n")
+    expect run_with_log(input, "6 0\n16 0\n14 0\n")
       == CommandResult { stdout: "{report}the log agrees with every move\n" }
     extra = "the log first disagrees at its line 4, which is after the last move\n"
-    expect check_log("6 0\n16 0\n14 0\n14 0\n")
+    expect run_with_log(input, "6 0\n16 0\n14 0\n14 0\n")
       == CommandResult { exit_code: 1, stdout: report + extra }
   })
 }
@@ -670,7 +678,7 @@ test "resize: with no room the box keeps its size, and an audit keeps it too" wi
   with_tool(() => {
     expect run_command("", input: input) == CommandResult { stdout }
     blocked = "resize to (3, 4) at (9, 0) is blocked by wall 1, so the size stays (2, 2)\n"
-    expect audited(input, "16 0\n7 0\n")
+    expect run_with_log(input, "16 0\n7 0\n", "--audit")
       == CommandResult { stdout: "{blocked}2 good, 0 bad, 0 unchecked\n" }
   })
 }
@@ -717,12 +725,13 @@ test "resize: an audit judges each move at the size that the box then has" with 
     """
 
   with_tool(() => {
-    expect audited(tunnel, log, "--tolerance 0.01") == CommandResult { exit_code: 1, stdout }
+    expect run_with_log(tunnel, log, "--audit --tolerance 0.01")
+      == CommandResult { exit_code: 1, stdout }
   })
 }
 
 test "resize: it counts in an audit when the moves around it are unchecked" with scenarios {
-  level = """
+  input = """
     wall 0 0 30 0
     wall 8 3 14 3
     box 0 0 2 4
@@ -744,7 +753,7 @@ test "resize: it counts in an audit when the moves around it are unchecked" with
     """
 
   with_tool(() => {
-    expect audited(level, log) == CommandResult { exit_code: 1, stdout }
+    expect run_with_log(input, log, "--audit") == CommandResult { exit_code: 1, stdout }
   })
 }
 
@@ -777,8 +786,11 @@ test "a lone CR ends a log's line, and counts in its line numbers" with scenario
     """
 
   with_tool(() => {
-    expect audited("box 0 0 2 2\nmove 1 0\nmove 1 0\n", "# frames\r1 0 # first\r\r3 0\r")
-      == CommandResult { exit_code: 1, stdout }
+    expect run_with_log(
+      "box 0 0 2 2\nmove 1 0\nmove 1 0\n",
+      "# frames\r1 0 # first\r\r3 0\r",
+      "--audit",
+    ) == CommandResult { exit_code: 1, stdout }
   })
 }
 
@@ -837,15 +849,15 @@ test "only the log as it is at the scene's end counts, whenever it was written" 
 test "if both files are at fault, the log is the one that's named" with scenarios {
   with_tool(() => {
     write_file("bad", "1\n")
-    for level in ["bad", "missing"] {
-      expect run_command("{level} --log bad") == refusal("bad: line 1: expected X Y")
-      expect run_command("{level} --log x") == refusal("\"x\": no such file or folder")
+    for scene_file in ["bad", "missing"] {
+      expect run_command("{scene_file} --log bad") == refusal("bad: line 1: expected X Y")
+      expect run_command("{scene_file} --log x") == refusal("\"x\": no such file or folder")
     }
   })
 }
 
 test "audit: one snag under a second platform is one bad move" with scenarios {
-  level = "platform 0 0 99 0\nplatform 0 3 99 3\nbox 0 0 2 4\n" + "move 2 -1\n".repeat(4)
+  input = "platform 0 0 99 0\nplatform 0 3 99 3\nbox 0 0 2 4\n" + "move 2 -1\n".repeat(4)
   log = "1 -0.000001\n3 -0.000001\n5 -0.000001\n7 -0.000001\n"
   stdout = """
     move 1 by (2, -1) from (0, 0)
@@ -857,12 +869,13 @@ test "audit: one snag under a second platform is one bad move" with scenarios {
     """
 
   with_tool(() => {
-    expect audited(level, log, "--tolerance 0.001") == CommandResult { exit_code: 1, stdout }
+    expect run_with_log(input, log, "--audit --tolerance 0.001")
+      == CommandResult { exit_code: 1, stdout }
   })
 }
 
 test "audit: a fall through the floor is bad, under a second platform's seam" with scenarios {
-  level = "platform 0 0 99 0\nplatform 0 3 1 3\nplatform 1 3 99 3\nbox 0 0 2 4\n"
+  input = "platform 0 0 99 0\nplatform 0 3 1 3\nplatform 1 3 99 3\nbox 0 0 2 4\n"
     + "move 2 -1\n".repeat(2)
   stdout = """
     move 1 by (2, -1) from (0, 0)
@@ -878,13 +891,13 @@ test "audit: a fall through the floor is bad, under a second platform's seam" wi
     """
 
   with_tool(() => {
-    expect audited(level, "0.9995 -0.000001\n3 -1\n", "--tolerance 0.001")
+    expect run_with_log(input, "0.9995 -0.000001\n3 -1\n", "--audit --tolerance 0.001")
       == CommandResult { exit_code: 1, stdout }
   })
 }
 
 test "resize: rounding under a roof doesn't let a game through a head-high wall" with scenarios {
-  level = """
+  input = """
     wall 0 0 30 0
     wall 0 4 10 4
     wall 14 2 14 9
@@ -905,13 +918,13 @@ test "resize: rounding under a roof doesn't let a game through a head-high wall"
     """
 
   with_tool(() => {
-    expect audited(level, "2 0.000001\n22 0\n", "--tolerance 0.001")
+    expect run_with_log(input, "2 0.000001\n22 0\n", "--audit --tolerance 0.001")
       == CommandResult { exit_code: 1, stdout }
   })
 }
 
 test "resize: rounding under a roof doesn't flag a game that stops at the wall" with scenarios {
-  level = """
+  input = """
     wall 0 0 30 0
     wall 0 4 14 4
     wall 16 3 16 9
@@ -923,7 +936,7 @@ test "resize: rounding under a roof doesn't flag a game that stops at the wall" 
     """
 
   with_tool(() => {
-    expect audited(level, "10 0.00001\n14 0\n", "--tolerance 0.001")
+    expect run_with_log(input, "10 0.00001\n14 0\n", "--audit --tolerance 0.001")
       == CommandResult { stdout: "2 good, 0 bad, 0 unchecked\n" }
   })
 }
@@ -931,7 +944,7 @@ test "resize: rounding under a roof doesn't flag a game that stops at the wall" 
 const low_roof = "wall 0 0 30 0\nwall 8 3 14 3\nbox 0 0 2 2\n"
 
 test "resize: an audit prints one that has no room within the tolerance" with scenarios {
-  level = "{low_roof}move 10 0\nresize 2 4\nmove 1 0\nmove 9 0\nresize 2 4\nmove -20 0\n"
+  input = "{low_roof}move 10 0\nresize 2 4\nmove 1 0\nmove 9 0\nresize 2 4\nmove -20 0\n"
   stdout = """
     resize to (2, 4) at (20001/2000, 0) is blocked by wall 2, so the size stays (2, 2)
     4 good, 0 bad, 0 unchecked
@@ -939,13 +952,13 @@ test "resize: an audit prints one that has no room within the tolerance" with sc
     """
 
   with_tool(() => {
-    expect audited(level, "10.0005 0\n11 0\n20 0\n14 0\n", "--tolerance 0.001")
+    expect run_with_log(input, "10.0005 0\n11 0\n20 0\n14 0\n", "--audit --tolerance 0.001")
       == CommandResult { stdout }
   })
 }
 
 test "resize: an audit looks for room only once the log has been inexact" with scenarios {
-  level = "{low_roof}move 6.25 0\nresize 2 4\nmove 9 0\nresize 2 4\n"
+  input = "{low_roof}move 6.25 0\nresize 2 4\nmove 9 0\nresize 2 4\n"
     + "resize 2 2\nmove -2 0\nresize 2 4\n"
   stdout = """
     resize to (2, 4) at (25/4, 0) is blocked by wall 2, so the size stays (2, 2)
@@ -954,7 +967,7 @@ test "resize: an audit looks for room only once the log has been inexact" with s
     """
 
   with_tool(() => {
-    expect audited(level, "6.25 0\n15.25 0\n13.75 0\n", "--tolerance 0.5")
+    expect run_with_log(input, "6.25 0\n15.25 0\n13.75 0\n", "--audit --tolerance 0.5")
       == CommandResult { stdout }
   })
 }
@@ -968,8 +981,8 @@ test "resize: an audit prints one after the last move, and --decimals rounds it"
     """
 
   with_tool(() => {
-    level = "{low_roof}move 10 0\nresize 2 4\n"
-    expect audited(level, "10.01 0\n0 0\n", "--tolerance 0.1 --decimals 1")
+    input = "{low_roof}move 10 0\nresize 2 4\n"
+    expect run_with_log(input, "10.01 0\n0 0\n", "--audit --tolerance 0.1 --decimals 1")
       == CommandResult { exit_code: 1, stdout }
   })
 }
