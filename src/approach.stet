@@ -19,7 +19,7 @@ pub fn Approach.new(body: Body, step: Offset, swept: Area) -> Approach {
   }
 
   Approach {
-    start: body.swept_area(Offset.zero()),
+    start: body.area(),
     x: x.divide_to_float(length) else panic("it's from -1 to 1"),
     y: y.divide_to_float(length) else panic("it's from -1 to 1"),
   }

@@ -2,9 +2,9 @@
 import ./fraction { Fraction }
 import ./geometry { Body, Offset }
 import ./level { Level, Segment }
+import ./overlap
 import ./region { HalfPlane, Region }
 import ./slide { Outcome }
-import ./sweep
 
 // A bad move gets the first of these that fits.
 pub type Fault = no_position | inside(Segment) | stopped_short | past(Segment) | off_course
@@ -33,9 +33,9 @@ pub fn BadMove.fault(self, level: Level, tolerance: Fraction) -> Fault {
   logged = @logged else return :no_position
   if @can_restart { return against_path(@start, @outcome, logged, tolerance) }
 
-  :inside(
-    sweep.first_inside(level, @start.at(logged), :walls) else panic("a clear box can restart")
-  )
+  wall =
+    overlap.first_inside(level, @start.at(logged), :walls) else panic("a clear box can restart")
+  :inside(wall)
 }
 
 // Compares a logged position that needn't be inside a wall with the replay's path.

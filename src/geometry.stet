@@ -293,6 +293,13 @@ pub spec fn Area.covers(self, box: Place) -> Bool {
     and covers(@bottom, @top, box.y, box.height, box.scale)
 }
 
+// Returns an area that covers the box where it stands.
+pub fn Body.area(self) -> Area {
+  claim result.covers(@place())
+
+  @swept_area(Offset.zero())
+}
+
 // Returns an area that covers the box for the whole of the step.
 pub fn Body.swept_area(self, step: Offset) -> Area {
   claim result.covers(@place()) and result.covers(@place().after(step, fraction.one()))

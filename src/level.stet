@@ -3,8 +3,8 @@ import big { Integer }
 import ./approach { Approach }
 import ./clearance { heading }
 import ./fraction { Ratio, one }
-import ./geometry { Area, Offset, Vector }
-import ./touch { touches }
+import ./geometry { Area, Body, Offset, Vector }
+import ./touch { has_no_gap, touches }
 import ./tree { Search, Tree }
 
 part proofs/level
@@ -34,6 +34,22 @@ pub fn Level.near(self, area: Area) -> List<Segment> {
   }
 
   @tree.near(area).sorted_by(segment => segment.line)
+}
+
+// Returns what's near the box where it stands. Any other segment has a gap from the box, so it's
+// neither inside it nor in its way.
+pub fn Level.near_box(self, body: Body) -> List<Segment> {
+  claim every segment in result { @segments.has(segment) }
+  claim every segment in @segments { result.has(segment) or not has_no_gap(segment, body.place()) }
+
+  area = body.area()
+  prove every segment in @segments {
+    if not touches(segment, area.place()) { not has_no_gap(segment, body.place()) }
+  } by {
+    touch.covered_has_gap(segment, area, body.place())
+  }
+
+  @near(area)
 }
 
 // Starts a search of all the segments.

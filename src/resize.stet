@@ -3,7 +3,7 @@ import ./clearance { between, is_apart, is_box, is_outside_walls, margin }
 import ./fraction { Fraction, Ratio, one }
 import ./geometry { Body, Extent, Offset, Place }
 import ./level { Level, Segment, Side, has_solid_side, is_solid }
-import ./sweep { margin_on }
+import ./overlap { margin_on, overlaps }
 import ./touch { cuts, is_landing_side, touches }
 
 part proofs/resize
@@ -74,17 +74,14 @@ pub fn attempt(level: Level, start: Body, size: Extent) -> Resized {
 
   shrunk = shrink(start, size)
   grown = Body(start.position(), size)
-  area = grown.swept_area(Offset.zero())
-  nearby = level.near(area)
   prove every segment in level.segments {
     cuts(segment, grown.place()) == not is_apart(segment, grown.place())
-      and (touches(segment, area.place()) or is_apart(segment, grown.place()))
   } by {
     touch.cuts_unless_apart(segment, grown.place())
-    if not touches(segment, area.place()) { touch.covered_has_gap(segment, area, grown.place()) }
   }
 
-  blocker = nearby.first_where(segment => stops_growth(level, segment, shrunk, grown))
+  blocker =
+    level.near_box(grown).first_where(segment => stops_growth(level, segment, shrunk, grown))
   Resized { end: if blocker is none { grown } else { start }, blocker }
 }
 
@@ -117,7 +114,7 @@ fn stops_growth(level: Level, segment: Segment, from: Body, to: Body) -> Bool {
         == is_landing_side(level.segments, segment, side)
   }
 
-  if not sweep.overlaps(segment, to) { return false }
+  if not overlaps(segment, to) { return false }
 
   prove every side: Side {
     meets_from(side, segment, from.place(), to.place())

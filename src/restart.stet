@@ -3,9 +3,9 @@ import ./clearance { is_outside_walls }
 import ./fraction { Fraction, one }
 import ./geometry { Body, Offset }
 import ./level { Level, Segment, Side }
+import ./overlap { Obstacles }
 import ./region { HalfPlane, Region }
 import ./stretch
-import ./sweep
 
 // Returns the nearest box within the tolerance that has no segment inside it, or failing that, no
 // wall. A platform that it can't get clear of doesn't count, or the box would be left in its floor.
@@ -22,8 +22,7 @@ pub fn near(level: Level, logged: Body, tolerance: Fraction) -> Body? {
 // tolerance, where those that join at a seam are one.
 fn unavoidable(level: Level, logged: Body, tolerance: Fraction) -> Set<Int> {
   // A wide tolerance can take in the whole level, so first see if any is at the box itself.
-  if not level.near(logged.swept_area(Offset.zero()))
-      .any(segment => is_always_across(segment, logged, tolerance)) {
+  if not level.near_box(logged).any(segment => is_always_across(segment, logged, tolerance)) {
     return Set()
   }
 
@@ -57,12 +56,7 @@ data Part { shifts: Region, shortest: Offset }
 // Tries the shortest shift that's left. If that puts a segment inside the box, its part is split
 // into the pieces that are on each side of that segment. So only the segments that are in the way
 // are looked at, however large the tolerance is.
-fn nearest_clear(
-  level: Level,
-  logged: Body,
-  tolerance: Fraction,
-  obstacles: sweep.Obstacles,
-) -> Body? {
+fn nearest_clear(level: Level, logged: Body, tolerance: Fraction, obstacles: Obstacles) -> Body? {
   claim if result is some(body) {
     is_outside_walls(level.segments, body) and body.place().has_size_of(logged.place())
   }
@@ -72,7 +66,7 @@ fn nearest_clear(
   while parts.pop(comes_first) is some(tried) {
     body = logged.moved(tried.shortest, fraction.whole(1))
     proof geometry.size_is_kept(logged.place(), tried.shortest, one(), body.place())
-    segment = sweep.first_inside(level, body, obstacles) else return body
+    segment = overlap.first_inside(level, body, obstacles) else return body
     var rest = tried.shifts
     for side in Side.all {
       clear = shifts_to_side(side, segment, logged)
@@ -94,7 +88,7 @@ fn nearest_clear(
 fn shifts_to_side(side: Side, segment: Segment, body: Body) -> HalfPlane {
   HalfPlane {
     normal: segment.normal(side),
-    least: Fraction { top: sweep.margin_on(side, segment, body).neg(), bottom: body.scale },
+    least: Fraction { top: overlap.margin_on(side, segment, body).neg(), bottom: body.scale },
   }
 }
 

@@ -3,7 +3,7 @@ import ./clearance { is_outside_walls }
 import ./geometry { Body, Extent, Offset }
 import ./level { Kind, Level, Point, Segment }
 import ./lines { BadLine, Line }
-import ./sweep
+import ./overlap { overlaps }
 
 pub type Action = move(step: Offset) | resize(size: Extent)
 
@@ -33,7 +33,7 @@ pub fn parse(text: Str) -> Scene {
   }
 
   body = box else fail NoBox {}
-  if segments.first_where(segment => segment.kind is :wall and sweep.overlaps(segment, body))
+  if segments.first_where(segment => segment.kind is :wall and overlaps(segment, body))
       is some(wall) {
     fail BadLine { number: wall.line, message: "the box starts with this wall inside it" }
   }

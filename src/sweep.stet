@@ -7,11 +7,12 @@ import big { Integer }
 import ./approach { Approach }
 import ./clearance {
   blocks, is_blocked, is_free, is_free_before, arrives_from, heading, is_against, is_apart, is_shut,
-  comes_from_solid_side, is_outside_walls, margin, runs_into, skims, stays_apart,
+  comes_from_solid_side, margin, runs_into, skims, stays_apart,
 }
 import ./fraction { Fraction, Ratio, one }
 import ./geometry { Area, Body, Offset, Place, Vector }
 import ./level { Level, Segment, Side, is_solid }
+import ./overlap { margin_on }
 import ./touch
 
 part proofs/sweep
@@ -38,14 +39,6 @@ fn gap_on(side: Side, segment: Segment, body: Body, step: Offset) -> Gap {
   }
 }
 
-// This is 0 or more if the box is wholly on that side of the segment.
-pub fn margin_on(side: Side, segment: Segment, body: Body) -> Integer {
-  claim result.value() == margin(segment, side, body.place())
-
-  normal = segment.normal(side)
-  normal.dot(body.rearmost_corner(normal)).sub(segment.reach(normal).mul(body.scale))
-}
-
 fn is_negative(n: Integer) -> Bool {
   claim result == (n.value() < 0)
 
@@ -65,36 +58,6 @@ fn Gap.sign_at(self, time: Fraction) -> Int {
   claim (result >= 0) == (@at(time.ratio()) >= 0) and (result == 0) == (@at(time.ratio()) == 0)
 
   @size.mul(time.bottom).add(@rate.mul(time.top)).sign()
-}
-
-pub fn overlaps(segment: Segment, body: Body) -> Bool {
-  claim result == not is_apart(segment, body.place())
-  claim result == touch.cuts(segment, body.place())
-
-  proof touch.cuts_unless_apart(segment, body.place())
-  Side.all.all(side => is_negative(margin_on(side, segment, body)))
-}
-
-// A wall is an obstacle either way. A platform that's left out is named by its line.
-pub type Obstacles = walls | all_but(platforms: Set<Int>)
-
-fn Obstacles.has(self, segment: Segment) -> Bool {
-  segment.kind is :wall or (self is :all_but(platforms) and not platforms.has(segment.line))
-}
-
-// Returns the first of the level's obstacles that's inside the box.
-pub fn first_inside(level: Level, body: Body, obstacles: Obstacles) -> Segment? {
-  claim if result is none { is_outside_walls(level.segments, body) }
-
-  area = body.swept_area(Offset.zero())
-  nearby = level.near(area)
-  prove every segment in level.segments {
-    if not touch.touches(segment, area.place()) { is_apart(segment, body.place()) }
-  } by {
-    touch.covered_has_gap(segment, area, body.place())
-  }
-
-  nearby.first_where(segment => obstacles.has(segment) and overlaps(segment, body))
 }
 
 // `sides` has the one that the box comes from, or two if an end pokes at the box's corner.
@@ -375,8 +338,7 @@ fn area_until(body: Body, step: Offset, time: Fraction) -> Area {
 pub fn blockers(level: Level, body: Body, step: Offset) -> List<Surface> {
   claim are_blockers(result, level.segments, body.place(), step)
 
-  area = body.swept_area(Offset.zero())
-  nearby = level.near(area)
+  nearby = level.near_box(body)
   var surfaces = List<Surface>()
   for index, segment in nearby {
     invariant every surface in surfaces {
@@ -393,6 +355,5 @@ pub fn blockers(level: Level, body: Body, step: Offset) -> List<Surface> {
     if found is some(hit) and hit.time.top.is_zero() { surfaces.append(hit.surfaces) }
   }
 
-  proof far_ones_never_block(level.segments, body, step, area)
   surfaces
 }

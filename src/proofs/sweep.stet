@@ -490,13 +490,3 @@ proof fn blocks_at_once(found: Hit?, level: [Segment], segment: Segment, body: B
     }
   }
 }
-
-proof fn far_ones_never_block(level: [Segment], body: Body, step: Offset, area: Area) {
-  require area.covers(body.place())
-  claim every segment in level {
-    if not touch.touches(segment, area.place()) { has_blockers_of([], level, segment, body, step) }
-  } by {
-    touch.covered_has_gap(segment, area, body.place())
-    prove not runs_into(segment, body.place(), step)
-  }
-}
