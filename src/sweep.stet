@@ -278,54 +278,94 @@ pub fn first_hit(level: Level, body: Body, step: Offset) -> Hit? {
     is_free(level.segments, body, step)
   }
 
-  // Each hit cuts the area back to where the box then is, so what's beyond is never looked at.
-  var area = body.swept_area(step), search = level.search(Approach(body, step, area))
-  var first: Hit? = none
-  while search.next(area) is some(segment) {
-    // The area still covers all the way that the box can go.
-    invariant free_time(first).is_up_to(one()) and covers_way(area, body, step, free_time(first))
+  var earliest = Earliest(level, body, step)
+  var search = level.search(Approach(body, step, earliest.area))
+  while search.next(earliest.area) is some(segment) {
     invariant every other: Segment {
       if search.has(other) { level.segments.has(other) }
     }
 
-    // The hit so far has only surfaces that block the step, and none so far blocks it sooner.
-    invariant if first is some(hit) {
-      hit.is_justified(level.segments, body, step) and hit.is_real(level.segments, body, step)
-    }
-
-    invariant every other in level.segments {
-      if touch.touches(other, area.place()) and not search.has(other) {
-        is_settled(first, level.segments, other, body, step)
-      }
-    }
-
+    invariant every other in level.segments { search.has(other) or earliest.settles(other) }
     decreases search.work()
 
-    proof far_ones_are_settled(first, level.segments, body, step, area)
-    proof still_settled(none, first, level.segments, body, step)
-    found = hit_on(level, segment, body, step) else continue
-    spec before = first
-    spec next = found
-    if edit first is some(hit) and found.time.compare(hit.time) >= 0 {
-      if found.time.compare(hit.time) == 0 {
-        proof tie_is_real(level.segments, body, step, hit, found)
-        hit.surfaces.append(found.surfaces)
-      }
-    } else {
-      area = area_until(body, step, found.time)
-      first = found
-    }
-
-    proof still_settled(before, first, level.segments, body, step)
-    proof still_settled(next, first, level.segments, body, step)
+    earliest.look_at(segment)
   }
 
-  proof far_ones_are_settled(first, level.segments, body, step, area)
-  spec unsorted = first
-  if edit first is some(hit) { hit.surfaces.sort_by(surface => surface.segment.line) }
-  proof still_settled(unsorted, first, level.segments, body, step)
-  proof all_accounted_for(first, level.segments, body, step)
-  first
+  earliest.sort_surfaces()
+  proof all_accounted_for(earliest.hit, level.segments, body, step)
+  earliest.hit
+}
+
+// The earliest hit on the segments that have been looked at so far. Each sooner one cuts `area`
+// back to where the box then is, so what's beyond is never looked at.
+type Earliest { level: read Level, body: read Body, step: read Offset, hit: Hit?, area: Area }
+  claim free_time(@hit).is_up_to(one()) and covers_way(@area, @body, @step, free_time(@hit))
+  claim if @hit is some(hit) {
+    hit.is_justified(@level.segments, @body, @step) and hit.is_real(@level.segments, @body, @step)
+  }
+
+  claim every segment in @level.segments {
+    touch.touches(segment, @area.place()) or @settles(segment)
+  }
+
+// Says that the segment could add nothing to the hit so far.
+spec fn Earliest.settles(self, segment: Segment) -> Bool {
+  is_settled(@hit, @level.segments, segment, @body, @step)
+}
+
+fn Earliest.new(level: read Level, body: read Body, step: read Offset) -> Earliest {
+  area = body.swept_area(step)
+  proof far_ones_are_settled(none, level.segments, body, step, area)
+  Earliest { level, body, step, hit: none, area }
+}
+
+fn Earliest.look_at(edit self, segment: Segment) {
+  proved require @level.segments.has(segment)
+  claim every other in @level.segments {
+    if other == segment or (old self).settles(other) { @settles(other) }
+  }
+
+  proof still_settled(none, @hit, @level.segments, @body, @step)
+  if hit_on(@level, segment, @body, @step) is some(found) { @add(found) }
+}
+
+// Keeps the sooner of the two hits, or the surfaces of both in a tie.
+fn Earliest.add(edit self, take found: Hit) {
+  proved require found.time.ratio().is_up_to(one())
+    and found.is_justified(@level.segments, @body, @step)
+    and found.is_real(@level.segments, @body, @step)
+  claim every segment in @level.segments {
+    if (old self).settles(segment)
+        or is_settled(old found, @level.segments, segment, @body, @step) {
+      @settles(segment)
+    }
+  } by {
+    still_settled(old @hit, @hit, @level.segments, @body, @step)
+    still_settled(old found, @hit, @level.segments, @body, @step)
+  }
+
+  if edit @hit is some(hit) and found.time.compare(hit.time) >= 0 {
+    if found.time.compare(hit.time) == 0 {
+      proof tie_is_real(@level.segments, @body, @step, hit, found)
+      hit.surfaces.append(found.surfaces)
+    }
+  } else {
+    @area = area_until(@body, @step, found.time)
+    @hit = found
+  }
+
+  proof far_ones_are_settled(@hit, @level.segments, @body, @step, @area)
+}
+
+// The search finds the surfaces of a tie in any order.
+fn Earliest.sort_surfaces(edit self) {
+  claim every segment in @level.segments {
+    if (old self).settles(segment) { @settles(segment) }
+  } by {
+    still_settled(old @hit, @hit, @level.segments, @body, @step)
+  }
+
+  if edit @hit is some(hit) { hit.surfaces.sort_by(surface => surface.segment.line) }
 }
 
 fn area_until(body: Body, step: Offset, time: Fraction) -> Area {
