@@ -57,6 +57,13 @@ spec fn Known.is_fair(self, level: Level, size: Offset) -> Bool {
   }
 }
 
+proof fn stays_fair(level: Level, before: Known, after: Known, size: Offset) {
+  require before.is_fair(level, size), after.is_fair(level, before.size())
+  claim after.is_fair(level, size)
+
+  geometry.same_motion(after.size().motion(), before.size().motion(), size.motion())
+}
+
 // Says that the outcome is that of an ordinary move, and goes through no wall or platform.
 spec fn is_legal(level: Level, start: Body, step: Offset, outcome: Outcome) -> Bool {
   opaque
@@ -142,6 +149,7 @@ pub fn run<E>(scene: Scene, log: GameLog, show: fn(Finding) fails E) -> Tally {
         and is_unbroken(scene, log, so_far)
     }
 
+    spec before = known
     index = tally.moves()
     known = match (action, known) {
       (:resize(size), _) => after_resize(level, known, size, log, show)
@@ -157,6 +165,7 @@ pub fn run<E>(scene: Scene, log: GameLog, show: fn(Finding) fails E) -> Tally {
       }
     }
 
+    proof if action is :move(_) { stays_fair(level, before, known, latest_size(scene)) }
     spec so_far = if known is :placed(box) { so_far + [box.body] } else { so_far }
   }
 

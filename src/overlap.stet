@@ -13,12 +13,18 @@ pub fn margin_on(side: Side, segment: Segment, body: Body) -> Integer {
   normal.dot(body.rearmost_corner(normal)).sub(segment.reach(normal).mul(body.scale))
 }
 
+fn is_wholly_on(side: Side, segment: Segment, body: Body) -> Bool {
+  claim result == (margin(segment, side, body.place()) >= 0)
+
+  margin_on(side, segment, body).sign() >= 0
+}
+
 pub fn overlaps(segment: Segment, body: Body) -> Bool {
   claim result == not is_apart(segment, body.place())
   claim result == touch.cuts(segment, body.place())
 
   proof touch.cuts_unless_apart(segment, body.place())
-  Side.all.all(side => margin_on(side, segment, body).sign() < 0)
+  not Side.all.any(side => is_wholly_on(side, segment, body))
 }
 
 // A wall is an obstacle either way. A platform that's left out is named by its line.
