@@ -4,8 +4,9 @@ import ./approach { Approach }
 import ./clearance { heading }
 import ./fraction { Ratio, one }
 import ./geometry { Area, Body, Offset, Vector }
+import ./search { Search }
 import ./touch { has_no_gap, touches }
-import ./tree { Search, Tree }
+import ./tree { Tree }
 
 part proofs/level
 
@@ -57,7 +58,7 @@ pub fn Level.search(self, approach: Approach) -> Search {
   from self
   claim every segment: Segment { result.has(segment) == @segments.has(segment) }
 
-  @tree.search(approach)
+  Search(@tree, approach)
 }
 
 // Where a box can be in relation to a segment. A box that doesn't overlap the segment is wholly on
