@@ -17,6 +17,9 @@ pub fn Vector.plus(self, other: Vector) -> Vector {
   Vector { x: @x.add(other.x), y: @y.add(other.y) }
 }
 
+// Returns how far it goes along x plus how far it goes along y.
+pub fn Vector.grid_length(self) -> Integer { @x.abs().add(@y.abs()) }
+
 pub fn Vector.negated(self) -> Vector { Vector { x: @x.neg(), y: @y.neg() } }
 
 pub fn Vector.times(self, factor: Integer) -> Vector {

@@ -1,6 +1,5 @@
 // The segments of a level, and the directions in which they can push a box.
 import big { Integer }
-import ./approach { Approach }
 import ./clearance { heading }
 import ./fraction { Ratio, one }
 import ./geometry { Area, Body, Offset, Vector }
@@ -53,12 +52,12 @@ pub fn Level.near_box(self, body: Body) -> List<Segment> {
   @near(area)
 }
 
-// Starts a search of all the segments.
-pub fn Level.search(self, approach: Approach) -> Search {
+// Starts a search of all the segments, for a box that makes that step.
+pub fn Level.search(self, body: Body, step: Offset) -> Search {
   from self
   claim every segment: Segment { result.has(segment) == @segments.has(segment) }
 
-  Search(@tree, approach)
+  Search(@tree, body, step)
 }
 
 // Where a box can be in relation to a segment. A box that doesn't overlap the segment is wholly on

@@ -18,7 +18,7 @@ pub fn HalfPlane.flipped(self) -> HalfPlane {
 
 // Returns true if some point of the half-plane is within `distance` of the origin on each axis.
 pub fn HalfPlane.comes_within(self, distance: Fraction) -> Bool {
-  furthest = distance.top.mul(@normal.x.abs().add(@normal.y.abs()))
+  furthest = distance.top.mul(@normal.grid_length())
   Fraction { top: furthest, bottom: distance.bottom }.compare(@least) >= 0
 }
 

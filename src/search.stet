@@ -2,15 +2,38 @@
 // move can stop looking at its first hit. The order only changes how long that takes.
 import ./approach { Approach }
 import ./band { Band }
-import ./geometry { Area }
+import ./geometry { Area, Body, Offset }
 import ./level { Segment }
 import ./touch { touches }
 import ./tree { Tree, bounds_of, may_touch }
 
-pub type Search { approach: Approach, pending: Heap<Pending> }
+// A step of up to this many units has nothing far off, so it's quicker not to put things in order.
+const short_step = 32
+
+type Order = as_found | near_to_far(Approach)
+
+fn Order.new(body: Body, step: Offset) -> Order {
+  length = step.vector.grid_length()
+  if length.compare(step.scale.mul_int(short_step)) <= 0 { return :as_found }
+
+  :near_to_far(Approach(body, step.vector, length))
+}
+
+// Returns when the turn comes of what's in the rectangle and the band, or none if it needn't wait.
+fn Order.turn_of(self, bounds: Area, band: Band) -> F64? {
+  match self {
+    :as_found => none
+    :near_to_far(approach) => approach.time_to(bounds, band)
+  }
+}
+
+pub type Search { order: Order, pending: Heap<Pending> }
   claim every item in @pending.items() { item.part.is_bounded() }
 
 type Pending { time: F64, part: Part }
+
+// The time of a part that needn't wait.
+const at_once = 0.0
 
 type Part = subtree(read Tree) | segment(Segment)
 
@@ -49,13 +72,13 @@ pub spec fn Search.work(self) -> Int {
   @pending.items().sum(item => item.part.work())
 }
 
-pub fn Search.new(tree: read Tree, approach: Approach) -> Search {
+pub fn Search.new(tree: read Tree, body: Body, step: Offset) -> Search {
   from tree
   proved require tree.is_bounded()
   claim every segment: Segment { result.has(segment) == tree.has(segment) }
 
-  var search = Search { approach, pending: Heap() }
-  search.add(:subtree(tree), 0.0)
+  var search = Search { order: Order(body, step), pending: Heap() }
+  search.add(:subtree(tree), at_once)
   search
 }
 
@@ -124,10 +147,10 @@ fn Search.open(edit self, tree: read Tree, area: Area) {
     }
 
     if child.misses(area) { continue }
-
-    // What the box has already reached needn't wait its turn.
-    time = @approach.time_to(child.bounds, child.band)
-    if time == 0.0 { @open(child, area) } else { @add(:subtree(child), time) }
+    match @order.turn_of(child.bounds, child.band) {
+      some(time) => @add(:subtree(child), time)
+      none => @open(child, area)
+    }
   }
 
   spec with_children = self
@@ -138,7 +161,8 @@ fn Search.open(edit self, tree: read Tree, area: Area) {
     }
 
     if may_touch(segment, area) {
-      @add(:segment(segment), @approach.time_to(bounds_of([segment]), Band.around([segment])))
+      turn = @order.turn_of(bounds_of([segment]), Band.around([segment]))
+      @add(:segment(segment), turn else at_once)
     }
   }
 }

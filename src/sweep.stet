@@ -4,7 +4,6 @@
 // gap on each side changes at a steady rate, so the time at which that closes is one fraction. No
 // position along the way is sampled, which is why speed makes no difference.
 import big { Integer }
-import ./approach { Approach }
 import ./clearance {
   blocks, is_blocked, is_free, is_free_before, arrives_from, heading, is_against, is_apart, is_shut,
   comes_from_solid_side, margin, runs_into, skims, stays_apart,
@@ -278,8 +277,7 @@ pub fn first_hit(level: Level, body: Body, step: Offset) -> Hit? {
     is_free(level.segments, body, step)
   }
 
-  var earliest = Earliest(level, body, step)
-  var search = level.search(Approach(body, step, earliest.area))
+  var earliest = Earliest(level, body, step), search = level.search(body, step)
   while search.next(earliest.area) is some(segment) {
     invariant every other: Segment {
       if search.has(other) { level.segments.has(other) }
