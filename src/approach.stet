@@ -22,7 +22,7 @@ pub fn Approach.time_to(self, bounds: Area, band: Band) -> F64? {
   along_x = time_to_range((@start.left, @start.right), (bounds.left, bounds.right), @x)
   along_y = time_to_range((@start.bottom, @start.top), (bounds.bottom, bounds.top), @y)
   speed = F64(band.x) * @x + F64(band.y) * @y
-  across = time_to_range(band.levels_of(@start), (band.low, band.high), speed)
+  across = time_to_range(band.dot_range(@start), (band.low, band.high), speed)
   time = max(along_x, max(along_y, across))
   if time > 0.0 { time } else { none }
 }

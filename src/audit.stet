@@ -244,7 +244,7 @@ fn fit(level: Level, box: Placed, size: Extent, log: GameLog) -> Resized {
 fn restart_from_log(level: Level, size: Extent, log: GameLog, index: Size) -> Body? {
   claim if result is some(next) { is_fair_start(level, size, next) }
 
-  restart.near(level, Body(try log.position(index), size), log.tolerance)
+  restart.choose(level, Body(try log.position(index), size), log.tolerance)
 }
 
 fn replay(level: Level, start: Body, step: Offset, log: GameLog, index: Size) -> Replay {

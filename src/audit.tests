@@ -59,7 +59,7 @@ pub fn log_of(positions: [Pair?], tolerance: Ratio) -> GameLog {
 // Returns the lines of an audit's report that start a bad move or are about a resize.
 fn headings(given: Scene, log: GameLog) -> List<Text> {
   var printed = ""
-  _ = report.list_bad_moves(given, log, :exact, bytes => printed.add(bytes.utf8_lossy()))
+  _ = report.print_audit(given, log, :exact, bytes => printed.add(bytes.utf8_lossy()))
   printed.lines()
     .filter(line => line.starts_with("move") or line.starts_with("resize"))
     .map(line => copy line)

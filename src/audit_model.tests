@@ -12,8 +12,8 @@ fn square(center: Pair, tolerance: Ratio) -> List<Pair> {
   Rectangle { low: center.sub(reach), size: reach.add(reach) }.corners()
 }
 
-// The points whose dot product with `normal` is `level`.
-data Edge { normal: Pair, level: Ratio }
+// The points whose dot product with `normal` is `dot`.
+data Edge { normal: Pair, dot: Ratio }
 
 // Lists the lines on which a corner of the box is level with an end of a stick, or is on its line.
 // The tolerance's own edges are there too, and those that miss its square aren't.
@@ -21,22 +21,22 @@ fn edges(sticks: [Stick], box: Rectangle, tolerance: Ratio) -> List<Edge> {
   limits = square(box.low, tolerance)
   var found = List<Edge>()
   for normal in [pair(1, 0), pair(0, 1)] {
-    for limit in limits { found.push_unique(Edge { normal, level: limit.dot(normal) }) }
+    for limit in limits { found.push_unique(Edge { normal, dot: limit.dot(normal) }) }
   }
 
   for stick in sticks {
     for normal in [pair(1, 0), pair(0, 1), stick.facing()] {
       for corner in box.corners() {
         for end in [stick.a, stick.b] {
-          found.push_unique(Edge { normal, level: end.sub(corner).add(box.low).dot(normal) })
+          found.push_unique(Edge { normal, dot: end.sub(corner).add(box.low).dot(normal) })
         }
       }
     }
   }
 
   found.filter(
-    edge => limits.any(limit => not limit.dot(edge.normal).is_below(edge.level))
-      and limits.any(limit => not edge.level.is_below(limit.dot(edge.normal)))
+    edge => limits.any(limit => not limit.dot(edge.normal).is_below(edge.dot))
+      and limits.any(limit => not edge.dot.is_below(limit.dot(edge.normal)))
   )
 }
 
@@ -54,14 +54,14 @@ fn nearest_clear(sticks: [Stick], box: Rectangle, tolerance: Ratio) -> Pair? {
   all = edges(sticks, box, tolerance)
   var points = List<Pair>()
   for index, edge in all {
-    gap = edge.level.sub(box.low.dot(edge.normal))
+    gap = edge.dot.sub(box.low.dot(edge.normal))
     foot = box.low.add(edge.normal.mul(gap.div(edge.normal.dot(edge.normal))))
     points.push(foot)
     along = edge.normal.turned_left()
     for other in all[..index] {
       rate = along.dot(other.normal)
       if rate == number(0) { continue }
-      points.push(foot.add(along.mul(other.level.sub(foot.dot(other.normal)).div(rate))))
+      points.push(foot.add(along.mul(other.dot.sub(foot.dot(other.normal)).div(rate))))
     }
   }
 

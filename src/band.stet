@@ -10,7 +10,7 @@ type Factor = Int where -(1 << 62) <= it <= 1 << 62
 // The points whose dot product with (x, y) is from `low` to `high`.
 pub data Band { x: Factor, y: Factor, low: i128, high: i128 }
 
-fn Band.level_of(self, x: Int, y: Int) -> i128 { i128(@x) * x + i128(@y) * y }
+fn Band.dot(self, x: Int, y: Int) -> i128 { i128(@x) * x + i128(@y) * y }
 
 pub spec fn Band.holds(self, segment: Segment) -> Bool {
   opaque
@@ -36,8 +36,8 @@ pub fn Band.around(segments: [Segment]) -> Band {
   }
 
   for segment in segments {
-    at_from = band.level_of(segment.from.x, segment.from.y)
-    at_to = band.level_of(segment.to.x, segment.to.y)
+    at_from = band.dot(segment.from.x, segment.from.y)
+    at_to = band.dot(segment.to.x, segment.to.y)
     band.low = min(band.low, min(at_from, at_to))
     band.high = max(band.high, max(at_from, at_to))
   }
@@ -53,13 +53,13 @@ pub fn Band.misses(self, area: Area) -> Bool {
     touch.gap_is_a_miss(segment, -@x, -@y, area.place())
   }
 
-  (least, most) = @levels_of(area)
+  (least, most) = @dot_range(area)
   least > @high or most < @low
 }
 
 // Returns the least and the greatest dot product of (x, y) with a point of the area.
-pub fn Band.levels_of(self, area: Area) -> (i128, i128) {
+pub fn Band.dot_range(self, area: Area) -> (i128, i128) {
   (low_x, high_x) = if @x < 0 { (area.right, area.left) } else { (area.left, area.right) }
   (low_y, high_y) = if @y < 0 { (area.top, area.bottom) } else { (area.bottom, area.top) }
-  (@level_of(low_x, low_y), @level_of(high_x, high_y))
+  (@dot(low_x, low_y), @dot(high_x, high_y))
 }

@@ -26,7 +26,7 @@ pub type Level { pub readonly segments: List<Segment>, tree: Tree }
 pub fn Level.new(segments: [Segment]) -> Level { Level { segments, tree: Tree(segments) } }
 
 // Returns a list that has every segment that touches the area. It's in the scene's order, since
-// that settles a tie between two slides.
+// of several that block a resize or are inside the box, the one on the lowest line is named.
 pub fn Level.near(self, area: Area) -> List<Segment> {
   claim every segment in result { @segments.has(segment) }
   claim every segment in @segments {

@@ -92,7 +92,7 @@ fn run(options: Options) -> Bool {
   var is_flagged = false
   io.with_stdout(print => {
     is_flagged = if options.audit and log is some(audited) {
-      tally = report.list_bad_moves(given, audited, notation, print)
+      tally = report.print_audit(given, audited, notation, print)
       tally.bad > 0 or tally.extra_line is not none
     } else {
       report.play(given, log, notation, print) is :disagrees_at(_) | :goes_on(_)

@@ -120,7 +120,7 @@ fn summary(verdict: Verdict) -> Text {
 }
 
 // Passes `print` each bad move and blocked resize of an audit, and then the counts.
-pub fn list_bad_moves<E>(
+pub fn print_audit<E>(
   scene: Scene,
   log: GameLog,
   notation: Notation,

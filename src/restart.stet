@@ -9,7 +9,7 @@ import ./stretch
 
 // Returns the nearest box within the tolerance that has no segment inside it, or failing that, no
 // wall. A platform that it can't get clear of doesn't count, or the box would be left in its floor.
-pub fn near(level: Level, logged: Body, tolerance: Fraction) -> Body? {
+pub fn choose(level: Level, logged: Body, tolerance: Fraction) -> Body? {
   claim if result is some(body) {
     is_outside_walls(level.segments, body) and body.place().has_size_of(logged.place())
   }

@@ -8,7 +8,7 @@ import ./written
 
 // Returns where a 2 by 2 box restarts from a logged position.
 fn restart(logged: Str, tolerance: Str, segments: Str) -> Text {
-  found = near(written.level(segments), written.body(logged, "2 2"), written.number(tolerance))
+  found = choose(written.level(segments), written.body(logged, "2 2"), written.number(tolerance))
   "{found?.position() else return "nowhere"}"
 }
 
@@ -94,7 +94,7 @@ fn check_restart(edit rng: random.Rng) {
   sticks = random_pieces(edit rng)
   box = Rectangle { low: random_pair(edit rng, -4, 2), size: random_pair(edit rng, 1, 4) }
   tolerance = number([0, 1, 1, 2, 2, 4][rng.below(6)], 4)
-  found = near(written.level(text_of(sticks)), body_of(box), exact(tolerance))
+  found = choose(written.level(text_of(sticks)), body_of(box), exact(tolerance))
   expect found.map(body => plain(body.position())) == audit_model.restart(sticks, box, tolerance)
 }
 

@@ -21,10 +21,13 @@ fn line_of(platform: Segment) -> (Vector, Integer) {
 
 fn join_aligned(platforms: [Segment]) -> List<Stretch> {
   var stretches = List<Stretch>()
-  for piece in platforms.sorted_by(platform => progress(platform, platform.from)) {
+  for piece in platforms.sorted_by(platform => distance_along(platform, platform.from)) {
     if edit stretches.last() is some(last)
-        and progress(piece, piece.from) <= progress(piece, last.whole.to) {
-      if progress(piece, piece.to) > progress(piece, last.whole.to) { last.whole.to = piece.to }
+        and distance_along(piece, piece.from) <= distance_along(piece, last.whole.to) {
+      if distance_along(piece, piece.to) > distance_along(piece, last.whole.to) {
+        last.whole.to = piece.to
+      }
+
       last.pieces.push(piece)
     } else {
       stretches.push(Stretch { whole: piece, pieces: [piece] })
@@ -35,7 +38,7 @@ fn join_aligned(platforms: [Segment]) -> List<Stretch> {
 }
 
 // This grows as a point goes along the platform's line, in the direction that it's drawn in.
-fn progress(platform: Segment, point: Point) -> i128 {
+fn distance_along(platform: Segment, point: Point) -> i128 {
   (i128(platform.to.x) - platform.from.x).sign() * i128(point.x)
     + (i128(platform.to.y) - platform.from.y).sign() * i128(point.y)
 }

@@ -160,14 +160,16 @@ fn last_to_close(gaps: [Gap]) -> Gap? {
 
   claim if result is some(last) { gaps.has(last) and last.is_closing() }
   claim if result is some(last) {
-    every gap in gaps { gap.closes_by(last) }
+    every gap in gaps { gap.closes_no_later_than(last) }
   }
 
   var last: Gap? = none
   for index, gap in gaps {
     invariant if last is some(latest) { gaps.has(latest) and latest.is_closing() }
     invariant every earlier in gaps[..index] {
-      if earlier.is_closing() { last is some(latest) and earlier.closes_by(latest) }
+      if earlier.is_closing() {
+        last is some(latest) and earlier.closes_no_later_than(latest)
+      }
     }
 
     if not gap.is_closing() { continue }
@@ -385,7 +387,7 @@ pub fn blockers(level: Level, body: Body, step: Offset) -> List<Surface> {
     }
 
     invariant every earlier in nearby[..index] {
-      has_blockers_of(surfaces, level.segments, earlier, body, step)
+      has_blocking_sides(surfaces, level.segments, earlier, body, step)
     }
 
     found = hit_on(level, segment, body, step)

@@ -169,7 +169,7 @@ proof fn best_of_all(bump: Bump, hit: [Surface], normals: [Vector], best: Offset
 }
 
 // Says that `surfaces` has all that blocks the slide at right angles to `normal`.
-spec fn has_blockers_of(surfaces: [Surface], bump: Bump, normal: Vector) -> Bool {
+spec fn has_blockers_of_slide(surfaces: [Surface], bump: Bump, normal: Vector) -> Bool {
   opaque
   every slide: Offset {
     every surface: Surface {
@@ -190,12 +190,12 @@ proof fn blockers_are_added(
   slide: Offset,
   blocking: [Surface],
 ) {
-  require every earlier in tried { has_blockers_of(known, bump, earlier) }
+  require every earlier in tried { has_blockers_of_slide(known, bump, earlier) }
   require is_slide_by(bump, normal, slide), bump.offers(slide), bump.wanted.scale > 0
   require normal.x.value() != 0 or normal.y.value() != 0
   require are_blockers(blocking, bump.level, bump.box, slide)
-  claim every earlier in tried { has_blockers_of(known + blocking, bump, earlier) }
-  claim has_blockers_of(known + blocking, bump, normal)
+  claim every earlier in tried { has_blockers_of_slide(known + blocking, bump, earlier) }
+  claim has_blockers_of_slide(known + blocking, bump, normal)
   claim every surface in blocking {
     bump.level.has(surface.segment) and bump.has_slide_blocked_by(surface)
   }
@@ -219,7 +219,7 @@ spec fn has_tried(bump: Bump, normals: [Vector], best: Offset, in_the_way: [Surf
     and not is_blocked(bump.level, bump.box, best)
     and (normals.size == 0 or any slide: Offset { bump.offers(slide) })
     and (every normal in normals {
-      is_no_better(bump, normal, best) and has_blockers_of(in_the_way, bump, normal)
+      is_no_better(bump, normal, best) and has_blockers_of_slide(in_the_way, bump, normal)
     })
     and every surface in in_the_way {
       bump.level.has(surface.segment) and bump.has_slide_blocked_by(surface)
@@ -259,7 +259,7 @@ proof fn all_in_the_way(bump: Bump, hit: [Surface], normals: [Vector], in_the_wa
     any normal in normals { is_normal_of(normal, surface) }
   }
 
-  require every normal in normals { has_blockers_of(in_the_way, bump, normal) }
+  require every normal in normals { has_blockers_of_slide(in_the_way, bump, normal) }
   claim every surface: Surface {
     if bump.level.has(surface.segment) and bump.has_slide_blocked_by(surface) {
       in_the_way.has(surface)

@@ -48,7 +48,7 @@ proof fn next_gap_takes_over(
 spec fn Gap.closing_ratio(self) -> Ratio { Ratio { top: @size.value(), bottom: -@rate.value() } }
 
 // Says that if this gap is closing, it has closed by the time that `last` does.
-spec fn Gap.closes_by(self, last: Gap) -> Bool {
+spec fn Gap.closes_no_later_than(self, last: Gap) -> Bool {
   if @is_closing() { @at(last.closing_ratio()) <= 0 } else { true }
 }
 
@@ -68,9 +68,9 @@ spec fn are_sides_hit(sides: [Side], gaps: [Gap], time: Ratio) -> Bool {
 }
 
 proof fn later_still(gaps: [Gap], other: Gap, last: Gap) {
-  require other.is_closing(), last.is_closing(), other.closes_by(last)
-  require every gap in gaps { gap.closes_by(other) }
-  claim every gap in gaps { gap.closes_by(last) }
+  require other.is_closing(), last.is_closing(), other.closes_no_later_than(last)
+  require every gap in gaps { gap.closes_no_later_than(other) }
+  claim every gap in gaps { gap.closes_no_later_than(last) }
 
   prove every gap in gaps {
     if gap.is_closing() { gap.at(last.closing_ratio()) <= 0 }
@@ -126,7 +126,7 @@ proof fn some_gap_closes(segment: Segment, body: Body, step: Offset, gaps: [Gap]
 // The box can run into a segment only at the moment when the last gap closes.
 proof fn only_as_last_closes(segment: Segment, body: Body, step: Offset, gaps: [Gap], last: Gap) {
   require are_gaps(gaps, segment, body, step), gaps.has(last), last.is_closing()
-  require every gap in gaps { gap.closes_by(last) }
+  require every gap in gaps { gap.closes_no_later_than(last) }
   claim every time: Ratio {
     if time.is_up_to(one()) and runs_into(segment, body.place().after(step, time), step) {
       last.closing_ratio().is_same(time)
@@ -156,7 +156,7 @@ proof fn all_gaps_shut(
   spec box = body.place().after(step, time)
 
   require are_gaps(gaps, segment, body, step), gaps.has(last), last.is_closing()
-  require every gap in gaps { gap.closes_by(last) }
+  require every gap in gaps { gap.closes_no_later_than(last) }
   require every gap in gaps { gap.rate.value() < 0 or gap.at(time) < 0 }
   require are_sides_hit(sides, gaps, time)
 
@@ -448,7 +448,7 @@ pub proof fn blocked_if_any(surfaces: [Surface], level: [Segment], box: Place, s
 }
 
 // Says that the surfaces include each side of the segment that blocks the step where the box is.
-spec fn has_blockers_of(
+spec fn has_blocking_sides(
   surfaces: [Surface],
   level: [Segment],
   segment: Segment,
@@ -464,11 +464,11 @@ proof fn blocks_at_once(found: Hit?, level: [Segment], segment: Segment, body: B
   require accounts_for(found, level, segment, body, step), free_time(found).is_up_to(one())
   require if found is some(hit) { hit.is_real(level, body, step) }
   claim if found is some(hit) and hit.time.ratio().top == 0 {
-    has_blockers_of(hit.surfaces, level, segment, body, step) and every surface in hit.surfaces {
+    has_blocking_sides(hit.surfaces, level, segment, body, step) and every surface in hit.surfaces {
       blocks(level, surface.segment, surface.side, body.place(), step)
     }
   } else {
-    has_blockers_of([], level, segment, body, step)
+    has_blocking_sides([], level, segment, body, step)
   }
 
   now = Ratio { top: 0, bottom: 1 }
