@@ -48,8 +48,8 @@ None.
 
 ### Logs
 - A log disagrees if it has too few or too many positions, or has NaN or an infinity. Those can be
-  written as `nan`, `nan(…)`, `inf` or `infinity` in any case, as `∞`, or as in `1.#INF`, with a sign.
-  So a `#` between `1.` and a capital letter is part of its word, and starts no comment.
+  written as `nan`, `nan(…)`, `inf` or `infinity` in any case, as `∞`, or as in `1.#INF`, with a
+  sign. So a `#` between `1.` and a capital letter is part of its word, and starts no comment.
 - Without `--audit`, the run goes on after a disagreement, from the exact position, and later ones
   aren't flagged.
 - In an audit, a move that follows a missing position is unchecked even if its own is missing too.

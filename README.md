@@ -1,13 +1,16 @@
 # slide
 
-Moves a box through a level of walls, slopes and one-way platforms. It finds each impact as an exact
-fraction of a step, slides along what was hit, and flags the first move at which a game's log
-disagrees. Use it as a reference when a character snags on a seam or passes through a wall.
+slide is a command for game programmers whose characters snag on seams or pass through walls. You
+give it a level of walls, slopes and one-way platforms, a box, and the moves that your game
+attempted. It works out exactly where the box should go, finding each impact as a fraction of a
+move and sliding along what was hit. If you also give it your game's log of positions, it tells you
+which moves the game got wrong.
 
-    stet build
-    tmp/main examples/ramp.txt --log examples/ramp.log
+## Checking your game
+**If your game works in floats, as most do, use `--audit` with a `--tolerance`.** An audit replays
+each move from where your game was, so rounding doesn't pile up and one bug doesn't hide the next.
 
-That reads this scene:
+First write your level and moves as a scene. This one is examples/ramp.txt:
 
     wall 0 0 8 0          # a floor in two pieces
     wall 8 0 16 0
@@ -19,7 +22,42 @@ That reads this scene:
     move 0 12             # jump through the platform
     move 0 -1000000       # and fall back on it
 
-The game in examples/ramp.log fell through the platform, so it prints:
+Then have your game log the box's position after each move. The game that wrote examples/floats.log
+has a little rounding, and fell through the platform in its last move:
+
+    9 0
+    17.200001 1.5999999
+    17.200001 13.6
+    17.200001 1.5999999
+
+Build the program and run the audit, from the top of this project:
+
+    stet build
+    tmp/main examples/ramp.txt --log examples/floats.log --audit --tolerance 0.001
+
+It lists the one bad move, and exits with 1:
+
+    move 4 by (0, -1000000) from (17200001/1000000, 68/5)
+      t=7/1250000 at (17200001/1000000, 8) hits platform 4 facing (0, 1), with (0, 0) left
+      ends at (17200001/1000000, 8)
+      LOG DISAGREES (past platform 4): its line 4 has (17.200001, 1.5999999), which is off by about (0, -6.4000001)
+    3 good, 1 bad, 0 unchecked
+
+`t` is the fraction of the whole move at which the box hits something. A segment's number is its
+line in the scene, and `facing` is the direction in which it pushes the box. To see decimals in
+place of fractions, add `--decimals 3`.
+
+A move's start and its end are both rounded, so allow twice the log's rounding as the tolerance, and
+a little more on slopes.
+
+## Seeing the exact run
+Without `--audit`, the program plays the whole scene exactly, and prints every contact. It needs no
+log, but if you give it one, it flags the first move at which that disagrees. That suits a game
+whose arithmetic is exact, like the one that wrote examples/ramp.log.
+
+    tmp/main examples/ramp.txt --log examples/ramp.log
+
+That game fell through the platform too, so the program prints:
 
     start at (0, 1)
     move 1 by (9, -3)
@@ -37,33 +75,42 @@ The game in examples/ramp.log fell through the platform, so it prints:
       LOG DISAGREES: its line 4 has (17.2, 1.6), which is off by about (0, -6.4)
     the log first disagrees at move 4
 
-`t` is a fraction of the whole move. A segment's number is its line in the scene, and `facing` is
-the direction in which it pushes the box.
-
 ## Input
-The scene is a file, or standard input. In it and in the log, `#` starts a comment. The log is judged
-as it is once the whole scene has arrived, so `game | tmp/main --log game.log` checks this run's.
+The scene is read from the file that you name, or else from standard input. In it and in the log,
+`#` starts a comment. The log is judged as it is once the whole scene has arrived, so
+`game | tmp/main --log game.log` checks the log that this run of the game wrote.
 
 | Line | Meaning |
 |-|-|
-| `wall X1 Y1 X2 Y2` | A segment at any angle that's solid from every side. |
-| `platform X1 Y1 X2 Y2` | A one-way segment. Drawn from low x to high x, it's solid from the side with greater y. In general that's on the left as you go along it, with y up. Swap its ends to flip it. |
-| `box X Y WIDTH HEIGHT` | The box, which doesn't rotate. Its position is its corner with the least x and y. |
-| `move DX DY` | An attempted move. There's no gravity or momentum but what you put in the moves. |
-| `resize WIDTH HEIGHT` | A new size for the box, if there's room, for the moves after it. The `box` line gives the starting size, wherever it's written. |
+| `wall X1 Y1 X2 Y2` | This is a segment at any angle that's solid from every side. |
+| `platform X1 Y1 X2 Y2` | This is a one-way segment. Drawn from low x to high x, it's solid from the side with greater y. In general that's on the left as you go along it, with y up. Swap its ends to flip it. |
+| `box X Y WIDTH HEIGHT` | This is the box, which doesn't rotate. Its position is its corner with the least x and y. |
+| `move DX DY` | This is an attempted move. There's no gravity or momentum but what you put in the moves. |
+| `resize WIDTH HEIGHT` | This gives the box a new size for the moves after it, if there's room. The `box` line gives the starting size, wherever it's written. |
 
 Segments have whole 64-bit coordinates. Other numbers can be any size, written as `7`, `-7/2`, `3.5`
 or `35e-1`, and are read exactly.
 
 | Option | Meaning |
 |-|-|
-| `--log FILE` | Checks a game's log, which has a line `X Y` for the position after each move. |
-| `--audit` | Replays each move from where the game was, and lists only the bad ones and any blocked resizes. It needs `--log`. |
-| `--tolerance DISTANCE` | Lets the log be this far off on each axis. It's 0 by default, so give one if your game uses floats. |
-| `--decimals N` | Prints numbers rounded to N places. The work is still exact. |
+| `--log FILE` | This checks a game's log, which has a line `X Y` for the position after each move. |
+| `--audit` | This replays each move from where the game was, and lists only the bad ones and any blocked resizes. It needs `--log`. |
+| `--tolerance DISTANCE` | This lets the log be this far off on each axis. It's 0 by default, so give one if your game uses floats. |
+| `--decimals N` | This prints numbers rounded to N places. The work is still exact. |
 
-The exit code is 0, or 1 if the log disagrees, 2 for bad input and 3 if output was lost. A closed
-pipe, as with `| head`, ends it quietly with 141.
+The exit code is 0 if all is well, 1 if the log disagrees, 2 if the input is bad, and 3 if output
+was lost. A closed pipe, as with `| head`, ends the program quietly with 141.
+
+## How the box moves
+- A contact is motion into a surface. Touching one, or moving along it, isn't a contact.
+- At a contact, the box loses the part of its remaining motion that goes into the surface. If it
+  hits several at once, it takes the longest slide along one of them that goes into nothing, or the
+  more level one in a tie. If there's none, it stops.
+- A platform blocks a box that meets its solid face. A box that's partway through carries on.
+- The top of a one-way ramp holds a box that comes down on it, from any direction. The same goes
+  upside down, for a ramp that's solid from below.
+- A tip pushes sideways only if its platform is steeper than 45 degrees, the push is toward the
+  solid side, and the box is crossing the platform's line from that side.
 
 ## Crouching and standing
 Moves and resizes happen in the order written. A resize isn't a move, so it has no number and no
@@ -78,22 +125,14 @@ can grow through a platform from the open side, or over an end. It shrinks first
 and height grow together. A blocked resize isn't an error, and isn't tried again after later moves,
 so write another where your game does stand up.
 
-## Auditing a log
-A game's rounding piles up against the exact run, and one bug hides all that follow it. So `--audit`
-replays each move from where the game was. A move is **good** if its logged position is within the
-tolerance of its replay's end, on each axis, and otherwise **bad**.
+## How an audit works
+A move is **good** if its logged position is within the tolerance of its replay's end, on each axis,
+and otherwise it's **bad**. The exit code is 1 if a move is bad, or if the log has extra positions.
+In that case, `the log goes on at its line L` names the first of them. An error that's within the
+tolerance in each move isn't noticed as it adds up, unless it takes the box through a wall or a
+platform.
 
-    $ tmp/main examples/ramp.txt --log examples/ramp.log --audit
-    move 4 by (0, -1000000) from (86/5, 68/5)
-      t=7/1250000 at (86/5, 8) hits platform 4 facing (0, 1), with (0, 0) left
-      ends at (86/5, 8)
-      LOG DISAGREES (past platform 4): its line 4 has (17.2, 1.6), which is off by about (0, -6.4)
-    3 good, 1 bad, 0 unchecked
-
-The exit code is 1 if a move is bad, or if the log has extra positions. Then
-`the log goes on at its line L` names the first.
-
-**Where a replay starts.** The first starts at the scene's box.
+**Where a replay starts.** The first replay starts at the scene's box.
 - After a good move, the box makes one unprinted ordinary move, from the replay's end to the logged
   position, and starts wherever that ends. So rounding never sinks it into a floor.
 - After any other move, it starts at the position that's nearest the logged one, is within the
@@ -120,47 +159,59 @@ stayed crouched where it very nearly had room, the audit may judge it as standin
 
 **What went wrong.** A bad move gets the first of these that fits.
 
-| Kind | The logged position |
+| Kind | Meaning |
 |-|-|
-| `no position` | Is missing or isn't finite. |
-| `inside wall N` | Has some wall inside the box, as does every position within the tolerance. N is the lowest that's inside at the logged one. |
-| `stopped short` | Is within the tolerance of a point on the replay's path, including its start. |
-| `past wall N`, `past platform N` | Is strictly behind a contact, along the facing of a segment that it lists, as is every position within the tolerance. The earliest contact is taken, and then the lowest N. |
-| `off course` | Is anywhere else. |
+| `no position` | The logged position is missing or isn't finite. |
+| `inside wall N` | The box has some wall inside it at every position within the tolerance. N is the lowest wall that's inside it at the logged position. |
+| `stopped short` | The logged position is within the tolerance of a point on the replay's path, including its start. |
+| `past wall N`, `past platform N` | The logged position is strictly behind a contact, along the facing of a segment that it lists, as is every position within the tolerance. The earliest contact is taken, and then the lowest N. |
+| `off course` | The logged position is anywhere else. |
 
-A move's start and its end are both rounded, so allow twice the log's rounding as the tolerance, and
-a little more on slopes. An error that's within the tolerance in each move isn't noticed as it adds
-up, unless it takes the box through a wall or a platform.
+## Limits
+- **A `box` line that's rounded into a platform starts across it,** and nothing warns you. So an
+  audit can pass a game that falls through that platform, and flag one that stays on it. On
+  `platform 0 0 30 10`, `box 2 1.3333333 2 2` starts across the ramp, and 1.3333334 starts above it.
+- **A resize takes effect wherever an audit has no position,** even under a low roof. So one NaN in
+  the log can leave the box's size wrong from then on, and then good moves can be flagged.
+- **A resize is blocked whole.** The box keeps both its width and its height, so a roll that can't
+  widen, beside a wall or on a rising slope, doesn't get lower either.
+- **A box can get into a platform at its end, and then go through it.** It can grow over the end,
+  even one that has just stopped it. It can also enter a ramp's low end, even where another platform
+  meets it, unless the ramp is steep and the box is heading into its face. So `box 0 1.9 2 4` enters
+  `platform 4 2 14 7` on `move 4 0`, and can then fall through.
+- **Where y points down, a box on the floor has to move up before it can stand.** It grows toward
+  greater y, so the floor blocks it. Put that move before the resize, and log it like any other.
+- **One fast move round a fine curve is slow,** and prints nothing until it has ended. "Speed" has
+  the timings.
+- **A log with `-1.#IND00e+000` or its like is refused,** with exit code 2, so none of its moves is
+  checked. Older Visual C++ prints a NaN that way with `%e`. The error names the line.
 
-An audit of a log of floats keeps its fractions short, so its time grows in step with the moves.
-100,000 moves over 10,000 slopes take about 3 seconds, or 15 if the slopes all cross the level at
-random. A move is slower if there are many segments in the rectangle that it sweeps before it's
-stopped, but those far beyond cost next to nothing, in a plain run too. A restart is slower if the
-tolerance is wide enough to span a thicket of segments, and takes 4 seconds to find its way out of
-10,000.
+## Speed
+An audit of a log of floats keeps its fractions short, so its time grows in step with the moves. In
+an exact run, each change of slope can lengthen the fractions, and long ones are slow. Twice as long
+a run over slopes takes about six times as long, even with `--decimals`.
 
-## How the box moves
-- A contact is motion into a surface. Touching one, or moving along it, isn't a contact.
-- At a contact, the box loses the part of its remaining motion that goes into the surface. If it
-  hits several at once, it takes the longest slide along one of them that goes into nothing, or the
-  more level one in a tie. If there's none, it stops.
-- A platform blocks a box that meets its solid face. A box that's partway through carries on.
-- The top of a one-way ramp holds a box that comes down on it, from any direction. The same goes
-  upside down, for a ramp that's solid from below.
-- A tip pushes sideways only if its platform is steeper than 45 degrees, the push is toward the
-  solid side, and the box is crossing the platform's line from that side.
+| The work | Seconds, roughly |
+|-|-|
+| An audit of 100,000 moves over 10,000 slopes | 3 |
+| The same, if the slopes all cross the level at random | 15 |
+| An audit's restart that has to find its way out of a thicket of 10,000 segments | 4 |
+| An exact run of 100,000 moves over 10,000 flat segments | 2 |
+| An exact run of 10,000 moves over 1,000 random slopes, which ends with thousands of digits | 3 |
+| One move of a billion units that laps a round room of 64 walls | 11 |
+| One fast move round a curve of 1,000 walls | 2 |
+| The same, round a curve of 2,000 walls | 12 |
 
-Each change of slope can lengthen the fractions, and long ones are slow. 100,000 moves over 10,000
-flat segments take about 2 seconds. 10,000 moves over 1,000 random slopes take 3, and end with
-thousands of digits. A move of a billion units that laps a round room of 64 walls takes 11. Twice
-as long a run over slopes takes about six times as long, even with `--decimals`, and a move prints
-nothing until it has ended.
+A move is slower if there are many segments in the rectangle that it sweeps before it's stopped.
+Those that are far beyond, in any direction, cost next to nothing, with or without `--audit`. A
+restart is slower if the tolerance is wide enough to span many segments.
 
 ## What's proved
-These hold for every level, box and speed, from the numbers that were read to those that are about
-to be printed. A move's path is the straight lines that join its start, its contacts and its end.
+The compiler proves these rules. They hold for every level, box and speed, from the numbers that
+were read to those that are about to be printed. A move's path is the straight lines that join its
+start, its contacts and its end.
 
-For moves and resizes:
+These rules are about moves and resizes:
 - **The box never passes through a wall.** No point of any wall is ever inside the box on its path,
   and a move keeps the box's size.
 - **A resize never moves the box, or leaves a wall inside it.** The box gets the new size unless
@@ -188,7 +239,7 @@ For moves and resizes:
   isn't finite or is beyond the tolerance. The log agrees if there's no such move and it has no
   extra position.
 
-For an audit:
+These rules are about an audit:
 - **A game can't creep through a wall or a platform unnoticed, at the size that the audit gives the
   box.** If no move is bad, there's one legal path from the scene's box that makes the scene's moves
   and resizes in order, and on it each move ends within the tolerance of its logged position. The
@@ -211,23 +262,26 @@ proved, so each division by one is checked at run time to leave no remainder.
 The proofs don't rule out a crash, such as from that check or from running out of memory.
 
 ## What's only tested
-- That cutting segments into pieces changes no contact and no position over a whole run, even in a
-  corner or on a platform that the box is partway through.
-- That a seam never decides whether a resize is blocked, that a box that rests on a platform's face,
-  away from its ends, can't get past it by resizing, and that the lowest line that blocks a resize
-  is the one named.
-- That the hidden sides of square and sloped tiles never change where the box goes.
-- That the proved rules are the ones that were meant, such as which tips are solid. Random crowded
-  levels are compared with a slow model that shares no code, down to each contact's segments and
-  facings. `stet test --for 5m` tries new ones.
-- That an audit's restart is the nearest clear position within the tolerance, which platforms it
-  leaves out, which moves are unchecked, that each resize is made in its turn after a bad move, when
-  and where a blocked one is tried again, and each bad move's kind. Random audits are compared with a
-  slow model that tries every candidate.
-- That segments far beyond where the box is stopped cost next to nothing.
-- That over a whole run, an exact log has no bad move, and that at tolerance 0 the first bad move is
-  the one flagged without `--audit`. Just the step from one move to the next is proved.
-- Which `facing` is given when a segment's end pushes the box's corner in two directions.
-- Reading the files and their numbers, and printing the report, in lowest terms or rounded. That
-  includes when the log is read, where lines end, where the flag is printed, the log's line numbers
-  and the exit code.
+Tests check the following on many cases, but nothing proves it for all of them.
+- Cutting segments into pieces changes no contact and no position over a whole run, even in a corner
+  or on a platform that the box is partway through.
+- A seam never decides whether a resize is blocked, and the lowest line that blocks one is the one
+  named. A box that rests on a platform's face, away from its ends, can't get past it by resizing.
+- The hidden sides of square and sloped tiles never change where the box goes.
+- The proved rules are the ones that were meant, such as which tips are solid. Random crowded levels
+  are compared with a slow model that shares no code, down to each contact's segments and facings.
+- An audit follows "How an audit works" in where it restarts, which platforms it then leaves out,
+  which moves are unchecked and each bad move's kind. It also makes each resize in its turn after a
+  bad move, and tries a blocked one again when and where it should. Random audits are compared with
+  a slow model that tries every candidate.
+- Segments far beyond where the box is stopped cost next to nothing.
+- Over a whole run, an exact log has no bad move, and at tolerance 0 the first bad move is the one
+  that's flagged without `--audit`. Just the step from one move to the next is proved.
+- The right `facing` is given when a segment's end pushes the box's corner in two directions.
+- The files and their numbers are read correctly, and the report is printed correctly, in lowest
+  terms or rounded. That includes when the log is read, where lines end, where the flag is printed,
+  the log's line numbers and the exit code.
+
+To check all of this yourself, run `stet prove --thorough` and `stet test --thorough --scripts`.
+`stet test --for 5m` tries new random levels. NOTES.md lists the rules that must always hold, and
+the finer ones that this page leaves out.

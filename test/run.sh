@@ -18,8 +18,11 @@ expect_text() {
   grep -qF -- "$2" "$1" || { echo "expected '$2' in $1, but got: $(cat "$1")"; exit 1; }
 }
 
-# The example in README.md.
+# The examples in README.md.
 examples=$(dirname "$0")/../examples
+expect_exit 1 "$PROGRAM" "$examples/ramp.txt" --log "$examples/floats.log" --audit --tolerance 0.001
+diff "$examples/floats.out" out
+
 expect_exit 1 "$PROGRAM" "$examples/ramp.txt" --log "$examples/ramp.log"
 diff "$examples/ramp.out" out
 
