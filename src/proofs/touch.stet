@@ -292,7 +292,6 @@ proof fn top_is_not_back(level: [Segment], segment: Segment, side: Side, box: Pl
   prove margin(segment, :back, box) == x * across + y * up
   prove if x < 0 { across >= 0 } else { across <= 0 }
   prove if y < 0 { up > 0 } else { y > 0 and up < 0 }
-  prove x * across <= 0 and y * up < 0
 }
 
 // To get from against a segment's front or top to across it, the box has to ignore a block.
