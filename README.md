@@ -243,8 +243,8 @@ These rules are about an audit:
 - **A game can't creep through a wall or a platform unnoticed, at the size that the audit gives the
   box.** If no move is bad, there's one legal path from the scene's box that makes the scene's moves
   and resizes in order, and on it each move ends within the tolerance of its logged position. The
-  path may have one extra move after each of the scene's, and one before each resize. That those only
-  head for the logged position, or for room near it, and so are short, is only tested.
+  path may have one extra move after each of the scene's, and one before each resize. That those
+  only head for the logged position, or for room near it, and so are short, is only tested.
 - **A resize gives the box its new size, or is blocked just as in a plain run.** A blocked one
   leaves the box as it was before the first try. That it's then printed is only tested.
 - **A replay never starts with a wall inside the box, or passes through one,** whatever the log

@@ -10,6 +10,8 @@ import ./restart
 import ./scene { Scene, move_count }
 import ./slide { Outcome, is_clear_path }
 
+part proofs/audit
+
 // `difference` says what the log has, and how far off that is.
 pub data Mistake { fault: Fault, difference: Text }
 
@@ -50,18 +52,12 @@ spec fn is_fair_start(level: Level, size: Offset, body: Body) -> Bool {
   is_outside_walls(level.segments, body) and body.place().size().is_same(size.motion())
 }
 
+// Says that the box is that size, and has no wall inside it if it's placed.
 spec fn Known.is_fair(self, level: Level, size: Offset) -> Bool {
   match self {
     :placed(box) => is_fair_start(level, size, box.body)
     :lost(own) => own.motion().is_same(size.motion())
   }
-}
-
-proof fn stays_fair(level: Level, before: Known, after: Known, size: Offset) {
-  require before.is_fair(level, size), after.is_fair(level, before.size())
-  claim after.is_fair(level, size)
-
-  geometry.same_motion(after.size().motion(), before.size().motion(), size.motion())
 }
 
 // Says that the outcome is that of an ordinary move, and goes through no wall or platform.
@@ -172,9 +168,9 @@ pub fn run<E>(scene: Scene, log: GameLog, show: fn(Finding) fails E) -> Tally {
   Tally { ..tally, extra_line: log.extra_line(tally.moves()) }
 }
 
-fn after_replay(replayed: Replay, so_far: Accuracy, log: GameLog, index: Size) -> Known {
+fn after_replay(replayed: Replay, accuracy: Accuracy, log: GameLog, index: Size) -> Known {
   body = replayed.next else return :lost(replayed.start.extent())
-  if so_far is :exact and log.has_exactly(index, replayed.outcome.end.position()) {
+  if accuracy is :exact and log.has_exactly(index, replayed.outcome.end.position()) {
     :placed(Placed { body, accuracy: :exact })
   } else {
     :placed(Placed { body, accuracy: :rounded(index) })
